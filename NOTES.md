@@ -1,0 +1,17 @@
+# Notes
+
+## Open questions
+- **May a player hear a ruling during the game?** Whether a turn to port was excused depends on the other ship's true heading and speed, so a ruling would give part of them away. Every order is judged as it's carried out, but the rulings are only shown in the replay.
+- **Is an order judged by the exact bearing, or the radar's?** By the radar's, so that nobody is faulted for what rounding hid from them. "Abeam" is a report of exactly 090 or 270.
+- **Which turn is "toward" a ship dead astern?** She's on neither side, so neither turn is a fault.
+- **When is a ship "being overtaken"?** As in Rule 13(b), when the other comes up from more than 22.5 degrees abaft her beam. "Comes up" is taken to mean that the other is faster and the range is closing, just before the order.
+- **Do the rules stop applying once the ships are past and clear?** At sea, Rule 19(d) only applies while there's a risk of close quarters. SPEC.md has no such condition, so every order is judged, even a turn back to the first course.
+
+## Rules that must always hold
+1. Until the game ends, I learn nothing of the other ship but her range and bearing, rounded to the set resolution.
+2. I'm faulted for a turn to port for a ship forward of the beam that I'm not overtaking, for a turn toward a ship abeam or abaft the beam, and for nothing else.
+3. Every ruling names its clause and the bearing class that triggered it.
+4. A relative bearing is at least 0 and under 360 degrees.
+5. No move changes my course by more than my ship's turn rate.
+6. Close quarters are never missed, even if the ships pass each other between two radar reports.
+7. However a game ends, the players who are still connected get the same replay, with both tracks and every ruling.
