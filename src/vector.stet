@@ -1,0 +1,30 @@
+// Positions in nautical miles and velocities in knots, on a flat sea.
+import ./compass { Degrees }
+
+pub data Vector { east: F64, north: F64 }
+pub Vector is vector
+
+// The vector of length 1 along a course.
+pub fn toward(course: Degrees) -> Vector {
+  radians = F64(course).to_radians()
+  Vector { east: radians.sin(), north: radians.cos() }
+}
+
+pub fn Vector.dot(self, other: Vector) -> F64 { @east * other.east + @north * other.north }
+
+pub fn Vector.length(self) -> F64 { @dot(self).sqrt() }
+
+// Degrees clockwise from `course`, from -180 to 180.
+pub fn Vector.angle_from(self, course: Degrees) -> F64 {
+  ahead = toward(course)
+  starboard = Vector { east: ahead.north, north: -ahead.east }
+  @dot(starboard).atan2(@dot(ahead)).to_degrees()
+}
+
+// The least length of an offset that changes steadily from `start` to `end`.
+pub fn closest_approach(start: Vector, end: Vector) -> F64 {
+  change = end - start
+  if start.dot(change) >= 0 { return start.length() }
+  if end.dot(change) <= 0 { return end.length() }
+  (start - change * (start.dot(change) / change.dot(change))).length()
+}
