@@ -1,0 +1,95 @@
+// Rule 19(d) of the collision regulations, on altering course for a ship seen by radar alone.
+import ./compass { Alteration, Degrees }
+import ./ship { Ship }
+
+pub table Clause      | citation: Str {
+  port_for_ship_ahead | "Rule 19(d)(i)"
+  toward_ship_abeam   | "Rule 19(d)(ii)"
+}
+
+pub table BearingClass | words: Str            | clause: Clause {
+  forward              | "forward of the beam" | :port_for_ship_ahead
+  abeam                | "abeam"               | :toward_ship_abeam
+  abaft                | "abaft the beam"      | :toward_ship_abeam
+}
+
+pub table Finding    | is_fault: Bool | words: Str {
+  held_course        | false          | "held course"
+  to_starboard       | false          | "turned to starboard"
+  to_port_overtaking | false          | "turned to port while overtaking"
+  to_port            | true           | "turned to port"
+  toward             | true           | "turned toward her"
+  away               | false          | "turned away from her"
+  dead_astern        | false          | "turned with her dead astern"
+}
+
+pub data Ruling { bearing_class: BearingClass, finding: Finding }
+
+pub fn Ruling.clause(self) -> Clause { @bearing_class.clause }
+
+pub fn Ruling.is_fault(self) -> Bool { @finding.is_fault }
+
+pub fn Ruling.text(self) -> Text {
+  outcome = if @is_fault() { "FAULT" } else { "no fault" }
+  "{outcome} under {@clause().citation}, target {@bearing_class.words}: {@finding.words}"
+}
+
+table classify(bearing: Degrees) -> BearingClass {
+  90 or 270 => :abeam
+  91..=269  => :abaft
+  else      => :forward
+}
+
+// Judges a change of course, made with the other ship at this relative bearing.
+pub fn judge(bearing: Degrees, alteration: Alteration, is_overtaking: Bool) -> Ruling {
+  spec off_the_bow = compass.angle_between(bearing, 0)
+  spec is_toward = (0 < bearing < 180 and alteration > 0) or (bearing > 180 and alteration < 0)
+  claim result.is_fault()
+    == if off_the_bow < 90 { alteration < 0 and not is_overtaking } else { is_toward }
+  claim (result.bearing_class is :forward) == (off_the_bow < 90)
+  claim (result.bearing_class is :abeam) == (off_the_bow == 90)
+  claim result.clause().citation
+    == if off_the_bow < 90 { "Rule 19(d)(i)" } else { "Rule 19(d)(ii)" }
+
+  bearing_class = classify(bearing)
+  finding: Finding = if alteration == 0 {
+    :held_course
+  } else if bearing_class is :forward {
+    if alteration > 0 {
+      :to_starboard
+    } else if is_overtaking {
+      :to_port_overtaking
+    } else {
+      :to_port
+    }
+  } else if bearing == 180 {
+    :dead_astern
+  } else if (alteration > 0) == (bearing < 180) {
+    :toward
+  } else {
+    :away
+  }
+
+  Ruling { bearing_class, finding }
+}
+
+// A player is never cornered. Holding course is no fault, and nor is a turn to one side, which
+// they can choose from the radar alone.
+pub proof fn some_turn_is_always_allowed(
+  bearing: Degrees,
+  degrees: Alteration,
+  is_overtaking: Bool,
+) {
+  require 0 < degrees < 180
+
+  claim not judge(bearing, 0, is_overtaking).is_fault()
+  claim not judge(bearing, degrees, is_overtaking).is_fault()
+    or not judge(bearing, -degrees, false).is_fault()
+}
+
+// Rule 13(b): she's coming up with the other from more than 22.5 degrees abaft the other's beam.
+pub fn is_overtaking(own: Ship, other: Ship) -> Bool {
+  offset = own.position - other.position
+  is_closing = offset.dot(own.velocity() - other.velocity()) < 0
+  offset.angle_from(other.course).abs() > 112.5 and own.speed > other.speed and is_closing
+}

@@ -1,0 +1,44 @@
+import ./ship { Knots }
+import ./vector { Vector }
+
+test "a ruling names its clause and its bearing class" {
+  expect judge(0, -10, false).text()
+    == "FAULT under Rule 19(d)(i), target forward of the beam: turned to port"
+  expect judge(271, -10, true).text()
+    == "no fault under Rule 19(d)(i), target forward of the beam: turned to port while overtaking"
+  expect judge(89, 10, false).text()
+    == "no fault under Rule 19(d)(i), target forward of the beam: turned to starboard"
+  expect judge(90, 10, false).text()
+    == "FAULT under Rule 19(d)(ii), target abeam: turned toward her"
+  expect judge(270, 10, false).text()
+    == "no fault under Rule 19(d)(ii), target abeam: turned away from her"
+  expect judge(269, -1, false).text()
+    == "FAULT under Rule 19(d)(ii), target abaft the beam: turned toward her"
+  expect judge(91, 0, false).text()
+    == "no fault under Rule 19(d)(ii), target abaft the beam: held course"
+  expect judge(180, each(-10, 10), false).text()
+    == "no fault under Rule 19(d)(ii), target abaft the beam: turned with her dead astern"
+}
+
+test "overtaking doesn't excuse a turn toward a ship abeam" {
+  expect judge(270, -10, true).is_fault()
+}
+
+// The other ship is steering north at 8 knots, and sees ours two miles off at `bearing`.
+fn overtakes_from(bearing: Degrees, course: Degrees, speed: Knots) -> Bool {
+  other = Ship { position: Vector { east: 0, north: 0 }, course: 0, speed: 8, turn_rate: 30 }
+  is_overtaking(Ship { ..other, position: vector.toward(bearing) * 2, course, speed }, other)
+}
+
+test "a ship overtakes from more than 22.5 degrees abaft the beam" {
+  expect overtakes_from(each(113, 180, 247), 0, 16)
+  expect not overtakes_from(112, 330, 16)
+  expect not overtakes_from(248, 30, 16)
+  expect not overtakes_from(0, 180, 16)
+}
+
+test "a ship that isn't coming up isn't overtaking" {
+  expect not overtakes_from(180, 0, 8)
+  expect not overtakes_from(180, 90, 16)  // faster, but falling behind
+  expect not overtakes_from(115, 295, 7)  // closing, but too slow to catch her
+}
