@@ -1,0 +1,17 @@
+// Ships and encounters that several modules' tests use.
+import ./compass { Degrees }
+import ./radar { Resolution }
+import ./ship { Knots, Ship }
+import ./side { Both }
+import ./vector { Vector }
+
+pub const finest = Resolution { cables: 1, degrees: 1 }
+
+pub fn ship_at(east: F64, north: F64, course: Degrees, speed: Knots) -> Ship {
+  Ship { position: Vector { east, north }, course, speed, turn_rate: 30 }
+}
+
+// Alpha steers north and Bravo south, and together they close 1.2 miles in a turn.
+pub fn head_on(miles: F64) -> Both<Ship> {
+  Both { alpha: ship_at(0, 0, 0, 12), bravo: ship_at(0, miles, 180, 12) }
+}
