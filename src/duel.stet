@@ -1,0 +1,95 @@
+// A duel from its start to its end. The truth about the ships is sealed in here, and has two ways
+// out: a player's `view`, and the `replay` once it's over.
+import ./compass { Degrees }
+import ./radar { Contact, Resolution }
+import ./ship { Knots, Order, Ship }
+import ./side { Both, Side }
+import ./turn { Turn }
+
+sealed Hidden
+
+pub type TurnCount = Int where 1 <= it <= 100
+
+pub type Ending = all_turns_played | close_quarters | left(Side)
+
+pub type Duel {
+  pub readonly turn_count: TurnCount,
+  pub readonly resolution: Resolution,
+  pub readonly ending: Ending? = none,
+  start: Hidden<Both<Ship>>,
+  ships: Hidden<Both<Ship>>,
+  orders: Hidden<Both<Order?>>,  // for the turn in progress
+  turns: List<Hidden<Turn>> = [],
+}
+
+// All that a player may know before the end. The courses and speeds are those of their own ship.
+pub data View { turn: Int, course: Degrees, speed: Knots, full_speed: Knots, contact: Contact }
+
+// The whole truth.
+pub data Replay { start: Both<Ship>, turns: List<Turn>, ending: Ending }
+
+pub type Refusal = already_ordered | over_full_speed(Knots)
+
+// A ship's speed at the start is her full speed.
+pub fn Duel.new(ships: Both<Ship>, turn_count: TurnCount, resolution: Resolution) -> Duel {
+  Duel { turn_count, resolution, start: Hidden(ships), ships: Hidden(ships), orders: no_orders() }
+}
+
+fn no_orders() -> Hidden<Both<Order?>> { Hidden(Both<Order?> { alpha: none, bravo: none }) }
+
+pub fn Duel.view(self, side: Side) -> View {
+  own = (reveal @ships).of(side)
+  target = (reveal @ships).of(side.other()).position
+  View {
+    turn: @turns.size + 1,
+    course: own.course,
+    speed: own.speed,
+    full_speed: (reveal @start).of(side).speed,
+    contact: radar.observe(own, target, @resolution),
+  }
+}
+
+pub fn Duel.replay(self) -> Replay? {
+  claim (result is none) == (@ending is none)
+
+  ending = try @ending
+  Replay { start: reveal @start, turns: @turns.map(played => reveal played), ending }
+}
+
+pub fn Duel.has_ordered(self, side: Side) -> Bool { (reveal @orders).of(side) is not none }
+
+// Takes a player's order, and plays the turn once both have given one. Returns the course that
+// their ship reaches in this turn.
+pub fn Duel.give_order(edit self, side: Side, order: Order) -> Degrees fails Refusal {
+  require @ending is none
+
+  full_speed = (reveal @start).of(side).speed
+  if @has_ordered(side) { fail Refusal.already_ordered }
+  if order.speed > full_speed { fail Refusal.over_full_speed(full_speed) }
+
+  course = (reveal @ships).of(side).course_toward(order.course)
+  (reveal @orders).of(side) = order
+  if reveal @orders is Both { alpha: some(alpha), bravo: some(bravo) } {
+    @play_turn(Both { alpha, bravo })
+  }
+
+  course
+}
+
+pub fn Duel.leave(edit self, side: Side) {
+  require @ending is none
+
+  @ending = :left(side)
+}
+
+fn Duel.play_turn(edit self, orders: Both<Order>) {
+  played = turn.play(reveal @ships, orders, @resolution)
+  @ships = Hidden(played.ships_after())
+  @orders = no_orders()
+  @turns.push(Hidden(played))
+  if played.is_close_quarters() {
+    @ending = :close_quarters
+  } else if @turns.size == @turn_count {
+    @ending = :all_turns_played
+  }
+}

@@ -1,0 +1,66 @@
+import ./samples { finest, head_on }
+
+fn Duel.steer(edit self, alpha: Degrees, bravo: Degrees) {
+  _ = @give_order(:alpha, Order { course: alpha, speed: 12 })
+  _ = @give_order(:bravo, Order { course: bravo, speed: 12 })
+}
+
+test "nothing moves until both players have ordered" {
+  var duel = Duel(head_on(6), 12, finest)
+  first = View {
+    turn: 1,
+    course: 0,
+    speed: 12,
+    full_speed: 12,
+    contact: Contact { range: 60, bearing: 0 },
+  }
+
+  expect duel.view(:alpha) == first
+
+  expect duel.give_order(:bravo, Order { course: 180, speed: 12 }) == 180
+  expect duel.view(:alpha) == first
+
+  expect duel.give_order(:alpha, Order { course: 90, speed: 0 }) == 30
+  expect duel.view(:alpha) == View {
+    turn: 2,
+    course: 30,
+    speed: 0,
+    full_speed: 12,
+    contact: Contact { range: 54, bearing: 330 },
+  }
+}
+
+test "an order is final, and can't be for more than full speed" {
+  var duel = Duel(head_on(6), 12, finest)
+  expect duel.give_order(:alpha, Order { course: 0, speed: 13 }) fails :over_full_speed(12)
+  expect duel.give_order(:alpha, Order { course: 0, speed: 5 }) == 0
+  expect duel.give_order(:alpha, Order { course: 0, speed: 6 }) fails :already_ordered
+
+  _ = duel.give_order(:bravo, Order { course: 180, speed: 12 })
+  expect duel.view(:alpha).speed == 5
+  expect duel.give_order(:alpha, Order { course: 0, speed: 12 }) == 0
+}
+
+test "close quarters end the duel, even in its last turn" {
+  var duel = Duel(head_on(4), each(3, 12), finest)
+  for _ in 0..3 {
+    expect duel.replay() is none
+    duel.steer(0, 180)
+  }
+
+  expect duel.ending == some(:close_quarters)
+  expect duel.replay()?.turns.size == 3
+}
+
+test "two turns to starboard see both ships through to the last turn" {
+  var duel = Duel(head_on(6), 12, finest)
+  for _ in 0..12 { duel.steer(30, 210) }
+  expect duel.ending == some(:all_turns_played)
+}
+
+test "an order that was never carried out isn't in the replay" {
+  var duel = Duel(head_on(6), 12, finest)
+  _ = duel.give_order(:alpha, Order { course: 330, speed: 12 })
+  duel.leave(:bravo)
+  expect duel.replay() == Replay { start: head_on(6), turns: [], ending: :left(:bravo) }
+}
