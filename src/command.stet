@@ -1,20 +1,41 @@
 // The lines that a player can send.
+import ./compass
+import ./ship { Knots, Order }
 
-pub type Command = play(code: Text) | help | quit
+pub type Command = play(code: Text) | order(Order) | hold | help | quit
+pub type Mistake = not_a_command | bad_order
 
-// Returns none if the line isn't a command. Case and extra spaces don't matter.
-pub fn parse(line: [u8]) -> Command? {
-  text = (try line.utf8()).lower_ascii()
+// Case and extra spaces don't matter.
+pub fn parse(line: [u8]) -> Command fails Mistake {
+  text = (line.utf8() else fail Mistake.not_a_command).lower_ascii()
   match text.words().list() {
     ["play"] => :play("")
     ["play", code] => :play(code)
+    ["order", course, speed] => :order(parse_order(course, speed) else fail Mistake.bad_order)
+    ["order", ..] => fail Mistake.bad_order
+    ["hold"] => :hold
     ["help"] => :help
     ["quit"] => :quit
-    else => none
+    else => fail Mistake.not_a_command
   }
+}
+
+// North may be given as 000 or as 360.
+fn parse_order(course: Str, speed: Str) -> Order? {
+  degrees = try course.parse_digits(10)
+  if degrees > 360 { return none }
+  Order { course: compass.normalize(Int(degrees)), speed: try Knots.of(try speed.parse_digits(10)) }
 }
 
 expect parse("play") == :play("")
 expect parse("  PLAY  Desk7 ") == :play("desk7")
-expect parse("play two words") is none
-expect parse([0xff]) is none
+expect parse("order 045 12") == :order(Order { course: 45, speed: 12 })
+expect parse("order 360 0") == :order(Order { course: 0, speed: 0 })
+expect parse("play two words") fails :not_a_command
+expect parse([0xff]) fails :not_a_command
+
+test "an order needs a course and a speed that are whole and in range" {
+  rest =
+    each("", "90", "361 5", "-1 5", "90 -1", "90 100", "90 1.5", "9 9 9", "99999999999999999999 1")
+  expect parse("order {rest}") fails :bad_order
+}

@@ -1,14 +1,18 @@
 // A duel from its start to its end. The truth about the ships is sealed in here, and has two ways
 // out: a player's `view`, and the `replay` once it's over.
 import ./compass { Degrees }
+import ./lobby { SharedLobby }
 import ./radar { Contact, Resolution }
-import ./ship { Knots, Order, Ship }
+import ./ship { Knots, Order, Ship, TurnRate }
 import ./side { Both, Side }
 import ./turn { Turn }
 
-sealed Hidden
+// A duel is kept in the lobby's port, and can't be passed to any other.
+sealed Hidden from host to SharedLobby.stage
 
 pub type TurnCount = Int where 1 <= it <= 100
+
+pub data Settings { turn_count: TurnCount, turn_rate: TurnRate, resolution: Resolution }
 
 pub type Ending = all_turns_played | close_quarters | left(Side)
 

@@ -3,7 +3,9 @@ import cli
 import net
 import tasks
 import server/listener
+import ./duel { Settings }
 import ./lobby { SharedLobby }
+import ./radar { Resolution }
 import ./talk
 
 data Options is cli.Cli {
@@ -13,7 +15,13 @@ data Options is cli.Cli {
 // The exit code is 2 for a bad option, and 1 for any other failure.
 fn main() {
   Options { listen: address } = cli.read<Options>("fog-bridge-duel")
-  with SharedLobby = lobby.new() {
+  settings = Settings {
+    turn_count: 12,
+    turn_rate: 30,
+    resolution: Resolution { cables: 1, degrees: 1 },
+  }
+
+  with SharedLobby = lobby.new(settings) {
     has_listened = listener.serve(
       address.host,
       address.port,

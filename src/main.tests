@@ -17,7 +17,8 @@ fn receive(connection: Str) -> Text { send(connection, "") }
 test "a newcomer is welcomed, and a typing slip doesn't end the connection" with scenarios {
   with_server(() => {
     expect receive("ann") == messages.welcome
-    expect send("ann", "paly\n") == messages.not_a_command
+    expect send("ann", "paly\n") == messages.mistake(:not_a_command)
+    expect send("ann", "hold\n") == messages.not_started
     expect send("ann", "HELP\r\n") == messages.help
 
     reply = write_bytes("ann", "quit\n", 1s)
@@ -49,7 +50,53 @@ test "of five players who ask at once, four are paired" with scenarios {
   with_server(() => {
     replies = simulate(only: [], () => tasks.map_index(5, i => send("player-{i}", "play\n")))
     heard = List.filled_by(5, i => replies[i] + receive("player-{i}"))
-    expect heard.map(text => text.count("START")).sorted() == [0, 1, 1, 1, 1]
+    expect heard.map(text => text.count("RADAR")).sorted() == [0, 1, 1, 1, 1]
+  })
+}
+
+// Starts a duel, and returns the first messages of Ann, who cons Alpha, and of Bob.
+fn start_duel() -> (Text, Text) {
+  _ = send("ann", "play\n")
+  bob = send("bob", "play\n")
+  (receive("ann"), bob)
+}
+
+test "a turn is played once both players have ordered" with scenarios {
+  with_server(() => {
+    (ann, bob) = start_duel()
+    expect ann.starts_with("START You con Alpha") and ann.contains("TURN 1:")
+    expect bob.contains("START You con Bravo") and bob.contains("TURN 1:")
+
+    expect send("ann", "order 10 99\n").starts_with("ERROR Your full speed is")
+    expect send("ann", "order 10 3\n").starts_with("ORDERED course")
+    expect send("ann", "hold\n") == messages.refusal(:already_ordered)
+    expect receive("bob") == ""
+
+    expect send("bob", "hold\n").contains("TURN 2:")
+    expect receive("ann").contains(", speed 3\nRADAR range")
+  })
+}
+
+test "players who order at the same time play one turn" with scenarios {
+  with_server(() => {
+    _ = start_duel()
+    names = ["ann", "bob"]
+    replies = simulate(only: [], () => tasks.map(names, name => send(name, "hold\n")))
+    for i, name in names {
+      heard = replies[i] + receive(name)
+      expect heard.lines().map(line => line.cut(' ').0) == ["ORDERED", "TURN", "RADAR"]
+    }
+  })
+}
+
+test "a duel ends for both players when one quits or is cut off" with scenarios {
+  with_server(() => {
+    _ = start_duel()
+    if each(true, false) { expect send("ann", "quit\n").starts_with("OVER") } else { close("ann") }
+
+    reply = write_bytes("bob", "", 1s)
+    expect reply.bytes().starts_with("OVER Alpha has left the bridge.\n")
+    expect reply.is_closed()
   })
 }
 

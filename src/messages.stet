@@ -1,15 +1,61 @@
-// What the server says to a player. Each line begins with a word that says what kind it is.
+// What the server says to a player before the replay. Each line begins with a word for its kind.
+import ./command { Mistake }
+import ./compass { Degrees }
+import ./duel { Refusal, Settings, View }
+import ./radar
+import ./ship { Order }
+import ./side { Side }
+import ./turn
 
 pub const welcome = "WELCOME to Fog Bridge Duel. Type play to begin, or help.\n"
 
 pub const help = """
-  HELP play          duel with the next player who asks
-  HELP play CODE     duel with the player who gives the same word
-  HELP quit          leave
+  HELP play                 duel with the next player who asks
+  HELP play CODE            duel with the player who gives the same word
+  HELP order COURSE SPEED   set your true course and your knots, as in: order 045 12
+  HELP hold                 keep your course and speed for this turn
+  HELP quit                 leave, and give up any duel
+  HELP Bearings run clockwise from your bow: 090 is the starboard beam, 270 the port beam.
+  HELP Rule 19(d)(i): don't turn to port for a ship forward of the beam, unless overtaking her.
+  HELP Rule 19(d)(ii): don't turn toward a ship abeam or abaft the beam.
 
   """
 
 pub const waiting = "WAITING for another player.\n"
 pub const goodbye = "BYE\n"
-pub const not_a_command = "ERROR That isn't a command. Type help for the list.\n"
 pub const already_playing = "ERROR You have already asked to play.\n"
+pub const not_started = "ERROR You aren't in a duel yet.\n"
+
+pub table mistake(kind: Mistake) -> Str {
+  :not_a_command => "ERROR That isn't a command. Type help for the list.\n"
+  :bad_order     => "ERROR Give a course from 000 to 360 and a speed in whole knots, as in: order 045 12\n"
+}
+
+pub fn refusal(reason: Refusal) -> Text {
+  match reason {
+    :already_ordered => "ERROR You have already given this turn's order.\n"
+    :over_full_speed(knots) => "ERROR Your full speed is {knots} knots.\n"
+  }
+}
+
+pub fn start(side: Side, view: View, settings: Settings) -> Text {
+  """
+    START You con {side.title}, in fog, for {settings.turn_count.with_noun("turn", "turns")} of {ship.minutes_per_turn} minutes. Keep {turn.close_quarters} nm clear.
+    START She makes up to {view.full_speed} knots, and turns up to {degrees(settings.turn_rate)} in a turn.
+    START Her radar reads to {radar.miles(settings.resolution.cables)} nm and {degrees(settings.resolution.degrees)}.
+    START Each turn, type order COURSE SPEED, or hold.
+
+    """
+}
+
+pub fn report(view: View) -> Text {
+  own = "course {compass.text(view.course)}, speed {view.speed}"
+  "TURN {view.turn}: your {own}\nRADAR {view.contact.text()}\n"
+}
+
+pub fn ordered(order: Order, reached: Degrees) -> Text {
+  note = if reached == order.course { "" } else { " (she can't turn further in one turn)" }
+  "ORDERED course {compass.text(reached)}, speed {order.speed}{note}\n"
+}
+
+fn degrees(count: Int) -> Text { count.with_noun("degree", "degrees") }

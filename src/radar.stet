@@ -33,6 +33,8 @@ fn round_to(value: F64, step: Int) -> Int {
   steps * step
 }
 
+pub fn miles(cables: Cables) -> Text { "{cables / 10}.{cables % 10}" }
+
 pub fn Contact.text(self) -> Text {
-  "range {@range / 10}.{@range % 10} nm, bearing {compass.text(@bearing)} relative"
+  "range {miles(@range)} nm, bearing {compass.text(@bearing)} relative"
 }

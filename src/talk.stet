@@ -3,9 +3,10 @@ import net
 import shared_state
 import tasks
 import server/listener
-import ./command
+import ./command { Command }
 import ./lobby { PlayerId, SharedLobby }
 import ./messages
+import ./ship { Order }
 
 const max_line_size = 256
 
@@ -21,25 +22,30 @@ pub const options: listener.Options = listener.Options {
 unique type Member { id: PlayerId } cleanup leave(id)
 
 fn leave(id: PlayerId) {
-  shared_state.change(SharedLobby, (state, _) => state.leave(id))
+  shared_state.change(SharedLobby, (state, tx) => state.leave(edit tx, id))
 }
 
 pub fn handle_connection(edit connection: listener.Connection) {
   connection.send(messages.welcome)
   loop {
     connection.mark_idle()
-    match command.parse(connection.read_line(max_line_size)) {
-      some(:play(code)) => return play(edit connection, code)
-      some(:help) => connection.send(messages.help)
-      some(:quit) => return connection.send(messages.goodbye)
-      none => connection.send(messages.not_a_command)
+    line = connection.read_line(max_line_size)
+    match parse_or_explain(edit connection, line) else continue {
+      :play(code) => return play(edit connection, code)
+      :order(_) | :hold => connection.send(messages.not_started)
+      :help => connection.send(messages.help)
+      :quit => return connection.send(messages.goodbye)
     }
   }
 }
 
 // Serves a player from their `play` until their last message.
 fn play(edit connection: listener.Connection, code: Str) {
-  member = Member { id: shared_state.change(SharedLobby, (state, tx) => state.join(edit tx, code)) }
+  seed = Random.below(Int.max_value())
+  member = Member {
+    id: shared_state.change(SharedLobby, (state, tx) => state.join(edit tx, code, seed)),
+  }
+
   connection.idle_timeout = forever  // A player is silent while they wait for the other.
   loop {
     outbox = shared_state.change(SharedLobby, (state, _) => state.take_outbox(member.id))
@@ -53,12 +59,25 @@ fn play(edit connection: listener.Connection, code: Str) {
       () => shared_state.read(SharedLobby, state => state.has_output(member.id)),
     ) else continue
 
-    match command.parse(line) {
-      some(:play(_)) => connection.send(messages.already_playing)
-      some(:help) => connection.send(messages.help)
-      some(:quit) => return connection.send(messages.goodbye)
-      none => connection.send(messages.not_a_command)
+    match parse_or_explain(edit connection, line) else continue {
+      :play(_) => connection.send(messages.already_playing)
+      :order(order) => give_order(member.id, order)
+      :hold => give_order(member.id, none)
+      :help => connection.send(messages.help)
+      :quit => shared_state.change(SharedLobby, (state, tx) => state.quit(edit tx, member.id))
     }
+  }
+}
+
+fn give_order(id: PlayerId, order: Order?) {
+  shared_state.change(SharedLobby, (state, tx) => state.give_order(edit tx, id, order))
+}
+
+// People type these lines, so a mistake is explained, and doesn't end the connection.
+fn parse_or_explain(edit connection: listener.Connection, line: [u8]) -> Command? {
+  command.parse(line) catch mistake {
+    connection.send(messages.mistake(mistake))
+    return none
   }
 }
 
