@@ -100,6 +100,25 @@ test "a duel ends for both players when one quits or is cut off" with scenarios 
   })
 }
 
+test "players who never act come to close quarters, and get the same replay" with scenarios {
+  with_server(() => {
+    var (ann, bob) = start_duel()
+    var turns = 0
+    while not ann.contains("OVER") {
+      ann.add(send("ann", "hold\n"))
+      bob.add(send("bob", "hold\n"))
+      ann.add(receive("ann"))
+      turns += 1
+    }
+
+    replay = ann.cut_text("OVER").1 else panic("the loop ended without it")
+    expect bob.cut_text("OVER").1 == replay
+    expect replay.starts_with(" Close quarters!\n") and replay.ends_with("BYE\n")
+    expect replay.count("RULING") == 2 * turns
+    expect replay.count("TRACK") == 2 * (turns + 1)
+  })
+}
+
 test "a shutdown doesn't wait for a player who is waiting" with scenarios {
   with_server(() => {
     _ = send("ann", "play\n")

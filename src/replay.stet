@@ -1,7 +1,25 @@
-// What both players are sent once a duel is over.
+// What both players are sent once a duel is over: both tracks, with every ruling.
+import ./compass
 import ./duel { Ending, Replay }
+import ./ship { Ship }
+import ./side { Both, Side }
+import ./turn { Move }
+import ./vector { Vector }
 
-pub fn text(replay: Replay) -> Text { "OVER {ending_text(replay.ending)}\n" }
+pub fn text(replay: Replay) -> Text {
+  origin = replay.start.alpha.position
+  var out = "OVER {ending_text(replay.ending)}\n"
+  out.add("REPLAY Positions are in nautical miles from where Alpha began.\n")
+  out.add(track_lines(0, replay.start, origin))
+  for index, played in replay.turns {
+    number = index + 1
+    for side in Side.all { out.add(ruling_lines(number, side, played.moves.of(side))) }
+    out.add(track_lines(number, played.ships_after(), origin))
+    out.add("CLOSEST {number} {distance_text(played.closest)} nm\n")
+  }
+
+  out
+}
 
 fn ending_text(ending: Ending) -> Text {
   match ending {
@@ -10,3 +28,35 @@ fn ending_text(ending: Ending) -> Text {
     :left(side) => "{side.title} has left the bridge."
   }
 }
+
+fn ruling_lines(number: Int, side: Side, move: Move) -> Text {
+  order = "{compass.text(move.order.course)} at {move.order.speed}"
+  """
+    ORDER {number} {side.title} {order}, on {move.seen.text()}
+    RULING {number} {side.title} {move.ruling.text()}
+
+    """
+}
+
+fn track_lines(number: Int, ships: Both<Ship>, origin: Vector) -> Text {
+  var out = ""
+  for side in Side.all {
+    Ship { position, course, speed, .. } = ships.of(side)
+    place = position_text(position - origin)
+    out.add("TRACK {number} {side.title} {place}, course {compass.text(course)}, speed {speed}\n")
+  }
+
+  out
+}
+
+fn position_text(position: Vector) -> Text {
+  "{coordinate_text(position.north, 'N', 'S')} {coordinate_text(position.east, 'E', 'W')}"
+}
+
+// What rounds to zero counts as positive, whichever side of it the arithmetic fell.
+fn coordinate_text(miles: F64, positive: Char, negative: Char) -> Text {
+  "{miles.abs().to_fixed(2)} {if miles <= -0.005 { negative } else { positive }}"
+}
+
+// Rounds down, so that close quarters never read as 1.00.
+fn distance_text(miles: F64) -> Text { ((miles * 100).floor() / 100).to_fixed(2) }

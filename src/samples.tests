@@ -1,7 +1,8 @@
 // Ships and encounters that several modules' tests use.
 import ./compass { Degrees }
+import ./duel { Duel, Replay }
 import ./radar { Resolution }
-import ./ship { Knots, Ship }
+import ./ship { Knots, Order, Ship }
 import ./side { Both }
 import ./vector { Vector }
 
@@ -14,4 +15,14 @@ pub fn ship_at(east: F64, north: F64, course: Degrees, speed: Knots) -> Ship {
 // Alpha steers north and Bravo south, and together they close 1.2 miles in a turn.
 pub fn head_on(miles: F64) -> Both<Ship> {
   Both { alpha: ship_at(0, 0, 0, 12), bravo: ship_at(0, miles, 180, 12) }
+}
+
+// Plays a duel of 12 turns to its end, with the same two orders in every turn.
+pub fn played_out(ships: Both<Ship>, alpha: Order, bravo: Order) -> Replay {
+  var duel = Duel(ships, 12, finest)
+  loop {
+    if duel.replay() is some(replay) { return replay }
+    _ = duel.give_order(:alpha, alpha)
+    _ = duel.give_order(:bravo, bravo)
+  }
 }

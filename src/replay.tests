@@ -1,0 +1,32 @@
+import ./samples { head_on, played_out }
+import ./ship { Order }
+
+test "the replay has both tracks and every ruling" {
+  replay =
+    played_out(head_on(2.5), Order { course: 30, speed: 12 }, Order { course: 90, speed: 10 })
+  expect text(replay) == """
+    OVER Close quarters!
+    REPLAY Positions are in nautical miles from where Alpha began.
+    TRACK 0 Alpha 0.00 N 0.00 E, course 000, speed 12
+    TRACK 0 Bravo 2.50 N 0.00 E, course 180, speed 12
+    ORDER 1 Alpha 030 at 12, on range 2.5 nm, bearing 000 relative
+    RULING 1 Alpha no fault under Rule 19(d)(i), target forward of the beam: turned to starboard
+    ORDER 1 Bravo 090 at 10, on range 2.5 nm, bearing 000 relative
+    RULING 1 Bravo FAULT under Rule 19(d)(i), target forward of the beam: turned to port
+    TRACK 1 Alpha 0.52 N 0.30 E, course 030, speed 12
+    TRACK 1 Bravo 2.07 N 0.25 E, course 150, speed 10
+    CLOSEST 1 1.54 nm
+    ORDER 2 Alpha 030 at 12, on range 1.5 nm, bearing 328 relative
+    RULING 2 Alpha no fault under Rule 19(d)(i), target forward of the beam: held course
+    ORDER 2 Bravo 090 at 10, on range 1.5 nm, bearing 028 relative
+    RULING 2 Bravo FAULT under Rule 19(d)(i), target forward of the beam: turned to port
+    TRACK 2 Alpha 1.04 N 0.60 E, course 030, speed 12
+    TRACK 2 Bravo 1.82 N 0.68 E, course 120, speed 10
+    CLOSEST 2 0.78 nm
+
+    """
+}
+
+expect position_text(Vector { east: -1.236, north: -0.001 }) == "0.00 N 1.24 W"
+expect position_text(Vector { east: 0, north: -3 }) == "3.00 S 0.00 E"
+expect distance_text(0.9999) == "0.99"
