@@ -1,10 +1,12 @@
 // What both players are sent once a duel is over: both tracks, with every ruling.
 import ./compass
 import ./duel { Ending, Replay }
+import ./radar
 import ./ship { Ship }
-import ./side { Both, Side }
+import ./side { Both, Side, both }
 import ./turn { Move }
 import ./vector { Vector }
+import ./verdict { Score, Verdict }
 
 pub fn text(replay: Replay) -> Text {
   origin = replay.start.alpha.position
@@ -18,6 +20,12 @@ pub fn text(replay: Replay) -> Text {
     out.add("CLOSEST {number} {distance_text(played.closest)} nm\n")
   }
 
+  scores = both(side => verdict.score(replay, side))
+  for side in Side.all {
+    out.add("SCORE {side.title} {score_text(scores.of(side))}\n")
+  }
+
+  out.add("RESULT {verdict_text(verdict.decide(replay.ending, scores))}\n")
   out
 }
 
@@ -26,6 +34,23 @@ fn ending_text(ending: Ending) -> Text {
     :all_turns_played => "The fog lifts."
     :close_quarters => "Close quarters!"
     :left(side) => "{side.title} has left the bridge."
+  }
+}
+
+fn score_text(score: Score) -> Text {
+  faults = score.faults.with_noun("fault", "faults")
+  part = if score.did_her_part { "did" } else { "didn't do" }
+  "{faults}, {part} enough by herself to keep clear, lost {radar.miles(score.cables_lost)} nm"
+}
+
+fn verdict_text(verdict: Verdict) -> Text {
+  match verdict {
+    :won(side, :forfeit) => "{side.title} wins by forfeit."
+    :won(side, :fewer_faults) => "{side.title} wins, with fewer faults."
+    :won(side, :did_her_part) => "{side.title} wins, since only she did enough to keep clear."
+    :won(side, :less_ground_lost) => "{side.title} wins, with less ground lost."
+    :drawn => "A draw."
+    :both_lost => "Nobody wins."
   }
 }
 

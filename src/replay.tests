@@ -23,6 +23,9 @@ test "the replay has both tracks and every ruling" {
     TRACK 2 Alpha 1.04 N 0.60 E, course 030, speed 12
     TRACK 2 Bravo 1.82 N 0.68 E, course 120, speed 10
     CLOSEST 2 0.78 nm
+    SCORE Alpha 0 faults, didn't do enough by herself to keep clear, lost 0.2 nm
+    SCORE Bravo 2 faults, didn't do enough by herself to keep clear, lost 0.5 nm
+    RESULT Alpha wins, with fewer faults.
 
     """
 }

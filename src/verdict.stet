@@ -1,0 +1,72 @@
+// Who won a duel, and why.
+import ./duel { Ending, Replay }
+import ./radar { Cables }
+import ./side { Both, Side }
+import ./turn
+import ./vector
+
+pub data Score {
+  faults: Int,
+  did_her_part: Bool,   // Her own orders would have kept clear, had the other ship done nothing.
+  cables_lost: Cables,  // how far she fell behind her passage along her first course
+}
+
+pub type Reason = forfeit | fewer_faults | did_her_part | less_ground_lost
+pub type Verdict = won(Side, Reason) | drawn | both_lost
+
+pub fn score(replay: Replay, side: Side) -> Score {
+  Score {
+    faults: replay.turns.count(played => played.moves.of(side).ruling.is_fault()),
+    did_her_part: would_have_cleared_alone(replay, side),
+    cables_lost: cables_lost(replay, side),
+  }
+}
+
+fn would_have_cleared_alone(replay: Replay, side: Side) -> Bool {
+  other = replay.start.of(side.other())
+  for index, played in replay.turns {
+    move = played.moves.of(side)
+    closest = vector.closest_approach(
+      other.position_after(index) - move.before.position,
+      other.position_after(index + 1) - move.after.position,
+    )
+    if closest < turn.close_quarters { return false }
+  }
+
+  true
+}
+
+// No order is for more than her first speed, so she can't get ahead.
+fn cables_lost(replay: Replay, side: Side) -> Cables {
+  last = replay.turns.last() else return 0
+  first = replay.start.of(side)
+  behind = first.position_after(replay.turns.size) - last.moves.of(side).after.position
+  (behind.dot(vector.toward(first.course)) * 10).round().to_int() else panic("a track isn't finite")
+}
+
+pub fn decide(ending: Ending, scores: Both<Score>) -> Verdict {
+  // Nobody wins with more faults than a player who stayed to the end, or wins by leaving.
+  claim if result is :won(winner, _) {
+    ending != :left(winner)
+      and (ending == :left(winner.other())
+        or scores.of(winner).faults <= scores.of(winner.other()).faults)
+  }
+
+  Both { alpha, bravo } = scores
+  if ending is :left(side) { return :won(side.other(), :forfeit) }
+  if alpha.faults != bravo.faults {
+    return :won(alpha_if(alpha.faults < bravo.faults), :fewer_faults)
+  }
+
+  if ending is :close_quarters { return :both_lost }
+  if alpha.did_her_part != bravo.did_her_part {
+    return :won(alpha_if(alpha.did_her_part), :did_her_part)
+  }
+
+  if alpha.cables_lost == bravo.cables_lost { return :drawn }
+  :won(alpha_if(alpha.cables_lost < bravo.cables_lost), :less_ground_lost)
+}
+
+fn alpha_if(is_alpha: Bool) -> Side {
+  if is_alpha { :alpha } else { :bravo }
+}

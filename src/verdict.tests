@@ -1,0 +1,35 @@
+import ./compass { Degrees }
+import ./samples { head_on, played_out }
+import ./ship { Order }
+import ./side { both }
+
+// Two ships meet head on from six miles, and each steers one course throughout.
+fn steering(alpha: Degrees, bravo: Degrees) -> Replay {
+  played_out(head_on(6), Order { course: alpha, speed: 12 }, Order { course: bravo, speed: 12 })
+}
+
+fn verdict_of(replay: Replay) -> Verdict {
+  decide(replay.ending, both(side => score(replay, side)))
+}
+
+test "a score counts faults, avoiding action and the ground lost" {
+  replay = steering(300, 180)
+  expect score(replay, :alpha) == Score { faults: 2, did_her_part: true, cables_lost: 34 }
+  expect score(replay, :bravo) == Score { faults: 0, did_her_part: false, cables_lost: 0 }
+}
+
+test "faults count first, and then acting, and then the ground lost" {
+  expect verdict_of(steering(300, 180)) == :won(:bravo, :fewer_faults)
+  expect verdict_of(steering(30, 150)) == :won(:alpha, :fewer_faults)
+  expect verdict_of(steering(60, 180)) == :won(:alpha, :did_her_part)
+  expect verdict_of(steering(60, 210)) == :won(:bravo, :less_ground_lost)
+  expect verdict_of(steering(30, 210)) == :drawn
+}
+
+test "close quarters with equal faults are lost by both" {
+  expect verdict_of(steering(0, 180)) == :both_lost
+}
+
+test "a player who leaves loses, whatever the scores" (side: Side, scores: Both<Score>) {
+  expect decide(:left(side), scores) == :won(side.other(), :forfeit)
+}
