@@ -1,4 +1,5 @@
 // What both players are sent once a duel is over: both tracks, with every ruling.
+import ./chart
 import ./compass
 import ./duel { Ending, Replay }
 import ./radar
@@ -20,6 +21,8 @@ pub fn text(replay: Replay) -> Text {
     out.add("CLOSEST {number} {distance_text(played.closest)} nm\n")
   }
 
+  for line in chart.draw(both(side => track(replay, side))) { out.add("CHART {line}\n") }
+
   scores = both(side => verdict.score(replay, side))
   for side in Side.all {
     out.add("SCORE {side.title} {score_text(scores.of(side))}\n")
@@ -27,6 +30,11 @@ pub fn text(replay: Replay) -> Text {
 
   out.add("RESULT {verdict_text(verdict.decide(replay.ending, scores))}\n")
   out
+}
+
+fn track(replay: Replay, side: Side) -> List<Vector> {
+  [replay.start.of(side).position]
+    + replay.turns.map(played => played.moves.of(side).after.position)
 }
 
 fn ending_text(ending: Ending) -> Text {

@@ -23,6 +23,21 @@ test "the replay has both tracks and every ruling" {
     TRACK 2 Alpha 1.04 N 0.60 E, course 030, speed 12
     TRACK 2 Bravo 1.82 N 0.68 E, course 120, speed 10
     CLOSEST 2 0.78 nm
+    CHART +--------+
+    CHART | B.     |
+    CHART |  ..    |
+    CHART |   b... |
+    CHART |      b |
+    CHART |        |
+    CHART |        |
+    CHART |     .a |
+    CHART |    ..  |
+    CHART |   a.   |
+    CHART |  ..    |
+    CHART | A.     |
+    CHART +--------+
+    CHART A and B are the starts, a and b each turn's end, and * is both.
+    CHART North is up. A row is 0.25 nm, and a column half that.
     SCORE Alpha 0 faults, didn't do enough by herself to keep clear, lost 0.2 nm
     SCORE Bravo 2 faults, didn't do enough by herself to keep clear, lost 0.5 nm
     RESULT Alpha wins, with fewer faults.
