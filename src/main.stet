@@ -3,25 +3,33 @@ import cli
 import net
 import tasks
 import server/listener
-import ./duel { Settings }
+import ./duel { Settings, TurnCount }
 import ./lobby { SharedLobby }
-import ./radar { Resolution }
+import ./radar { BearingStep, RangeStep, Resolution }
+import ./ship { TurnRate }
 import ./talk
 
 data Options is cli.Cli {
-  listen: net.Address,  // where players connect
+  listen: net.Address,            // where players connect
+  turns: TurnCount = 12,          // how many three-minute turns a duel lasts
+  turn_rate: TurnRate = 30,       // the most degrees that a ship can turn in one of them
+  range_step: RangeStep = 1,      // the radar's resolution in range, in tenths of a mile
+  bearing_step: BearingStep = 1,  // its resolution in bearing, in degrees that divide 90
+}
+
+fn Options.settings(self) -> Settings {
+  Settings {
+    turn_count: @turns,
+    turn_rate: @turn_rate,
+    resolution: Resolution { cables: @range_step, degrees: @bearing_step },
+  }
 }
 
 // The exit code is 2 for a bad option, and 1 for any other failure.
 fn main() {
-  Options { listen: address } = cli.read<Options>("fog-bridge-duel")
-  settings = Settings {
-    turn_count: 12,
-    turn_rate: 30,
-    resolution: Resolution { cables: 1, degrees: 1 },
-  }
-
-  with SharedLobby = lobby.new(settings) {
+  options = cli.read<Options>("fog-bridge-duel")
+  address = options.listen
+  with SharedLobby = lobby.new(options.settings()) {
     has_listened = listener.serve(
       address.host,
       address.port,

@@ -3,8 +3,11 @@ import tasks
 import server/scenarios { checkpoint, close, send_sigterm, write_bytes }
 import ./messages
 
-fn with_server(scenario: fn()) {
-  scenarios.run(main, settings: ["--listen", "127.0.0.1:8090"], scenario)
+fn with_server(scenario: fn()) { with_flags("", scenario) }
+
+fn with_flags(flags: Str, scenario: fn()) {
+  line = "--listen 127.0.0.1:8090 {flags}"
+  scenarios.run(main, settings: line.words().list(), scenario)
 }
 
 // Sends text on the named connection, which stays open, and returns what arrives within a second.
@@ -116,6 +119,18 @@ test "players who never act come to close quarters, and get the same replay" wit
     expect replay.starts_with(" Close quarters!\n") and replay.ends_with("BYE\n")
     expect replay.count("RULING") == 2 * turns
     expect replay.count("TRACK") == 2 * (turns + 1)
+  })
+}
+
+test "the flags set the length of a duel, the turn rate and the resolution" with scenarios {
+  with_flags("--turns 1 --turn-rate 5 --range-step 10 --bearing-step 90", () => {
+    (ann, _) = start_duel()
+    expect ann.contains("for 1 turn of") and ann.contains("turns up to 5 degrees")
+    expect ann.contains("reads to 1.0 nm and 90 degrees")
+    expect ["000", "090", "180", "270"].any(bearing => ann.contains(".0 nm, bearing {bearing}"))
+
+    _ = send("ann", "hold\n")
+    expect send("bob", "hold\n").contains("OVER The fog lifts.")
   })
 }
 

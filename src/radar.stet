@@ -8,7 +8,7 @@ pub type Cables = Int where 0 <= it
 pub type RangeStep = Int where 1 <= it <= 10
 
 // The beam has to fall on a step, or no ship could be reported abeam.
-pub type BearingStep = Int where 1 <= it <= 90 and 90 % it == 0
+pub type BearingStep = Int where 1 <= it <= 90 and 90 % it == 0, "has to divide 90"
 
 pub data Resolution { cables: RangeStep, degrees: BearingStep }
 
