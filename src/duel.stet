@@ -12,9 +12,19 @@ sealed Hidden from host to SharedLobby.stage
 
 pub type TurnCount = Int where 1 <= it <= 100
 
-pub data Settings { turn_count: TurnCount, turn_rate: TurnRate, resolution: Resolution }
+pub data Settings {
+  turn_count: TurnCount,
+  turn_rate: TurnRate,
+  resolution: Resolution,
+  order_time: Duration,
+}
 
-pub type Ending = all_turns_played | close_quarters | left(Side)
+pub type Ending =
+  | all_turns_played
+  | close_quarters
+  | left(Side)
+  | out_of_time(Side)
+  | both_out_of_time
 
 pub type Duel {
   pub readonly turn_count: TurnCount,
@@ -84,6 +94,19 @@ pub fn Duel.leave(edit self, side: Side) {
   require @ending is none
 
   @ending = :left(side)
+}
+
+// Ends the duel against whoever still owes an order.
+pub fn Duel.call_time(edit self) {
+  require @ending is none
+
+  @ending = if @has_ordered(:alpha) {
+    :out_of_time(:bravo)
+  } else if @has_ordered(:bravo) {
+    :out_of_time(:alpha)
+  } else {
+    :both_out_of_time
+  }
 }
 
 fn Duel.play_turn(edit self, orders: Both<Order>) {

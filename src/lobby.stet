@@ -18,7 +18,9 @@ pub data Outbox { text: Text = "", is_last: Bool = false }
 
 type Status = waiting(code: Text) | playing(GameId, Side) | finished
 data Player { status: Status, outbox: Outbox = Outbox {} }
-data Game { players: Both<PlayerId>, duel: Duel }
+
+// `turn_began` is when the players were sent their latest radar reports.
+data Game { players: Both<PlayerId>, duel: Duel, turn_began: MonotonicTime }
 
 pub shared port SharedLobby = SharedState<Lobby>
 
@@ -38,6 +40,17 @@ fn Lobby.visit_tables(edit self, edit visitor: Visitor) {
 
 pub fn new(settings: Settings) -> SharedState<Lobby> {
   shared_state.new(Lobby { settings, games: Table() }, Lobby.visit_tables)
+}
+
+// Runs for as long as the server does.
+pub fn keep_time() {
+  while tasks.sleep(1s) is :woke {
+    tasks.isolated(
+      () => shared_state.change(SharedLobby, (state, tx) => state.end_overdue_games(edit tx))
+    ) catch why {
+      Log.line("couldn't end the overdue duels: {why}")
+    }
+  }
 }
 
 const output_added = tasks.Notify.new()
@@ -105,7 +118,19 @@ pub fn Lobby.give_order(edit self, edit tx: Tx, id: PlayerId, given: Order?) {
 
   was_played = not duel.has_ordered(side)
   @tell(edit tx, id, messages.ordered(order, reached))
-  if was_played { @announce(edit tx, game_id) }
+  if was_played {
+    @games.at_to_edit(game_id).turn_began = Clock.monotonic()
+    @announce(edit tx, game_id)
+  }
+}
+
+// Ends each duel in which an order is overdue, so that nobody waits forever for a silent player.
+pub fn Lobby.end_overdue_games(edit self, edit tx: Tx) {
+  now = Clock.monotonic()
+  for game_id in @games.keys_where((_, game) => now - game.turn_began >= @settings.order_time) {
+    @games.at_to_edit(game_id).duel.call_time()
+    @announce(edit tx, game_id)
+  }
 }
 
 fn Lobby.start_game(edit self, edit tx: Tx, players: Both<PlayerId>, seed: Int) {
@@ -118,13 +143,13 @@ fn Lobby.start_game(edit self, edit tx: Tx, players: Both<PlayerId>, seed: Int) 
     @tell(edit tx, players.of(side), messages.start(side, duel.view(side), @settings))
   }
 
-  @games.put(game_id, Game { players, duel })
+  @games.put(game_id, Game { players, duel, turn_began: Clock.monotonic() })
   @announce(edit tx, game_id)
 }
 
 // Sends each player their next radar report, or if the duel is over, the replay.
 fn Lobby.announce(edit self, edit tx: Tx, game_id: GameId) {
-  Game { players, duel } = @games.at(game_id)
+  Game { players, duel, .. } = @games.at(game_id)
   if duel.replay() is some(whole) {
     text = replay.text(whole)
     for side in Side.all { @dismiss(edit tx, players.of(side), text) }

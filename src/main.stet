@@ -9,12 +9,15 @@ import ./radar { BearingStep, RangeStep, Resolution }
 import ./ship { TurnRate }
 import ./talk
 
+type OrderTime = Duration where it >= 1s, "has to be at least 1s"
+
 data Options is cli.Cli {
   listen: net.Address,            // where players connect
   turns: TurnCount = 12,          // how many three-minute turns a duel lasts
   turn_rate: TurnRate = 30,       // the most degrees that a ship can turn in one of them
   range_step: RangeStep = 1,      // the radar's resolution in range, in tenths of a mile
   bearing_step: BearingStep = 1,  // its resolution in bearing, in degrees that divide 90
+  order_time: OrderTime = 5m,     // how long a player has to give each order
 }
 
 fn Options.settings(self) -> Settings {
@@ -22,6 +25,7 @@ fn Options.settings(self) -> Settings {
     turn_count: @turns,
     turn_rate: @turn_rate,
     resolution: Resolution { cables: @range_step, degrees: @bearing_step },
+    order_time: @order_time,
   }
 }
 
@@ -37,6 +41,7 @@ fn main() {
       port => Console.line("listening on {address.line_with_port(port)}"),
       connection => talk.handle_connection(edit connection),
       talk.send_goodbye,
+      background: lobby.keep_time,
     )
     if not has_listened { tasks.quit(1) }
   }

@@ -1,6 +1,6 @@
 // These tests run the real main on a simulated network and clock.
 import tasks
-import server/scenarios { checkpoint, close, send_sigterm, write_bytes }
+import server/scenarios { checkpoint, close, send_sigterm, wait, write_bytes }
 import ./messages
 
 fn with_server(scenario: fn()) { with_flags("", scenario) }
@@ -131,6 +131,51 @@ test "the flags set the length of a duel, the turn rate and the resolution" with
 
     _ = send("ann", "hold\n")
     expect send("bob", "hold\n").contains("OVER The fog lifts.")
+  })
+}
+
+test "a player who gives no order in time forfeits, even if they keep typing" with scenarios {
+  with_flags("--order-time 30s", () => {
+    _ = start_duel()
+    wait(20s)
+    _ = send("ann", "hold\n")
+    expect send("bob", "hold\n").contains("TURN 2:")
+
+    // Each turn has its own 30 seconds.
+    _ = send("bob", "hold\n")
+    wait(25s)
+    expect not send("ann", "help\n").contains("OVER")
+    wait(6s)
+    heard = receive("bob")
+    expect heard.starts_with("OVER Alpha gave no order in time.\n")
+    expect heard.ends_with("RESULT Bravo wins by forfeit.\nBYE\n")
+    expect receive("ann") == heard
+  })
+}
+
+test "nobody wins if neither player gives an order in time" with scenarios {
+  with_flags("--order-time 30s", () => {
+    _ = start_duel()
+    wait(31s)
+    expect receive("ann").ends_with("RESULT Nobody wins.\nBYE\n")
+  })
+}
+
+test "a player may wait for an opponent for longer than a newcomer may be silent" with scenarios {
+  with_server(() => {
+    _ = receive("cat")
+    _ = send("ann", "play\n")
+    wait(11m)
+    expect receive("cat") == "BYE You were silent for too long.\n"
+    expect send("bob", "play\n").contains("RADAR")
+  })
+}
+
+test "a shutdown during a duel isn't a forfeit" with scenarios {
+  with_server(() => {
+    _ = start_duel()
+    simulate(only: [], () => send_sigterm())
+    for name in ["ann", "bob"] { expect receive(name) == "BYE The server is shutting down.\n" }
   })
 }
 

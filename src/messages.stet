@@ -43,7 +43,7 @@ pub fn start(side: Side, view: View, settings: Settings) -> Text {
     START You con {side.title}, in fog, for {settings.turn_count.with_noun("turn", "turns")} of {ship.minutes_per_turn} minutes. Keep {turn.close_quarters} nm clear.
     START She makes up to {view.full_speed} knots, and turns up to {degrees(settings.turn_rate)} in a turn.
     START Her radar reads to {radar.miles(settings.resolution.cables)} nm and {degrees(settings.resolution.degrees)}.
-    START Each turn, type order COURSE SPEED, or hold.
+    START Each turn, type order COURSE SPEED, or hold. You have {settings.order_time} for each order.
 
     """
 }

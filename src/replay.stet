@@ -42,6 +42,8 @@ fn ending_text(ending: Ending) -> Text {
     :all_turns_played => "The fog lifts."
     :close_quarters => "Close quarters!"
     :left(side) => "{side.title} has left the bridge."
+    :out_of_time(side) => "{side.title} gave no order in time."
+    :both_out_of_time => "Neither ship gave an order in time."
   }
 }
 

@@ -46,7 +46,7 @@ fn play(edit connection: listener.Connection, code: Str) {
     id: shared_state.change(SharedLobby, (state, tx) => state.join(edit tx, code, seed)),
   }
 
-  connection.idle_timeout = forever  // A player is silent while they wait for the other.
+  connection.idle_timeout = forever  // A player may be waiting, and a duel has its own clock.
   loop {
     outbox = shared_state.change(SharedLobby, (state, _) => state.take_outbox(member.id))
     connection.send(outbox.text)

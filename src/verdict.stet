@@ -45,15 +45,16 @@ fn cables_lost(replay: Replay, side: Side) -> Cables {
 }
 
 pub fn decide(ending: Ending, scores: Both<Score>) -> Verdict {
-  // Nobody wins with more faults than a player who stayed to the end, or wins by leaving.
+  // Nobody wins by leaving or stalling, or with more faults than a player who stayed to the end.
   claim if result is :won(winner, _) {
-    ending != :left(winner)
-      and (ending == :left(winner.other())
+    not gave_up(ending, winner)
+      and (gave_up(ending, winner.other())
         or scores.of(winner).faults <= scores.of(winner.other()).faults)
   }
 
   Both { alpha, bravo } = scores
-  if ending is :left(side) { return :won(side.other(), :forfeit) }
+  if ending is :left(side) | :out_of_time(side) { return :won(side.other(), :forfeit) }
+  if ending is :both_out_of_time { return :both_lost }
   if alpha.faults != bravo.faults {
     return :won(alpha_if(alpha.faults < bravo.faults), :fewer_faults)
   }
@@ -69,4 +70,8 @@ pub fn decide(ending: Ending, scores: Both<Score>) -> Verdict {
 
 fn alpha_if(is_alpha: Bool) -> Side {
   if is_alpha { :alpha } else { :bravo }
+}
+
+spec fn gave_up(ending: Ending, side: Side) -> Bool {
+  ending == :left(side) or ending == :out_of_time(side) or ending is :both_out_of_time
 }
