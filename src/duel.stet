@@ -51,16 +51,31 @@ pub fn Duel.new(ships: Both<Ship>, turn_count: TurnCount, resolution: Resolution
 
 fn no_orders() -> Hidden<Both<Order?>> { Hidden(Both<Order?> { alpha: none, bravo: none }) }
 
+fn Duel.ship(self, side: Side) -> Ship { (reveal @ships).of(side) }
+
+fn Duel.full_speed(self, side: Side) -> Knots { (reveal @start).of(side).speed }
+
 pub fn Duel.view(self, side: Side) -> View {
-  own = (reveal @ships).of(side)
-  target = (reveal @ships).of(side.other()).position
+  own = @ship(side)
+  target = @ship(side.other()).position
   View {
     turn: @turns.size + 1,
     course: own.course,
     speed: own.speed,
-    full_speed: (reveal @start).of(side).speed,
+    full_speed: @full_speed(side),
     contact: radar.observe(own, target, @resolution),
   }
+}
+
+// If a player's own ship and her rounded radar contact are the same in two duels, so is their view,
+// whatever the other ship is doing, has done or has been ordered to do.
+pub proof fn view_shows_only_the_radar(a: Duel, b: Duel, side: Side) {
+  require identical(a.ship(side), b.ship(side)), a.full_speed(side) == b.full_speed(side)
+  require a.turns.size == b.turns.size
+  require radar.observe(a.ship(side), a.ship(side.other()).position, a.resolution)
+    == radar.observe(b.ship(side), b.ship(side.other()).position, b.resolution)
+
+  claim a.view(side) == b.view(side)
 }
 
 pub fn Duel.replay(self) -> Replay? {
@@ -77,11 +92,22 @@ pub fn Duel.has_ordered(self, side: Side) -> Bool { (reveal @orders).of(side) is
 pub fn Duel.give_order(edit self, side: Side, order: Order) -> Degrees fails Refusal {
   require @ending is none
 
-  full_speed = (reveal @start).of(side).speed
+  // The answer depends on nothing but the player's own ship and orders.
+  claim fails == ((old self).has_ordered(side) or order.speed > (old self).full_speed(side))
+  claim if succeeds { result == (old self).ship(side).course_toward(order.course) }
+  claim if fails { identical(self, old self) }
+
+  // No order turns either ship by more than her turn rate.
+  claim every each: Side {
+    compass.angle_between((old self).ship(each).course, @ship(each).course)
+      <= (old self).ship(each).turn_rate
+  }
+
+  full_speed = @full_speed(side)
   if @has_ordered(side) { fail Refusal.already_ordered }
   if order.speed > full_speed { fail Refusal.over_full_speed(full_speed) }
 
-  course = (reveal @ships).of(side).course_toward(order.course)
+  course = @ship(side).course_toward(order.course)
   (reveal @orders).of(side) = order
   if reveal @orders is Both { alpha: some(alpha), bravo: some(bravo) } {
     @play_turn(Both { alpha, bravo })

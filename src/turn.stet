@@ -33,6 +33,20 @@ pub fn play(ships: Both<Ship>, orders: Both<Order>, resolution: Resolution) -> T
 
 // The order is judged by the bearing that the radar showed, since the player knew no better.
 fn make_move(own: Ship, other: Ship, order: Order, resolution: Resolution) -> Move {
+  // The ruling is on the turn that she really made, and on the bearing that her radar showed.
+  claim result.ruling == rules.judge(
+    radar.observe(own, other.position, resolution).bearing,
+    compass.alteration(own.course, result.after.course),
+    rules.is_overtaking(own, other),
+  )
+
+  // An order to keep her course, or to turn to starboard for a ship ahead, is never a fault.
+  claim if order.course == own.course { not result.ruling.is_fault() }
+  claim if compass.angle_between(result.seen.bearing, 0) < 90
+      and (order.course - own.course).floor_mod(360) <= 180 {
+    not result.ruling.is_fault()
+  }
+
   seen = radar.observe(own, other.position, resolution)
   after = own.moved(order)
   alteration = compass.alteration(own.course, after.course)
