@@ -6,6 +6,7 @@
 - **Which turn is "toward" a ship dead astern?** She's on neither side, so neither turn is a fault.
 - **When is a ship "being overtaken"?** As in Rule 13(b), when the other comes up from more than 22.5 degrees abaft her beam. "Comes up" is taken to mean that the other is faster and the range is closing, just before the order.
 - **Do the rules stop applying once the ships are past and clear?** At sea, Rule 19(d) only applies while there's a risk of close quarters. SPEC.md has no such condition, so every order is judged, even a turn back to the first course.
+- **Who wins?** SPEC.md doesn't say. README.md gives the scoring that was chosen.
 
 ## Rules that must always hold
 1. Until the game ends, I learn nothing of the other ship but her range and bearing, rounded to the set resolution.
@@ -14,4 +15,18 @@
 4. A relative bearing is at least 0 and under 360 degrees.
 5. No move changes my course by more than my ship's turn rate.
 6. Close quarters are never missed, even if the ships pass each other between two radar reports.
-7. However a game ends, the players who are still connected get the same replay, with both tracks and every ruling.
+7. However a game ends, short of the server stopping, the players who are still connected get the same replay, with both tracks and every ruling.
+
+## Other rules
+- A turn is played once both players have ordered. An order can't be taken back.
+- A ship takes up her new course and speed at the start of the turn, and then runs straight.
+- She turns the shorter way round, and to starboard for an exact reversal. If the ordered course is beyond her turn rate, she turns as far as she can, and doesn't go on turning in the next turn.
+- Her speed at the start is her full speed. An order may be for any whole number of knots from 0 to that.
+- A course of 360 means 000.
+- Close quarters are measured by the true distance. The turn in which they happen is played to its end.
+- An order in a turn that was never played, because somebody left or ran out of time, has no ruling.
+- If neither player orders in time, nobody wins. A dropped connection counts as leaving, and can't be resumed.
+- The first of two players to ask cons Alpha, which gives no advantage. The connection closes after the replay.
+- Commands and codes ignore case. A mistyped line is explained, but one over 256 bytes ends the connection.
+- Someone who hasn't typed `play` is disconnected after 10 silent minutes. Someone who has may wait for an opponent without limit.
+- When the server stops, duels in progress end with no replay and no result.

@@ -1,3 +1,61 @@
 # Fog Bridge Duel
 
-A TCP server on which two navigation students con ships through fog by radar alone.
+A TCP server on which two navigation students con ships through fog by radar alone. Each turn they read the other ship's range and bearing, and order a course and speed. The server judges every order against Rule 19(d) of the collision regulations, and at the end it replays both tracks with every ruling.
+
+## Running it
+
+    stet build
+    tmp/main --listen 127.0.0.1:7400
+
+Each player connects with a line client, such as `nc 127.0.0.1 7400`. There are no accounts, and nothing is saved.
+
+| Flag | Default | Sets |
+|-|-|-|
+| `--turns` | 12 | how many three-minute turns a duel lasts, up to 100 |
+| `--turn-rate` | 30 | the most degrees that a ship can turn in one of them |
+| `--range-step` | 1 | the radar's resolution in range, in tenths of a mile, up to 10 |
+| `--bearing-step` | 1 | its resolution in bearing, in degrees that divide 90 |
+| `--order-time` | 5m | how long a player has to give each order |
+
+## Playing
+
+| Type | To |
+|-|-|
+| `play` | duel with the next player who asks |
+| `play desk7` | duel with the player who gives the same word |
+| `order 045 6` | steer 045 true at 6 knots |
+| `hold` | keep your present course and speed for this turn |
+| `help` | list the commands and the rules |
+| `quit` | leave, and give up any duel |
+
+The ships start head on, crossing or overtaking, and you aren't told which. If nobody acts, they come to close quarters, under 1 nautical mile, which ends the duel. Bearings run clockwise from your bow, so 090 is the starboard beam.
+
+    TURN 2: your course 273, speed 13
+    RADAR range 9.8 nm, bearing 006 relative
+    order 300 13
+    ORDERED course 300, speed 13
+
+There are two faults:
+- **Rule 19(d)(i):** turning to port for a ship forward of the beam, unless you're overtaking her.
+- **Rule 19(d)(ii):** turning toward a ship abeam or abaft the beam.
+
+You hear the rulings in the replay, which also has a chart of both tracks:
+
+    RULING 2 Alpha no fault under Rule 19(d)(i), target forward of the beam: turned to starboard
+
+A player who leaves or runs out of time forfeits. Otherwise the one with fewer faults wins. With equal faults, close quarters are lost by both. After a safe passage, a ship whose own action would have kept her clear beats one that relied on the other, and then the ship that lost less ground along her first course wins.
+
+## What's proved, and what's tested
+
+Proved, for every input:
+- The view that a player's radar reports are written from depends only on their own ship, the turn's number, and the other's range and bearing, which are multiples of the set resolution. Whether an order is accepted, and the course that it reaches, depend only on their own ship and orders. A duel gives out no replay until it has ended.
+- An order is a fault exactly in the two cases above, going by the radar's bearing, the turn that the ship really made, and whether she was found to be overtaking. Each ruling has the right bearing class and clause. Holding course is never a fault, and nor is turning to starboard for a ship forward of the beam.
+- No order changes either ship's course by more than her turn rate, and she comes as near to the ordered course as that allows.
+- Nobody wins by leaving or stalling, or with a higher count of faults than a player who stayed to the end.
+
+A reported bearing is in [0, 360) by its type, which is checked at run time wherever the compiler can't prove it.
+
+Only tested:
+- The geometry: ranges, bearings, who is overtaking, and finding close quarters between two reports.
+- The text that's sent, and who gets it. Generated duels are compared with a separate model, word for word until the end, and then ruling by ruling.
+- Pairing, the time limit, the scores, the replay and its chart.
