@@ -50,7 +50,7 @@ A player who leaves or runs out of time forfeits. Otherwise the one with fewer f
 Proved, for every input:
 - The view that a player's radar reports are written from depends only on their own ship, the turn's number, and the other's range and bearing, which are multiples of the set resolution. Whether an order is accepted, and the course that it reaches, depend only on their own ship and orders. A duel gives out no replay until it has ended.
 - An order is a fault exactly in the two cases above, going by the radar's bearing, the turn that the ship really made, and whether she was found to be overtaking. Each ruling has the right bearing class and clause. Holding course is never a fault, and nor is turning to starboard for a ship forward of the beam.
-- No order changes either ship's course by more than her turn rate, and she comes as near to the ordered course as that allows.
+- No order changes either ship's course by more than her turn rate. The course that a player is told she'll reach is as near to the ordered one as that allows.
 - Nobody wins by leaving or stalling, or with a higher count of faults than a player who stayed to the end.
 
 A reported bearing is in [0, 360) by its type, which is checked at run time wherever the compiler can't prove it.
@@ -58,4 +58,5 @@ A reported bearing is in [0, 360) by its type, which is checked at run time wher
 Only tested:
 - The geometry: ranges, bearings, who is overtaking, and finding close quarters between two reports.
 - The text that's sent, and who gets it. Generated duels are compared with a separate model, word for word until the end, and then ruling by ruling.
-- Pairing, the time limit, the scores, the replay and its chart.
+- That each turn hands the right ships and orders to the judge, and that the replay keeps every ruling.
+- Pairing, the time limit, the scores, the tie-breaks and the chart.
