@@ -46,6 +46,11 @@ pub type Refusal = already_ordered | over_full_speed(Knots)
 
 // A ship's speed at the start is her full speed.
 pub fn Duel.new(ships: Both<Ship>, turn_count: TurnCount, resolution: Resolution) -> Duel {
+  // Each player is given their own ship, and her own full speed.
+  claim identical(result.ship(:alpha), ships.alpha) and identical(result.ship(:bravo), ships.bravo)
+  claim result.full_speed(:alpha) == ships.alpha.speed
+  claim result.full_speed(:bravo) == ships.bravo.speed
+
   Duel { turn_count, resolution, start: Hidden(ships), ships: Hidden(ships), orders: no_orders() }
 }
 
@@ -56,6 +61,10 @@ fn Duel.ship(self, side: Side) -> Ship { (reveal @ships).of(side) }
 fn Duel.full_speed(self, side: Side) -> Knots { (reveal @start).of(side).speed }
 
 pub fn Duel.view(self, side: Side) -> View {
+  claim result.course == @ship(side).course and result.speed == @ship(side).speed
+  claim result.full_speed == @full_speed(side) and result.turn == @turns.size + 1
+  claim result.contact == radar.observe(@ship(side), @ship(side.other()).position, @resolution)
+
   own = @ship(side)
   target = @ship(side.other()).position
   View {
@@ -95,6 +104,11 @@ pub fn Duel.give_order(edit self, side: Side, order: Order) -> Degrees fails Ref
   // The answer depends on nothing but the player's own ship and orders.
   claim fails == ((old self).has_ordered(side) or order.speed > (old self).full_speed(side))
   claim if succeeds { result == (old self).ship(side).course_toward(order.course) }
+  claim if fails :already_ordered { (old self).has_ordered(side) }
+  claim if fails :over_full_speed(knots) {
+    knots == (old self).full_speed(side) and not (old self).has_ordered(side)
+  }
+
   claim if fails { identical(self, old self) }
 
   // No order turns either ship by more than her turn rate.

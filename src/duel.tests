@@ -1,4 +1,4 @@
-import ./samples { finest, head_on }
+import ./samples { finest, head_on, ship_at }
 
 fn Duel.steer(edit self, alpha: Degrees, bravo: Degrees) {
   _ = @give_order(:alpha, Order { course: alpha, speed: 12 })
@@ -63,4 +63,10 @@ test "an order that was never carried out isn't in the replay" {
   _ = duel.give_order(:alpha, Order { course: 330, speed: 12 })
   duel.leave(:bravo)
   expect duel.replay() == Replay { start: head_on(6), turns: [], ending: :left(:bravo) }
+}
+
+test "a refusal gives a player's own full speed, and not the other ship's" {
+  var duel = Duel(Both { alpha: ship_at(0, 0, 0, 18), bravo: ship_at(0, 4, 0, 8) }, 12, finest)
+  expect duel.give_order(:alpha, Order { course: 0, speed: 19 }) fails :over_full_speed(18)
+  expect duel.give_order(:bravo, Order { course: 0, speed: 9 }) fails :over_full_speed(8)
 }
