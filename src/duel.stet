@@ -35,6 +35,8 @@ pub type Duel {
   orders: Hidden<Both<Order?>>,  // for the turn in progress
   turns: List<Hidden<Turn>> = [],
 }
+  // Somebody always owes an order, since the second one plays the turn.
+  claim unsealed(@orders).alpha is none or unsealed(@orders).bravo is none
 
 // All that a player may know before the end. The courses and speeds are those of their own ship.
 pub data View { turn: Int, course: Degrees, speed: Knots, full_speed: Knots, contact: Contact }
@@ -53,6 +55,9 @@ pub fn Duel.new(ships: Both<Ship>, turn_count: TurnCount, resolution: Resolution
 
   Duel { turn_count, resolution, start: Hidden(ships), ships: Hidden(ships), orders: no_orders() }
 }
+
+// For claims, in which `reveal` can't be written.
+fn unsealed<T: Copy>(hidden: Hidden<T>) -> T { reveal hidden }
 
 fn no_orders() -> Hidden<Both<Order?>> { Hidden(Both<Order?> { alpha: none, bravo: none }) }
 
@@ -122,9 +127,12 @@ pub fn Duel.give_order(edit self, side: Side, order: Order) -> Degrees fails Ref
   if order.speed > full_speed { fail Refusal.over_full_speed(full_speed) }
 
   course = @ship(side).course_toward(order.course)
-  (reveal @orders).of(side) = order
-  if reveal @orders is Both { alpha: some(alpha), bravo: some(bravo) } {
+  var orders = reveal @orders
+  orders.of(side) = order
+  if orders is Both { alpha: some(alpha), bravo: some(bravo) } {
     @play_turn(Both { alpha, bravo })
+  } else {
+    @orders = Hidden(orders)
   }
 
   course
@@ -133,12 +141,23 @@ pub fn Duel.give_order(edit self, side: Side, order: Order) -> Degrees fails Ref
 pub fn Duel.leave(edit self, side: Side) {
   require @ending is none
 
+  claim identical(self, Duel { ..old self, ending: :left(side) })
+
   @ending = :left(side)
 }
 
 // Ends the duel against whoever still owes an order.
 pub fn Duel.call_time(edit self) {
   require @ending is none
+
+  // Whoever owes an order is blamed, and nobody else. Nothing but the ending changes.
+  claim @ending is some(:out_of_time(_) | :both_out_of_time)
+  claim every side: Side {
+    (@ending == some(:out_of_time(side)) or @ending == some(:both_out_of_time))
+      == not @has_ordered(side)
+  }
+
+  claim identical(self, Duel { ..old self, ending: @ending })
 
   @ending = if @has_ordered(:alpha) {
     :out_of_time(:bravo)

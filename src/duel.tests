@@ -70,3 +70,14 @@ test "a refusal gives a player's own full speed, and not the other ship's" {
   expect duel.give_order(:alpha, Order { course: 0, speed: 19 }) fails :over_full_speed(18)
   expect duel.give_order(:bravo, Order { course: 0, speed: 9 }) fails :over_full_speed(8)
 }
+
+test "a duel that ends early blames the right player, and keeps the turns that were played" {
+  (guilty, has_left) = (each(Side.all), each(true, false))
+  var duel = Duel(head_on(6), 12, finest)
+  for _ in 0..3 { duel.steer(30, 150) }
+  _ = duel.give_order(guilty.other(), Order { course: 0, speed: 12 })
+  if has_left { duel.leave(guilty) } else { duel.call_time() }
+
+  expect duel.ending == some(if has_left { :left(guilty) } else { :out_of_time(guilty) })
+  expect duel.replay()?.turns.size == 3
+}
