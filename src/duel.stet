@@ -38,6 +38,36 @@ pub type Duel {
   // Somebody always owes an order, since the second one plays the turn.
   claim unsealed(@orders).alpha is none or unsealed(@orders).bravo is none
 
+  // The tracks are unbroken, from the start to where the ships are now.
+  claim every index, played in @turns {
+    identical(unsealed(played).ships_before(), ships_after(@start, @turns, index))
+  }
+  claim identical(unsealed(@ships), ships_after(@start, @turns, @turns.size))
+
+  // Close quarters end a duel at once, and so does its last turn.
+  claim every index, played in @turns {
+    if unsealed(played).is_close_quarters() {
+      index == @turns.size - 1 and @ending == some(:close_quarters)
+    }
+  }
+  claim if @ending is none { @turns.size < @turn_count }
+
+  // What has happened is never changed or lost.
+  claim every method {
+    identical(@start, old @start)
+      and @turns.size >= (old @turns).size
+      and identical(@turns[..(old @turns).size], old @turns)
+  }
+
+// The ships after the first `count` turns.
+spec fn ships_after(start: Hidden<Both<Ship>>, turns: [Hidden<Turn>], count: Int) -> Both<Ship> {
+  if turns.get(count - 1) is some(played) {
+    unsealed(played).ships_after()
+  } else {
+    unsealed(start)
+  }
+}
+
 // All that a player may know before the end. The courses and speeds are those of their own ship.
 pub data View { turn: Int, course: Degrees, speed: Knots, full_speed: Knots, contact: Contact }
 
@@ -48,6 +78,8 @@ pub type Refusal = already_ordered | over_full_speed(Knots)
 
 // A ship's speed at the start is her full speed.
 pub fn Duel.new(ships: Both<Ship>, turn_count: TurnCount, resolution: Resolution) -> Duel {
+  claim identical(unsealed(result.start), ships) and result.turns.is_empty()
+
   // Each player is given their own ship, and her own full speed.
   claim identical(result.ship(:alpha), ships.alpha) and identical(result.ship(:bravo), ships.bravo)
   claim result.full_speed(:alpha) == ships.alpha.speed
@@ -66,9 +98,11 @@ fn Duel.ship(self, side: Side) -> Ship { (reveal @ships).of(side) }
 fn Duel.full_speed(self, side: Side) -> Knots { (reveal @start).of(side).speed }
 
 pub fn Duel.view(self, side: Side) -> View {
-  claim result.course == @ship(side).course and result.speed == @ship(side).speed
-  claim result.full_speed == @full_speed(side) and result.turn == @turns.size + 1
-  claim result.contact == radar.observe(@ship(side), @ship(side.other()).position, @resolution)
+  spec ships = unsealed(@ships)
+  claim result.course == ships.of(side).course and result.speed == ships.of(side).speed
+  claim result.full_speed == unsealed(@start).of(side).speed and result.turn == @turns.size + 1
+  claim result.contact
+    == radar.observe(ships.of(side), ships.of(side.other()).position, @resolution)
 
   own = @ship(side)
   target = @ship(side.other()).position
@@ -95,6 +129,14 @@ pub proof fn view_shows_only_the_radar(a: Duel, b: Duel, side: Side) {
 pub fn Duel.replay(self) -> Replay? {
   claim (result is none) == (@ending is none)
 
+  // However the duel ended, the replay has its start and every turn that was played.
+  claim if result is some(whole) {
+    whole.ending == @ending
+      and identical(whole.start, unsealed(@start))
+      and whole.turns.size == @turns.size
+      and every index, played in @turns { identical(whole.turns[index], unsealed(played)) }
+  }
+
   ending = try @ending
   Replay { start: reveal @start, turns: @turns.map(played => reveal played), ending }
 }
@@ -115,6 +157,37 @@ pub fn Duel.give_order(edit self, side: Side, order: Order) -> Degrees fails Ref
   }
 
   claim if fails { identical(self, old self) }
+
+  // The first order of a turn is kept, and the second plays the turn with both.
+  spec pending = unsealed(old @orders).of(side.other())
+  claim if succeeds and pending is none {
+    unsealed(@orders).of(side) == order and identical(self, Duel { ..old self, orders: @orders })
+  }
+
+  claim if succeeds and pending is some(other) {
+    orders = if side is :alpha {
+      Both { alpha: order, bravo: other }
+    } else {
+      Both { alpha: other, bravo: order }
+    }
+
+    @turns.size == (old @turns).size + 1
+      and identical(
+        unsealed(@turns[@turns.size - 1]),
+        turn.play(unsealed(old @ships), orders, @resolution),
+      )
+      and not @has_ordered(:alpha)
+      and not @has_ordered(:bravo)
+  }
+
+  // An order ends the duel only at close quarters, or in its last turn.
+  claim if @ending is some(ending) {
+    if unsealed(@turns[@turns.size - 1]).is_close_quarters() {
+      ending is :close_quarters
+    } else {
+      ending is :all_turns_played and @turns.size == @turn_count
+    }
+  }
 
   // No order turns either ship by more than her turn rate.
   claim every each: Side {
@@ -169,6 +242,8 @@ pub fn Duel.call_time(edit self) {
 }
 
 fn Duel.play_turn(edit self, orders: Both<Order>) {
+  require @ending is none
+
   played = turn.play(reveal @ships, orders, @resolution)
   @ships = Hidden(played.ships_after())
   @orders = no_orders()

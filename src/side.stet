@@ -6,6 +6,8 @@ pub table Side | title: Str {
 }
 
 pub fn Side.other(self) -> Side {
+  claim result != self
+
   if self is :alpha { :bravo } else { :alpha }
 }
 

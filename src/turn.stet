@@ -3,7 +3,7 @@ import ./compass
 import ./radar { Contact, Resolution }
 import ./rules { Ruling }
 import ./ship { Order, Ship }
-import ./side { Both }
+import ./side { Both, Side }
 import ./vector
 
 // Ships that come nearer than this many nautical miles are at close quarters.
@@ -15,6 +15,10 @@ pub data Move { before: Ship, seen: Contact, order: Order, ruling: Ruling, after
 // `closest` is the least distance between the ships at any time in the turn.
 pub data Turn { moves: Both<Move>, closest: F64 }
 
+pub spec fn Turn.ships_before(self) -> Both<Ship> {
+  Both { alpha: @moves.alpha.before, bravo: @moves.bravo.before }
+}
+
 pub fn Turn.ships_after(self) -> Both<Ship> {
   Both { alpha: @moves.alpha.after, bravo: @moves.bravo.after }
 }
@@ -22,6 +26,21 @@ pub fn Turn.ships_after(self) -> Both<Ship> {
 pub fn Turn.is_close_quarters(self) -> Bool { @closest < close_quarters }
 
 pub fn play(ships: Both<Ship>, orders: Both<Order>, resolution: Resolution) -> Turn {
+  // Each ship carries out her own order, and is judged from her own bridge.
+  claim every side: Side {
+    move = result.moves.of(side)
+    (own, other) = (ships.of(side), ships.of(side.other()))
+    identical(move.before, own)
+      and move.order == orders.of(side)
+      and identical(move.after, own.moved(move.order))
+      and move.seen == radar.observe(own, other.position, resolution)
+      and move.ruling == rules.judge(
+        move.seen.bearing,
+        compass.alteration(own.course, move.after.course),
+        rules.is_overtaking(own, other),
+      )
+  }
+
   alpha = make_move(ships.alpha, ships.bravo, orders.alpha, resolution)
   bravo = make_move(ships.bravo, ships.alpha, orders.bravo, resolution)
   closest = vector.closest_approach(
