@@ -22,15 +22,45 @@ data Player { status: Status, outbox: Outbox = Outbox {} }
 // `turn_began` is when the players were sent their latest radar reports.
 data Game { players: Both<PlayerId>, duel: Duel, turn_began: MonotonicTime }
 
+type Players = Table<PlayerId, Player>
+type Games = Table<GameId, Game>
+
 pub shared port SharedLobby = SharedState<Lobby>
 
 pub type Lobby {
   settings: Settings,
-  players: Table<PlayerId, Player> = Table(),
+  players: Players = Table(),
   waiting: Table<Text, PlayerId> = Table(),  // by the code that they gave
-  games: Table<GameId, Game>,
+  games: Games,
   next_id: Int = 0,
 }
+  // A duel is in progress between two different players, and each of them cons one ship in it.
+  claim every game_id: GameId {
+    if @games.get(game_id) is some(game) {
+      Int(game_id) <= @next_id
+        and game.duel.ending is none
+        and status_of(@players, game.players.alpha) == some(:playing(game_id, :alpha))
+        and status_of(@players, game.players.bravo) == some(:playing(game_id, :bravo))
+    }
+  }
+
+  // Nobody is left out of the queue or of their duel, or is cut off before they've finished.
+  claim every id: PlayerId {
+    if @players.get(id) is some(player) {
+      Int(id) <= @next_id and match player.status {
+        :waiting(code) => @waiting.get(code) == id and not player.outbox.is_last
+        :playing(game_id, side) => @games.get(game_id) is some(game)
+          and game.players.of(side) == id
+          and not player.outbox.is_last
+        :finished => true
+      }
+    }
+  }
+  claim every code: Text {
+    if @waiting.get(code) is some(id) { status_of(@players, id) == some(:waiting(code)) }
+  }
+
+spec fn status_of(players: Players, id: PlayerId) -> Status? { players.get(id)?.status }
 
 fn Lobby.visit_tables(edit self, edit visitor: Visitor) {
   @players.visit(edit visitor)
@@ -61,14 +91,16 @@ pub fn output_added_for(id: PlayerId) -> tasks.Notify { output_added.derive(Int(
 // Adds a player, who is paired with the one who is waiting with the same code, or else waits.
 // `seed` chooses the encounter.
 pub fn Lobby.join(edit self, edit tx: Tx, code: Str, seed: Int) -> PlayerId {
-  id = PlayerId(@new_id())
+  @next_id += 1
+  id = PlayerId(@next_id)
   @players.put(id, Player { status: :waiting(code) })
   if @waiting.get(code) is some(opponent) {
     @waiting.remove(code)
-    @start_game(edit tx, Both { alpha: opponent, bravo: id }, seed)
+    pair = Both { alpha: opponent, bravo: id }
+    start_game(edit @players, edit @games, edit tx, GameId(@next_id), pair, @settings, seed)
   } else {
     @waiting.put(code, id)
-    @tell(edit tx, id, messages.waiting)
+    tell(edit @players, edit tx, id, messages.waiting)
   }
 
   id
@@ -76,14 +108,16 @@ pub fn Lobby.join(edit self, edit tx: Tx, code: Str, seed: Int) -> PlayerId {
 
 // Takes a player out of the queue, or ends their duel. They still get their last messages.
 pub fn Lobby.quit(edit self, edit tx: Tx, id: PlayerId) {
+  claim status_of(@players, id) == some(:finished)
+
   match @players.at(id).status {
     :waiting(code) => {
       @waiting.remove(code)
-      @dismiss(edit tx, id, "")
+      dismiss(edit @players, edit tx, id, "")
     }
     :playing(game_id, side) => {
       @games.at_to_edit(game_id).duel.leave(side)
-      @announce(edit tx, game_id)
+      announce(edit @players, edit @games, edit tx, game_id)
     }
     :finished => {}
   }
@@ -104,77 +138,141 @@ pub fn Lobby.take_outbox(edit self, id: PlayerId) -> Outbox {
 // Gives a player's order for this turn. With none, their ship keeps her course and speed.
 pub fn Lobby.give_order(edit self, edit tx: Tx, id: PlayerId, given: Order?) {
   (game_id, side) = match @players.at(id).status {
-    :waiting(_) => return @tell(edit tx, id, messages.not_started)
+    :waiting(_) => return tell(edit @players, edit tx, id, messages.not_started)
     :playing(game_id, side) => (game_id, side)
     :finished => return  // The duel ended while this line was on its way.
   }
 
-  edit duel = @games.at_to_edit(game_id).duel
-  view = duel.view(side)
+  edit game = @games.at_to_edit(game_id)
+  view = game.duel.view(side)
   order = given else Order { course: view.course, speed: view.speed }
-  reached = duel.give_order(side, order) catch refusal {
-    return @tell(edit tx, id, messages.refusal(refusal))
+  reached = game.duel.give_order(side, order) catch refusal {
+    return tell(edit @players, edit tx, id, messages.refusal(refusal))
   }
 
-  was_played = not duel.has_ordered(side)
-  @tell(edit tx, id, messages.ordered(order, reached))
-  if was_played {
-    @games.at_to_edit(game_id).turn_began = Clock.monotonic()
-    @announce(edit tx, game_id)
-  }
+  was_played = not game.duel.has_ordered(side)
+  if was_played { game.turn_began = Clock.monotonic() }
+  tell(edit @players, edit tx, id, messages.ordered(order, reached))
+  if was_played { announce(edit @players, edit @games, edit tx, game_id) }
 }
 
 // Ends each duel in which an order is overdue, so that nobody waits forever for a silent player.
 pub fn Lobby.end_overdue_games(edit self, edit tx: Tx) {
   now = Clock.monotonic()
   for game_id in @games.keys_where((_, game) => now - game.turn_began >= @settings.order_time) {
-    @games.at_to_edit(game_id).duel.call_time()
-    @announce(edit tx, game_id)
+    @call_time(edit tx, game_id)
   }
 }
 
-fn Lobby.start_game(edit self, edit tx: Tx, players: Both<PlayerId>, seed: Int) {
-  var rng = random.new(seed)
-  ships = encounter.draw(edit rng, @settings.turn_rate)
-  duel = Duel(ships, @settings.turn_count, @settings.resolution)
-  game_id = GameId(@new_id())
-  for side in Side.all {
-    @players.at_to_edit(players.of(side)).status = :playing(game_id, side)
-    @tell(edit tx, players.of(side), messages.start(side, duel.view(side), @settings))
+fn Lobby.call_time(edit self, edit tx: Tx, game_id: GameId) {
+  @games.at_to_edit(game_id).duel.call_time()
+  announce(edit @players, edit @games, edit tx, game_id)
+}
+
+// The functions below each do part of a change, during which a Lobby's claims don't hold. So they
+// take its tables, and not the Lobby.
+
+fn start_game(
+  edit players: Players,
+  edit games: Games,
+  edit tx: Tx,
+  game_id: GameId,
+  pair: Both<PlayerId>,
+  settings: Settings,
+  seed: Int,
+) {
+  proved require pair.alpha != pair.bravo
+
+  claim games.get(game_id) is some(game) and game.players == pair and game.duel.ending is none
+  claim every other: GameId {
+    other == game_id or identical(games.get(other), (old games).get(other))
   }
 
-  @games.put(game_id, Game { players, duel, turn_began: Clock.monotonic() })
-  @announce(edit tx, game_id)
+  claim every id: PlayerId {
+    if id != pair.alpha and id != pair.bravo {
+      identical(players.get(id), (old players).get(id))
+    } else {
+      (old players).get(id) is some(was)
+        and players.get(id) is some(now)
+        and now.status == :playing(game_id, if id == pair.alpha { :alpha } else { :bravo })
+        and now.outbox.is_last == was.outbox.is_last
+    }
+  }
+
+  var rng = random.new(seed)
+  ships = encounter.draw(edit rng, settings.turn_rate)
+  duel = Duel(ships, settings.turn_count, settings.resolution)
+  for side in Side.all {
+    players.at_to_edit(pair.of(side)).status = :playing(game_id, side)
+    tell(edit players, edit tx, pair.of(side), messages.start(side, duel.view(side), settings))
+  }
+
+  games.put(game_id, Game { players: pair, duel, turn_began: Clock.monotonic() })
+  announce(edit players, edit games, edit tx, game_id)
 }
 
 // Sends each player their next radar report, or if the duel is over, the replay.
-fn Lobby.announce(edit self, edit tx: Tx, game_id: GameId) {
-  Game { players, duel, .. } = @games.at(game_id)
+fn announce(edit players: Players, edit games: Games, edit tx: Tx, game_id: GameId) {
+  spec game = (old games).at(game_id)
+  spec is_over = game.duel.ending is not none
+  claim (old games).has(game_id)
+  claim if is_over {
+    games.get(game_id) is none
+  } else {
+    identical(games.get(game_id), (old games).get(game_id))
+  }
+
+  claim every other: GameId {
+    other == game_id or identical(games.get(other), (old games).get(other))
+  }
+
+  claim every id: PlayerId {
+    if id != game.players.alpha and id != game.players.bravo {
+      identical(players.get(id), (old players).get(id))
+    } else {
+      (old players).get(id) is some(was)
+        and players.get(id) is some(now)
+        and now.status == (if is_over { :finished } else { was.status })
+        and now.outbox.is_last == (is_over or was.outbox.is_last)
+    }
+  }
+
+  Game { players: pair, duel, .. } = games.at(game_id)
   if duel.replay() is some(whole) {
     text = replay.text(whole)
-    for side in Side.all { @dismiss(edit tx, players.of(side), text) }
-    @games.remove(game_id)
+    for side in Side.all { dismiss(edit players, edit tx, pair.of(side), text) }
+    games.remove(game_id)
   } else {
-    views = both(side => duel.view(side))
     for side in Side.all {
-      @tell(edit tx, players.of(side), messages.report(views.of(side)))
+      tell(edit players, edit tx, pair.of(side), messages.report(duel.view(side)))
     }
   }
 }
 
-fn Lobby.dismiss(edit self, edit tx: Tx, id: PlayerId, last_words: Str) {
-  @tell(edit tx, id, last_words + messages.goodbye)
-  edit player = @players.at_to_edit(id)
+fn dismiss(edit players: Players, edit tx: Tx, id: PlayerId, last_words: Str) {
+  claim players.get(id) is some(now)
+    and now.status is :finished
+    and now.outbox.is_last
+    and (old players).has(id)
+  claim every other: PlayerId {
+    other == id or identical(players.get(other), (old players).get(other))
+  }
+
+  tell(edit players, edit tx, id, last_words + messages.goodbye)
+  edit player = players.at_to_edit(id)
   player.status = :finished
   player.outbox.is_last = true
 }
 
-fn Lobby.new_id(edit self) -> Int {
-  @next_id += 1
-  @next_id
-}
+fn tell(edit players: Players, edit tx: Tx, id: PlayerId, text: Str) {
+  claim (old players).get(id) is some(was)
+    and players.get(id) is some(now)
+    and now.status == was.status
+    and now.outbox.is_last == was.outbox.is_last
+  claim every other: PlayerId {
+    other == id or identical(players.get(other), (old players).get(other))
+  }
 
-fn Lobby.tell(edit self, edit tx: Tx, id: PlayerId, text: Str) {
-  @players.at_to_edit(id).outbox.text.add(text)
+  players.at_to_edit(id).outbox.text.add(text)
   tx.wake_all(output_added_for(id))
 }
