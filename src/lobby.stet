@@ -1,5 +1,7 @@
 // The state that all connections share: who is waiting, the duels in progress, and what each player
 // has yet to be sent.
+part lobby_proofs
+
 import random
 import shared_state { SharedState, Table, Tx, Visitor }
 import tasks
@@ -62,6 +64,10 @@ pub type Lobby {
 
 spec fn status_of(players: Players, id: PlayerId) -> Status? { players.get(id)?.status }
 
+spec fn unsent(players: Players, id: PlayerId) -> [u8] {
+  if players.get(id) is some(player) { player.outbox.text.bytes } else { [] }
+}
+
 fn Lobby.visit_tables(edit self, edit visitor: Visitor) {
   @players.visit(edit visitor)
   @waiting.visit(edit visitor)
@@ -110,6 +116,16 @@ pub fn Lobby.join(edit self, edit tx: Tx, code: Str, seed: Int) -> PlayerId {
 pub fn Lobby.quit(edit self, edit tx: Tx, id: PlayerId) {
   claim status_of(@players, id) == some(:finished)
 
+  // Both players are sent the replay of a duel that this player left.
+  claim if status_of(old @players, id) is some(:playing(game_id, leaver)) {
+    game = (old @games).at(game_id)
+    every side: Side {
+      player = game.players.of(side)
+      unsent(@players, player)
+        == unsent(old @players, player) + news(after_leaving(game.duel, leaver), side).bytes
+    }
+  }
+
   match @players.at(id).status {
     :waiting(code) => {
       @waiting.remove(code)
@@ -125,6 +141,17 @@ pub fn Lobby.quit(edit self, edit tx: Tx, id: PlayerId) {
 
 // Removes a player whose connection has ended.
 pub fn Lobby.leave(edit self, edit tx: Tx, id: PlayerId) {
+  claim not @players.has(id)
+
+  // Their opponent is sent the replay.
+  claim if status_of(old @players, id) is some(:playing(game_id, leaver)) {
+    game = (old @games).at(game_id)
+    opponent = game.players.of(leaver.other())
+    unsent(@players, opponent)
+      == unsent(old @players, opponent)
+        + news(after_leaving(game.duel, leaver), leaver.other()).bytes
+  }
+
   @quit(edit tx, id)
   @players.remove(id)
 }
@@ -137,6 +164,16 @@ pub fn Lobby.take_outbox(edit self, id: PlayerId) -> Outbox {
 
 // Gives a player's order for this turn. With none, their ship keeps her course and speed.
 pub fn Lobby.give_order(edit self, edit tx: Tx, id: PlayerId, given: Order?) {
+  // If the order ends the duel, the last that each player is sent is the replay.
+  claim if status_of(old @players, id) is some(:playing(game_id, giver))
+      and not @games.has(game_id) {
+    game = (old @games).at(game_id)
+    ended = after_order(game.duel, giver, given)
+    ended.ending is not none and every side: Side {
+      unsent(@players, game.players.of(side)).ends_with(news(ended, side).bytes)
+    }
+  }
+
   (game_id, side) = match @players.at(id).status {
     :waiting(_) => return tell(edit @players, edit tx, id, messages.not_started)
     :playing(game_id, side) => (game_id, side)
@@ -165,6 +202,14 @@ pub fn Lobby.end_overdue_games(edit self, edit tx: Tx) {
 }
 
 fn Lobby.call_time(edit self, edit tx: Tx, game_id: GameId) {
+  // Both players are sent the replay.
+  spec game = (old @games).at(game_id)
+  claim every side: Side {
+    player = game.players.of(side)
+    unsent(@players, player)
+      == unsent(old @players, player) + news(after_calling_time(game.duel), side).bytes
+  }
+
   @games.at_to_edit(game_id).duel.call_time()
   announce(edit @players, edit @games, edit tx, game_id)
 }
@@ -216,6 +261,13 @@ fn announce(edit players: Players, edit games: Games, edit tx: Tx, game_id: Game
   spec game = (old games).at(game_id)
   spec is_over = game.duel.ending is not none
   claim (old games).has(game_id)
+  claim if game.players.alpha != game.players.bravo {
+    every side: Side {
+      id = game.players.of(side)
+      unsent(players, id) == unsent(old players, id) + news(game.duel, side).bytes
+    }
+  }
+
   claim if is_over {
     games.get(game_id) is none
   } else {
@@ -250,6 +302,7 @@ fn announce(edit players: Players, edit games: Games, edit tx: Tx, game_id: Game
 }
 
 fn dismiss(edit players: Players, edit tx: Tx, id: PlayerId, last_words: Str) {
+  claim unsent(players, id) == unsent(old players, id) + last_words.bytes + messages.goodbye.bytes
   claim players.get(id) is some(now)
     and now.status is :finished
     and now.outbox.is_last
@@ -265,6 +318,7 @@ fn dismiss(edit players: Players, edit tx: Tx, id: PlayerId, last_words: Str) {
 }
 
 fn tell(edit players: Players, edit tx: Tx, id: PlayerId, text: Str) {
+  claim unsent(players, id) == unsent(old players, id) + text.bytes
   claim (old players).get(id) is some(was)
     and players.get(id) is some(now)
     and now.status == was.status
