@@ -97,6 +97,9 @@ fn Duel.ship(self, side: Side) -> Ship { (reveal @ships).of(side) }
 
 fn Duel.full_speed(self, side: Side) -> Knots { (reveal @start).of(side).speed }
 
+// The number of the turn in progress.
+pub fn Duel.turn(self) -> Int { @turns.size + 1 }
+
 pub fn Duel.view(self, side: Side) -> View {
   spec ships = unsealed(@ships)
   claim result.course == ships.of(side).course and result.speed == ships.of(side).speed
@@ -107,7 +110,7 @@ pub fn Duel.view(self, side: Side) -> View {
   own = @ship(side)
   target = @ship(side.other()).position
   View {
-    turn: @turns.size + 1,
+    turn: @turn(),
     course: own.course,
     speed: own.speed,
     full_speed: @full_speed(side),
@@ -124,6 +127,26 @@ pub proof fn view_shows_only_the_radar(a: Duel, b: Duel, side: Side) {
     == radar.observe(b.ship(side), b.ship(side.other()).position, b.resolution)
 
   claim a.view(side) == b.view(side)
+}
+
+// For claims: all of a duel that isn't hidden from one player, apart from their radar. That the
+// other has given an order isn't hidden, since the turn waits for it.
+pub data Known {
+  ship: Ship,
+  full_speed: Knots,
+  pending: Order?,
+  other_has_ordered: Bool,
+  turn: Int,
+}
+
+pub spec fn Duel.known_to(self, side: Side) -> Known {
+  Known {
+    ship: unsealed(@ships).of(side),
+    full_speed: unsealed(@start).of(side).speed,
+    pending: unsealed(@orders).of(side),
+    other_has_ordered: unsealed(@orders).of(side.other()) is not none,
+    turn: @turn(),
+  }
 }
 
 pub fn Duel.replay(self) -> Replay? {
@@ -209,6 +232,38 @@ pub fn Duel.give_order(edit self, side: Side, order: Order) -> Degrees fails Ref
   }
 
   course
+}
+
+// Gives an order in two duels that differ only in what's hidden from `side`. If it's the other
+// player's order, it may differ too. The duels still look alike afterward, but for the radar, so no
+// secret reaches a player through their own ship. Nothing calls this.
+pub fn an_order_reveals_nothing(
+  edit a: Duel,
+  edit b: Duel,
+  side: Side,
+  giver: Side,
+  order_in_a: Order,
+  order_in_b: Order,
+) -> ProofOnly<Bool> fails nothing {
+  require a.ending is none, b.ending is none
+
+  claim result
+
+  spec looked_alike =
+    identical(a.known_to(side), b.known_to(side)) and (giver != side or order_in_a == order_in_b)
+  is_accepted_in_a = a.accepts(giver, order_in_a)
+  is_accepted_in_b = b.accepts(giver, order_in_b)
+
+  // Whether the other player has given an order isn't hidden.
+  if giver != side and is_accepted_in_a != is_accepted_in_b { return proof_only(true) }
+  proof_only(if looked_alike { identical(a.known_to(side), b.known_to(side)) })
+}
+
+fn Duel.accepts(edit self, side: Side, order: Order) -> Bool {
+  require @ending is none
+
+  _ = @give_order(side, order) catch _ { return false }
+  true
 }
 
 pub fn Duel.leave(edit self, side: Side) {

@@ -5,7 +5,7 @@ part lobby_proofs
 import random
 import shared_state { SharedState, Table, Tx, Visitor }
 import tasks
-import ./duel { Duel, Settings }
+import ./duel { Duel, Known, Settings, View }
 import ./encounter
 import ./messages
 import ./replay
@@ -62,7 +62,23 @@ pub type Lobby {
     if @waiting.get(code) is some(id) { status_of(@players, id) == some(:waiting(code)) }
   }
 
+  // Only an order sends anything to a player whose duel goes on.
+  claim every method except [give_order, take_outbox] {
+    every id: PlayerId {
+      if status_of(old @players, id) is some(:playing(_, _))
+          and status_of(@players, id) is not some(:finished)
+          and @players.has(id) {
+        identical(@players.get(id), (old @players).get(id))
+      }
+    }
+  }
+
 spec fn status_of(players: Players, id: PlayerId) -> Status? { players.get(id)?.status }
+
+spec fn are_opponents(players: Players, a: PlayerId, b: PlayerId) -> Bool {
+  status_of(players, a) is some(:playing(game_id, side))
+    and status_of(players, b) == some(:playing(game_id, side.other()))
+}
 
 spec fn unsent(players: Players, id: PlayerId) -> [u8] {
   if players.get(id) is some(player) { player.outbox.text.bytes } else { [] }
@@ -97,6 +113,22 @@ pub fn output_added_for(id: PlayerId) -> tasks.Notify { output_added.derive(Int(
 // Adds a player, who is paired with the one who is waiting with the same code, or else waits.
 // `seed` chooses the encounter.
 pub fn Lobby.join(edit self, edit tx: Tx, code: Str, seed: Int) -> PlayerId {
+  // Two players who give the same code are paired, and each is sent an opening from their own view.
+  claim if (old @waiting).get(code) is some(opponent) {
+    status_of(@players, result) is some(:playing(game_id, :bravo))
+      and @games.get(game_id) is some(game)
+      and game.players.alpha == opponent
+      and game.players.bravo == result
+      and every side: Side {
+        id = game.players.of(side)
+        unsent(@players, id)
+          == unsent(old @players, id) + opening(game.duel.view(side), side, @settings).bytes
+      }
+  } else {
+    status_of(@players, result) == some(:waiting(code))
+      and unsent(@players, result) == messages.waiting.bytes
+  }
+
   @next_id += 1
   id = PlayerId(@next_id)
   @players.put(id, Player { status: :waiting(code) })
@@ -159,11 +191,47 @@ pub fn Lobby.leave(edit self, edit tx: Tx, id: PlayerId) {
 pub fn Lobby.has_output(self, id: PlayerId) -> Bool { @players.at(id).outbox != Outbox {} }
 
 pub fn Lobby.take_outbox(edit self, id: PlayerId) -> Outbox {
+  claim result == (old @players).at(id).outbox and @players.at(id).outbox == Outbox {}
+  claim every other: PlayerId {
+    other == id or identical(@players.get(other), (old @players).get(other))
+  }
+
   replace(edit @players.at_to_edit(id).outbox, Outbox {})
 }
 
 // Gives a player's order for this turn. With none, their ship keeps her course and speed.
 pub fn Lobby.give_order(edit self, edit tx: Tx, id: PlayerId, given: Order?) {
+  // While the duel goes on, the player is sent the answer to their order. Once the turn is played
+  // each is sent their own radar report, and neither is sent anything else.
+  claim if status_of(old @players, id) is some(:playing(game_id, giver))
+      and @games.get(game_id) is some(now) {
+    identical(now.duel, after_order((old @games).at(game_id).duel, giver, given))
+  }
+
+  claim if status_of(old @players, id) is some(:playing(game_id, giver))
+      and @games.get(game_id) is some(now) {
+    was = (old @games).at(game_id).duel
+    unsent(@players, id)
+      == unsent(old @players, id)
+        + answer(was.known_to(giver), given).bytes
+        + new_report(was, now.duel, giver).bytes
+  }
+
+  claim if status_of(old @players, id) is some(:playing(game_id, giver))
+      and @games.get(game_id) is some(now) {
+    was = (old @games).at(game_id).duel
+    opponent = now.players.of(giver.other())
+    unsent(@players, opponent)
+      == unsent(old @players, opponent) + new_report(was, now.duel, giver.other()).bytes
+  }
+
+  // Nobody outside the duel is sent anything.
+  claim every other: PlayerId {
+    identical(@players.get(other), (old @players).get(other))
+      or other == id
+      or are_opponents(old @players, id, other)
+  }
+
   // If the order ends the duel, the last that each player is sent is the replay.
   claim if status_of(old @players, id) is some(:playing(game_id, giver))
       and not @games.has(game_id) {
@@ -181,16 +249,50 @@ pub fn Lobby.give_order(edit self, edit tx: Tx, id: PlayerId, given: Order?) {
   }
 
   edit game = @games.at_to_edit(game_id)
-  view = game.duel.view(side)
-  order = given else Order { course: view.course, speed: view.speed }
-  reached = game.duel.give_order(side, order) catch refusal {
-    return tell(edit @players, edit tx, id, messages.refusal(refusal))
+  turn = game.duel.turn()
+  reply = game.give_order(side, given)
+  was_played = game.duel.turn() != turn
+  tell(edit @players, edit tx, id, reply)
+  spec pair = (old @games).at(game_id).players
+  prove pair.of(side) == id and pair.alpha != pair.bravo
+  prove every other: PlayerId { status_of(@players, other) == status_of(old @players, other) }
+  prove @games.get(game_id) is some(now) and now.players == pair
+  prove every other: GameId {
+    other == game_id or identical(@games.get(other), (old @games).get(other))
   }
 
-  was_played = not game.duel.has_ordered(side)
-  if was_played { game.turn_began = Clock.monotonic() }
-  tell(edit @players, edit tx, id, messages.ordered(order, reached))
   if was_played { announce(edit @players, edit @games, edit tx, game_id) }
+  prove every other: GameId {
+    other == game_id or identical(@games.get(other), (old @games).get(other))
+  }
+
+  prove every other: PlayerId {
+    other == pair.alpha
+      or other == pair.bravo
+      or identical(@players.get(other), (old @players).get(other))
+  }
+
+  prove if @games.get(game_id) is some(now) {
+    now.players == pair
+      and now.duel.ending is none
+      and status_of(@players, pair.alpha) == some(:playing(game_id, :alpha))
+      and status_of(@players, pair.bravo) == some(:playing(game_id, :bravo))
+  }
+}
+
+// Returns the reply to the player. If the order plays the turn, the next turn's clock starts.
+fn Game.give_order(edit self, side: Side, given: Order?) -> Text {
+  require @duel.ending is none
+
+  claim result == answer((old @duel).known_to(side), given)
+  claim identical(@duel, after_order(old @duel, side, given)) and @players == old @players
+  claim @duel.ending is none or @duel.turn() != (old @duel).turn()
+
+  view = @duel.view(side)
+  order = given else Order { course: view.course, speed: view.speed }
+  reached = @duel.give_order(side, order) catch refusal { return messages.refusal(refusal) }
+  if not @duel.has_ordered(side) { @turn_began = Clock.monotonic() }
+  messages.ordered(order, reached)
 }
 
 // Ends each duel in which an order is overdue, so that nobody waits forever for a silent player.
@@ -229,6 +331,12 @@ fn start_game(
   proved require pair.alpha != pair.bravo
 
   claim games.get(game_id) is some(game) and game.players == pair and game.duel.ending is none
+  claim every side: Side {
+    id = pair.of(side)
+    unsent(players, id)
+      == unsent(old players, id) + opening(games.at(game_id).duel.view(side), side, settings).bytes
+  }
+
   claim every other: GameId {
     other == game_id or identical(games.get(other), (old games).get(other))
   }
@@ -247,9 +355,14 @@ fn start_game(
   var rng = random.new(seed)
   ships = encounter.draw(edit rng, settings.turn_rate)
   duel = Duel(ships, settings.turn_count, settings.resolution)
-  for side in Side.all {
-    players.at_to_edit(pair.of(side)).status = :playing(game_id, side)
-    tell(edit players, edit tx, pair.of(side), messages.start(side, duel.view(side), settings))
+  players.at_to_edit(pair.alpha).status = :playing(game_id, :alpha)
+  players.at_to_edit(pair.bravo).status = :playing(game_id, :bravo)
+  tell(edit players, edit tx, pair.alpha, messages.start(:alpha, duel.view(:alpha), settings))
+  tell(edit players, edit tx, pair.bravo, messages.start(:bravo, duel.view(:bravo), settings))
+  prove every side: Side {
+    id = pair.of(side)
+    unsent(players, id)
+      == unsent(old players, id) + messages.start(side, duel.view(side), settings).bytes
   }
 
   games.put(game_id, Game { players: pair, duel, turn_began: Clock.monotonic() })

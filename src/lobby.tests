@@ -1,6 +1,5 @@
 import tasks
 import ./compass { Degrees }
-import ./duel { View }
 import ./radar { Contact, Resolution }
 import ./samples
 import ./ship { Ship, TurnRate }

@@ -25,3 +25,23 @@ fn after_order(take duel: Duel, side: Side, given: Order?) -> Duel {
   _ = duel.give_order(side, given else Order { course: view.course, speed: view.speed }) catch _ {}
   duel
 }
+
+// The reply to an order. It isn't given the duel, so it can't depend on the other ship.
+fn answer(known: Known, given: Order?) -> Text {
+  order = given else Order { course: known.ship.course, speed: known.ship.speed }
+  if known.pending is not none {
+    messages.refusal(:already_ordered)
+  } else if order.speed > known.full_speed {
+    messages.refusal(:over_full_speed(known.full_speed))
+  } else {
+    messages.ordered(order, known.ship.course_toward(order.course))
+  }
+}
+
+fn new_report(was: Duel, now: Duel, side: Side) -> Text {
+  if now.turn() != was.turn() { messages.report(now.view(side)) } else { "" }
+}
+
+fn opening(view: View, side: Side, settings: Settings) -> Text {
+  messages.start(side, view, settings) + messages.report(view)
+}
