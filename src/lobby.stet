@@ -10,7 +10,7 @@ import ./encounter
 import ./messages
 import ./replay
 import ./ship { Order }
-import ./side { Both, Side, both }
+import ./side { Both, Side }
 
 pub type PlayerId = distinct Int
 type GameId = distinct Int
