@@ -41,7 +41,11 @@ fn cables_lost(replay: Replay, side: Side) -> Cables {
   last = replay.turns.last() else return 0
   first = replay.start.of(side)
   behind = first.position_after(replay.turns.size) - last.moves.of(side).after.position
-  (behind.dot(vector.toward(first.course)) * 10).round().to_int() else panic("a track isn't finite")
+  cables = behind.dot(vector.toward(first.course)) * 10
+
+  // One knot less for one turn is exactly half a cable, so halves are common. They always round up,
+  // or the arithmetic's last bit would choose the winner between two ships that did the same.
+  (cables + 1e-6).round().to_int() else panic("a track isn't finite")
 }
 
 pub fn decide(ending: Ending, scores: Both<Score>) -> Verdict {

@@ -1,5 +1,6 @@
 import ./compass { Degrees }
-import ./samples { head_on, played_out }
+import ./duel { Duel }
+import ./samples { finest, head_on, played_out, ship_at }
 import ./ship { Order }
 import ./side { both }
 
@@ -32,4 +33,17 @@ test "close quarters with equal faults are lost by both" {
 
 test "a player who leaves loses, whatever the scores" (side: Side, scores: Both<Score>) {
   expect decide(:left(side), scores) == :won(side.other(), :forfeit)
+}
+
+test "ships that lose the same ground draw, on any courses" {
+  course = each(0..180)
+  ships = Both { alpha: ship_at(0, 0, course, 12), bravo: ship_at(7, 3, course + 180, 12) }
+  var duel = Duel(ships, 1, finest)
+  for side in Side.all {
+    _ = duel.give_order(side, Order { course: ships.of(side).course, speed: 11 })
+  }
+
+  replay = duel.replay() else panic("it had one turn")
+  expect score(replay, :alpha).cables_lost == 1
+  expect verdict_of(replay) == :drawn
 }
