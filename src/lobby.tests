@@ -42,26 +42,67 @@ fn Trial.order_in(edit self, round: Round, side: Side) {
   if side == round.first and round.second_try is some(order) { @give_order(side, order) }
 }
 
-test "every word that a player hears before the end, and every ruling, is the model's" (
+fn Trial.play(edit self, rounds: [Round]) {
+  for round in rounds {
+    @order_in(round, round.first)
+    @order_in(round, round.first.other())
+  }
+}
+
+// Checks all that a player was sent, and returns their replay.
+fn Trial.check(edit self, side: Side) -> Text {
+  outbox = @lobby.take_outbox(@ids.of(side))
+  @umpire.check(side, outbox.text)
+  expect outbox.is_last
+  outbox.text.cut_text("OVER").1 else ""
+}
+
+test "every word that a player hears, from the briefing to the result, is the model's" (
   seed: u32,
   turn_rate: TurnRate,
   resolution: Resolution,
   rounds: [Round; 12],
 ) {
   var trial = Trial(Settings { turn_count: 12, turn_rate, resolution, order_time: 1m }, seed)
-  for round in rounds {
-    trial.order_in(round, round.first)
-    trial.order_in(round, round.first.other())
+  trial.play(rounds)
+  expect trial.check(:alpha) == trial.check(:bravo)
+}
+
+type EarlyEnd = quit(Side) | hang_up(Side) | time_runs_out
+type RoundCount = Int where 0 <= it <= 5
+
+test "a duel that ends early has the model's replay" (
+  seed: u32,
+  rounds: [Round; 6],
+  played: RoundCount,
+  has_one_ordered: Bool,
+  end: EarlyEnd,
+) {
+  settings = Settings { turn_count: 12, turn_rate: 30, resolution: samples.finest, order_time: 1m }
+  var trial = Trial(settings, seed)
+  trial.play(rounds[..played])
+  if has_one_ordered { trial.order_in(rounds[played], rounds[played].first) }
+  if trial.umpire.ending is none {
+    match end {
+      :quit(side) | :hang_up(side) => trial.umpire.leave(side)
+      :time_runs_out => trial.umpire.call_time()
+    }
   }
 
-  ending = trial.umpire.ending else panic("the duel outlasted its turns")
-  for side in Side.all {
-    heard = trial.lobby.take_outbox(trial.ids.of(side)).text
-    (before_end, replay) = heard.cut_text(ending)
-    expect before_end == trial.umpire.heard.of(side)
-    ruling_lines = (replay else "").lines().filter(line => line.starts_with("RULING"))
-    expect ruling_lines.map(line => copy line.cut(':').0) == trial.umpire.rulings
+  match end {
+    :quit(side) => trial.lobby.quit(edit trial.tx, trial.ids.of(side))
+    :hang_up(side) => {
+      trial.lobby.leave(edit trial.tx, trial.ids.of(side))
+      _ = trial.check(side.other())
+      return
+    }
+    :time_runs_out => {
+      _ = tasks.sleep(1m)
+      trial.lobby.end_overdue_games(edit trial.tx)
+    }
   }
+
+  expect trial.check(:alpha) == trial.check(:bravo)
 }
 
 type Seat = Int where 0 <= it < 5

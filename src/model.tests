@@ -35,14 +35,10 @@ fn rounded(value: F64, step: Int) -> Int {
   ((value / F64(step)).round().to_int() else panic("not finite")) * step
 }
 
-fn Model.report(self, other: Model, number: Int, resolution: Resolution) -> Text {
+fn Model.radar(self, other: Model, resolution: Resolution) -> Text {
   miles = F64(rounded(@range_to(other) * 10, resolution.cables)) / 10
   bearing = rounded(@bearing_to(other), resolution.degrees) % 360
-  """
-    TURN {number}: your course {@course.zero_pad(3)}, speed {@speed}
-    RADAR range {miles.to_fixed(1)} nm, bearing {bearing.zero_pad(3)} relative
-
-    """
+  "range {miles.to_fixed(1)} nm, bearing {bearing.zero_pad(3)} relative"
 }
 
 // Turns a degree at a time.
@@ -56,16 +52,28 @@ fn Model.steered(self, course: Int, speed: Int, turn_rate: Int) -> Model {
   Model { ..self, course: reached, speed }
 }
 
-// The start of the ruling on a turn to `course`.
+// The ruling on a turn to `course`.
 fn Model.ruling(self, other: Model, course: Int, resolution: Resolution) -> Text {
   bearing = rounded(@bearing_to(other), resolution.degrees) % 360
   clockwise = (course - @course + 360) % 360
-  is_fault = if bearing < 90 or bearing > 270 {
-    is_closing = @after(1e-7).range_to(other.after(1e-7)) < @range_to(other)
-    is_overtaking = 112.5 < other.bearing_to(self) < 247.5 and @speed > other.speed and is_closing
-    clockwise > 180 and not is_overtaking
+  is_closing = @after(1e-7).range_to(other.after(1e-7)) < @range_to(other)
+  is_overtaking = 112.5 < other.bearing_to(self) < 247.5 and @speed > other.speed and is_closing
+  (outcome, action) = if clockwise == 0 {
+    ("no fault", "held course")
+  } else if bearing < 90 or bearing > 270 {
+    if clockwise <= 180 {
+      ("no fault", "turned to starboard")
+    } else if is_overtaking {
+      ("no fault", "turned to port while overtaking")
+    } else {
+      ("FAULT", "turned to port")
+    }
+  } else if (bearing < 180 and clockwise <= 180) or (bearing > 180 and clockwise > 180) {
+    ("FAULT", "turned toward her")
+  } else if bearing == 180 {
+    ("no fault", "turned with her dead astern")
   } else {
-    (bearing < 180 and 0 < clockwise <= 180) or (bearing > 180 and clockwise > 180)
+    ("no fault", "turned away from her")
   }
 
   grounds = match bearing {
@@ -74,30 +82,45 @@ fn Model.ruling(self, other: Model, course: Int, resolution: Resolution) -> Text
     else => "(i), target forward of the beam"
   }
 
-  "{if is_fault { "FAULT" } else { "no fault" }} under Rule 19(d){grounds}"
+  "{outcome} under Rule 19(d){grounds}: {action}"
 }
 
-fn come_within_a_mile(ships: Both<Model>) -> Bool {
-  for step in 0..=2000 {
-    hours = F64(step) / 2000 * 3 / 60
-    if ships.alpha.after(hours).range_to(ships.bravo.after(hours)) < 1 { return true }
+const hours_per_turn = 3.0 / 60
+
+// The least range in the coming turn. It has one dip at most, so this narrows in on that.
+fn Model.least_range_to(self, other: Model) -> F64 {
+  var low = 0.0, high = hours_per_turn
+  for _ in 0..60 {
+    (early, late) = (low + (high - low) / 3, high - (high - low) / 3)
+    if @after(early).range_to(other.after(early)) < @after(late).range_to(other.after(late)) {
+      high = late
+    } else {
+      low = early
+    }
   }
 
-  false
+  @after(low).range_to(other.after(low))
 }
+
+data Tally { faults: Int = 0, kept_clear_alone: Bool = true, cables_lost: F64 = 0 }
 
 pub type Umpire {
   settings: Settings,
+  start: Both<Model>,
   ships: Both<Model>,
   orders: Both<Order?> = Both { alpha: none, bravo: none },
   turn: Int = 1,
-  pub readonly heard: Both<Text> = Both { alpha: "", bravo: "" },  // before the end
-  pub readonly rulings: List<Text> = [],
+  tallies: Both<Tally> = Both { alpha: Tally {}, bravo: Tally {} },
+  heard: Both<Text> = Both { alpha: "", bravo: "" },  // before the end
+  log: List<Text> = [],                               // the replay's lines on each turn
   pub readonly ending: Text? = none,
+  result: Text = "",
 }
 
 pub fn Umpire.new(start: Both<Ship>, settings: Settings) -> Umpire {
-  var umpire = Umpire { settings, ships: both(side => model_of(start.of(side))) }
+  ships = both(side => model_of(start.of(side)))
+  var umpire = Umpire { settings, start: ships, ships }
+  umpire.log_tracks(0)
   for side in Side.all {
     umpire.heard.of(side).add(briefing(side, start.of(side).speed, settings))
   }
@@ -145,32 +168,142 @@ pub fn Umpire.give_order(edit self, side: Side, given: Order?) {
   if @orders is Both { alpha: some(alpha), bravo: some(bravo) } { @play(Both { alpha, bravo }) }
 }
 
+pub fn Umpire.leave(edit self, side: Side) {
+  @ending = "OVER {name(side)} has left the bridge."
+  @result = "{name(side.other())} wins by forfeit."
+}
+
+pub fn Umpire.call_time(edit self) {
+  if Side.all.filter(side => @orders.of(side) is none) is [late] {
+    @ending = "OVER {name(late)} gave no order in time."
+    @result = "{name(late.other())} wins by forfeit."
+  } else {
+    @ending = "OVER Neither ship gave an order in time."
+    @result = "Nobody wins."
+  }
+}
+
 fn Umpire.play(edit self, orders: Both<Order>) {
   steered = both(side => {
     @ships.of(side).steered(orders.of(side).course, orders.of(side).speed, @settings.turn_rate)
   })
 
-  for side in Side.all {
-    (own, other) = (@ships.of(side), @ships.of(side.other()))
-    ruling = own.ruling(other, steered.of(side).course, @settings.resolution)
-    @rulings.push("RULING {@turn} {name(side)} {ruling}")
-  }
-
-  @ships = both(side => steered.of(side).after(3.0 / 60))
+  for side in Side.all { @judge(side, orders.of(side), steered.of(side)) }
+  @ships = both(side => steered.of(side).after(hours_per_turn))
   @orders = Both { alpha: none, bravo: none }
-  if come_within_a_mile(steered) {
-    @ending = "OVER Close quarters!\n"
-  } else if @turn == @settings.turn_count {
-    @ending = "OVER The fog lifts.\n"
+  @log_tracks(@turn)
+
+  // The replay rounds this down, so the figure that's shown is nearest to half a step less.
+  closest = steered.alpha.least_range_to(steered.bravo)
+  @log.push("CLOSEST {@turn} ~{closest - 0.005} nm")
+  if closest < 1 or @turn == @settings.turn_count {
+    @ending = if closest < 1 { "OVER Close quarters!" } else { "OVER The fog lifts." }
+    @result = result_of(@tallies, closest < 1)
   } else {
     @turn += 1
     @send_reports()
   }
 }
 
+fn Umpire.judge(edit self, side: Side, order: Order, steered: Model) {
+  (own, other) = (@ships.of(side), @ships.of(side.other()))
+  ruling = own.ruling(other, steered.course, @settings.resolution)
+  seen = own.radar(other, @settings.resolution)
+  @log.push("ORDER {@turn} {name(side)} {order.course.zero_pad(3)} at {order.speed}, on {seen}")
+  @log.push("RULING {@turn} {name(side)} {ruling}")
+
+  idle_other = @start.of(side.other()).after(F64(@turn - 1) * hours_per_turn)
+  off_course = F64(steered.course - @start.of(side).course).to_radians()
+  edit tally = @tallies.of(side)
+  if ruling.starts_with("FAULT") { tally.faults += 1 }
+  if steered.least_range_to(idle_other) < 1 { tally.kept_clear_alone = false }
+  tally.cables_lost += (F64(own.full_speed) - F64(steered.speed) * off_course.cos()) / 2
+}
+
+fn Umpire.log_tracks(edit self, number: Int) {
+  for side in Side.all {
+    ship = @ships.of(side)
+    (north, east) = (ship.y - @start.alpha.y, ship.x - @start.alpha.x)
+    place = "{coordinate(north, "N", "S")} {coordinate(east, "E", "W")}"
+    motion = "course {ship.course.zero_pad(3)}, speed {ship.speed}"
+    @log.push("TRACK {number} {name(side)} {place}, {motion}")
+  }
+}
+
+fn coordinate(miles: F64, positive: Str, negative: Str) -> Text {
+  "~{miles.abs()} {if miles > -0.005 { positive } else { negative }}"
+}
+
 fn Umpire.send_reports(edit self) {
   for side in Side.all {
-    report = @ships.of(side).report(@ships.of(side.other()), @turn, @settings.resolution)
-    @heard.of(side).add(report)
+    own = @ships.of(side)
+    radar = own.radar(@ships.of(side.other()), @settings.resolution)
+    motion = "course {own.course.zero_pad(3)}, speed {own.speed}"
+    @heard.of(side).add("TURN {@turn}: your {motion}\nRADAR {radar}\n")
   }
+}
+
+// A half rounds up.
+fn Tally.whole_cables_lost(self) -> Int { rounded(@cables_lost + 1e-7, 1) }
+
+fn result_of(tallies: Both<Tally>, is_close_quarters: Bool) -> Text {
+  for side in Side.all {
+    (own, other) = (tallies.of(side), tallies.of(side.other()))
+    if own.faults < other.faults { return "{name(side)} wins, with fewer faults." }
+    if own.faults > other.faults or is_close_quarters { continue }
+    if own.kept_clear_alone != other.kept_clear_alone {
+      if own.kept_clear_alone {
+        return "{name(side)} wins, since only she did enough to keep clear."
+      }
+    } else if own.whole_cables_lost() < other.whole_cables_lost() {
+      return "{name(side)} wins, with less ground lost."
+    }
+  }
+
+  if is_close_quarters { "Nobody wins." } else { "A draw." }
+}
+
+// The lines of the replay, apart from its chart. A word such as ~1.234 stands for that number to
+// two places, since either way of rounding an exact half is right.
+fn Umpire.replay(self) -> List<Text> {
+  var lines: List<Text> = [@ending else panic("the duel hasn't ended")]
+  lines.push("REPLAY Positions are in nautical miles from where Alpha began.")
+  lines.extend(@log)
+  for side in Side.all {
+    tally = @tallies.of(side)
+    part = if tally.kept_clear_alone { "did" } else { "didn't do" }
+    miles = (F64(tally.whole_cables_lost()) / 10).to_fixed(1)
+    faults = plural(tally.faults, "fault")
+    lines.push(
+      "SCORE {name(side)} {faults}, {part} enough by herself to keep clear, lost {miles} nm"
+    )
+  }
+
+  lines + ["RESULT {@result}", "BYE"]
+}
+
+// Checks all that a player heard, from their briefing to the end.
+pub fn Umpire.check(self, side: Side, heard: Str) {
+  (before_end, after) = heard.cut_text("OVER")
+  expect before_end == @heard.of(side)
+
+  lines = "OVER{after else ""}".lines().filter(line => not line.starts_with("CHART"))
+  expected = @replay()
+  expect lines.size == expected.size
+  for index, line in lines { expect line == fitted(expected[index], line) }
+}
+
+// Takes each ~ number from `actual`, if that has it right.
+fn fitted(expected: Str, actual: Str) -> Text {
+  words = actual.split(' ').list()
+  var fitted_words = List<Text>()
+  for index, word in expected.split(' ').list() {
+    is_right = word.strip_prefix("~")?.to_float() is some(exact)
+      and words.get(index)?.to_float() is some(shown)
+      and shown.to_fixed(2) == words[index]
+      and (shown - exact).abs() <= 0.005 + 1e-9
+    fitted_words.push(if is_right { words[index] } else { word })
+  }
+
+  fitted_words.join(" ")
 }
