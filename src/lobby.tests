@@ -68,6 +68,26 @@ test "every word that a player hears, from the briefing to the result, is the mo
   expect trial.check(:alpha) == trial.check(:bravo)
 }
 
+test "the longest duel is the model's" {
+  settings = Settings {
+    turn_count: 100,
+    turn_rate: 180,
+    resolution: samples.finest,
+    order_time: 1m,
+  }
+
+  var trial = Trial(settings, each(0..6))
+
+  // Each ship circles too tightly to get near the other.
+  for turn in 0..100 {
+    trial.give_order(:alpha, Order { course: turn * 100 % 360, speed: turn % 4 })
+    trial.give_order(:bravo, Order { course: turn * 250 % 360, speed: turn % 3 })
+  }
+
+  expect trial.umpire.ending == "OVER The fog lifts."
+  expect trial.check(:alpha) == trial.check(:bravo)
+}
+
 type EarlyEnd = quit(Side) | hang_up(Side) | time_runs_out
 type RoundCount = Int where 0 <= it <= 5
 

@@ -5,20 +5,26 @@ import ./duel { Ending, Replay }
 import ./radar
 import ./ship { Ship }
 import ./side { Both, Side, both }
-import ./turn { Move }
+import ./turn { Move, Turn }
 import ./vector { Vector }
 import ./verdict { Score, Verdict }
 
 pub fn text(replay: Replay) -> Text {
+  // No turn is left out.
+  claim every index, played in replay.turns {
+    result.contains(turn_lines(index + 1, played, replay.start.alpha.position))
+  }
+
   origin = replay.start.alpha.position
   var out = "OVER {ending_text(replay.ending)}\n"
   out.add("REPLAY Positions are in nautical miles from where Alpha began.\n")
   out.add(track_lines(0, replay.start, origin))
   for index, played in replay.turns {
-    number = index + 1
-    for side in Side.all { out.add(ruling_lines(number, side, played.moves.of(side))) }
-    out.add(track_lines(number, played.ships_after(), origin))
-    out.add("CLOSEST {number} {distance_text(played.closest)} nm\n")
+    invariant every done in 0..index {
+      out.contains(turn_lines(done + 1, replay.turns[done], origin))
+    }
+
+    out.add(turn_lines(index + 1, played, origin))
   }
 
   for line in chart.draw(both(side => track(replay, side))) { out.add("CHART {line}\n") }
@@ -32,7 +38,26 @@ pub fn text(replay: Replay) -> Text {
   out
 }
 
+fn turn_lines(number: Int, played: Turn, origin: Vector) -> Text {
+  claim every side: Side {
+    result.contains(ruling_lines(number, side, played.moves.of(side)))
+  }
+
+  claim result.contains(track_lines(number, played.ships_after(), origin))
+
+  ruling_lines(number, :alpha, played.moves.alpha)
+    + ruling_lines(number, :bravo, played.moves.bravo)
+    + track_lines(number, played.ships_after(), origin)
+    + "CLOSEST {number} {distance_text(played.closest)} nm\n"
+}
+
 fn track(replay: Replay, side: Side) -> List<Vector> {
+  claim result.size == replay.turns.size + 1
+  claim identical(result[0], replay.start.of(side).position)
+  claim every index, played in replay.turns {
+    identical(result[index + 1], played.moves.of(side).after.position)
+  }
+
   [replay.start.of(side).position]
     + replay.turns.map(played => played.moves.of(side).after.position)
 }
@@ -65,6 +90,8 @@ fn verdict_text(verdict: Verdict) -> Text {
 }
 
 fn ruling_lines(number: Int, side: Side, move: Move) -> Text {
+  claim result.contains(move.ruling.text())
+
   order = "{compass.text(move.order.course)} at {move.order.speed}"
   """
     ORDER {number} {side.title} {order}, on {move.seen.text()}

@@ -48,3 +48,21 @@ test "the replay has both tracks and every ruling" {
 expect position_text(Vector { east: -1.236, north: -0.001 }) == "0.00 N 1.24 W"
 expect position_text(Vector { east: 0, north: -3 }) == "3.00 S 0.00 E"
 expect distance_text(0.9999) == "0.99"
+
+test "the replay's chart has each ship's whole track" {
+  replay = played_out(head_on(6), Order { course: 60, speed: 12 }, Order { course: 200, speed: 7 })
+  expect replay.turns.size == 12
+
+  var tracks = Both<List<Vector>> {
+    alpha: [replay.start.alpha.position],
+    bravo: [replay.start.bravo.position],
+  }
+
+  for played in replay.turns {
+    tracks.alpha.push(played.moves.alpha.after.position)
+    tracks.bravo.push(played.moves.bravo.after.position)
+  }
+
+  drawn = text(replay).lines().filter_map(line => line.strip_prefix("CHART "))
+  expect drawn.join("\n") == chart.draw(tracks).join("\n")
+}

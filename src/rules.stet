@@ -30,6 +30,9 @@ pub fn Ruling.clause(self) -> Clause { @bearing_class.clause }
 pub fn Ruling.is_fault(self) -> Bool { @finding.is_fault }
 
 pub fn Ruling.text(self) -> Text {
+  claim result.contains(@clause().citation) and result.contains(@bearing_class.words)
+  claim result.starts_with("FAULT") == @is_fault()
+
   outcome = if @is_fault() { "FAULT" } else { "no fault" }
   "{outcome} under {@clause().citation}, target {@bearing_class.words}: {@finding.words}"
 }
