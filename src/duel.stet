@@ -52,6 +52,14 @@ pub type Duel {
   }
   claim if @ending is none { @turns.size < @turn_count }
 
+  // A duel keeps its settings, and its ships keep their turn rates.
+  claim every method {
+    @turn_count == old @turn_count and @resolution == old @resolution
+  }
+  claim every side: Side {
+    unsealed(@ships).of(side).turn_rate == unsealed(@start).of(side).turn_rate
+  }
+
   // What has happened is never changed or lost.
   claim every method {
     identical(@start, old @start)
@@ -79,6 +87,7 @@ pub type Refusal = already_ordered | over_full_speed(Knots)
 // A ship's speed at the start is her full speed.
 pub fn Duel.new(ships: Both<Ship>, turn_count: TurnCount, resolution: Resolution) -> Duel {
   claim identical(unsealed(result.start), ships) and result.turns.is_empty()
+  claim result.turn_count == turn_count and result.resolution == resolution
 
   // Each player is given their own ship, and her own full speed.
   claim identical(result.ship(:alpha), ships.alpha) and identical(result.ship(:bravo), ships.bravo)

@@ -13,6 +13,8 @@ table Kind   | angle: (Int, Int) | first_speed: (Int, Int) | second_speed: (Int,
 }
 
 pub fn draw(edit rng: Rng, turn_rate: TurnRate) -> Both<Ship> {
+  claim result.alpha.turn_rate == turn_rate and result.bravo.turn_rate == turn_rate
+
   kind = Kind.all[rng.below(Kind.all.size)]
   course = rng.below(360)
   turns_to_meet = rng.between(6, 9)

@@ -46,6 +46,11 @@ pub type Lobby {
     }
   }
 
+  // Each duel is played by the server's settings.
+  claim every game_id: GameId {
+    if @games.get(game_id) is some(game) { follows(game.duel, @settings) }
+  }
+
   // Nobody is left out of the queue or of their duel, or is cut off before they've finished.
   claim every id: PlayerId {
     if @players.get(id) is some(player) {
@@ -74,6 +79,13 @@ pub type Lobby {
   }
 
 spec fn status_of(players: Players, id: PlayerId) -> Status? { players.get(id)?.status }
+
+spec fn follows(duel: Duel, settings: Settings) -> Bool {
+  duel.turn_count == settings.turn_count
+    and duel.resolution == settings.resolution
+    and duel.known_to(:alpha).ship.turn_rate == settings.turn_rate
+    and duel.known_to(:bravo).ship.turn_rate == settings.turn_rate
+}
 
 spec fn are_opponents(players: Players, a: PlayerId, b: PlayerId) -> Bool {
   status_of(players, a) is some(:playing(game_id, side))
@@ -286,6 +298,10 @@ fn Game.give_order(edit self, side: Side, given: Order?) -> Text {
 
   claim result == answer((old @duel).known_to(side), given)
   claim identical(@duel, after_order(old @duel, side, given)) and @players == old @players
+  claim every settings: Settings {
+    if follows(old @duel, settings) { follows(@duel, settings) }
+  }
+
   claim @duel.ending is none or @duel.turn() != (old @duel).turn()
 
   view = @duel.view(side)
@@ -330,7 +346,10 @@ fn start_game(
 ) {
   proved require pair.alpha != pair.bravo
 
-  claim games.get(game_id) is some(game) and game.players == pair and game.duel.ending is none
+  claim games.get(game_id) is some(game)
+    and game.players == pair
+    and game.duel.ending is none
+    and follows(game.duel, settings)
   claim every side: Side {
     id = pair.of(side)
     unsent(players, id)

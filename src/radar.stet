@@ -17,7 +17,7 @@ pub data Contact { range: Cables, bearing: Degrees }
 
 pub fn observe(own: Ship, target: Vector, resolution: Resolution) -> Contact {
   claim result.range % resolution.cables == 0
-  claim result.bearing % resolution.degrees == 0
+  claim result.bearing % resolution.degrees == 0 and 0 <= result.bearing < 360
 
   offset = target - own.position
   Contact {

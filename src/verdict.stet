@@ -56,6 +56,15 @@ pub fn decide(ending: Ending, scores: Both<Score>) -> Verdict {
         or scores.of(winner).faults <= scores.of(winner.other()).faults)
   }
 
+  // A player who stayed wins if the other didn't, or has more faults.
+  claim every side: Side {
+    if not gave_up(ending, side)
+        and (gave_up(ending, side.other())
+          or scores.of(side).faults < scores.of(side.other()).faults) {
+      result is :won(winner, _) and winner == side
+    }
+  }
+
   Both { alpha, bravo } = scores
   if ending is :left(side) | :out_of_time(side) { return :won(side.other(), :forfeit) }
   if ending is :both_out_of_time { return :both_lost }
