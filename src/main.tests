@@ -1,7 +1,12 @@
 // These tests run the real main on a simulated network and clock.
+import random
 import tasks
 import server/scenarios { checkpoint, close, send_sigterm, wait, write_bytes }
+import ./encounter
 import ./messages
+import ./model { Umpire }
+import ./ship { Order }
+import ./side { Both, Side }
 
 fn with_server(scenario: fn()) { with_flags("", scenario) }
 
@@ -77,6 +82,30 @@ test "a turn is played once both players have ordered" with scenarios {
 
     expect send("bob", "hold\n").contains("TURN 2:")
     expect receive("ann").contains(", speed 3\nRADAR range")
+  })
+}
+
+test "all that arrives on a connection in a duel is the model's" (seed: u32) with scenarios {
+  with_flags("--turns 4 --turn-rate 20 --range-step 2 --bearing-step 5 --order-time 2m", () => {
+    resolution = Resolution { cables: 2, degrees: 5 }
+    settings = Settings { turn_count: 4, turn_rate: 20, resolution, order_time: 2m }
+    var rng = random.new(seed)
+    var umpire = Umpire(encounter.draw(edit rng, 20), settings)
+
+    expect send("alpha", "play\n") == messages.welcome + messages.waiting
+    expect receive("bravo") == messages.welcome
+    Random.below.answer_next(Int(seed))
+    var heard = Both<Text> { alpha: "", bravo: send("bravo", "play\n") }
+    while umpire.ending is none {
+      for side in Side.all {
+        heard.of(side).add(send(side.name, "order 10 99\norder 45 6\n"))
+        umpire.give_order(side, Order { course: 10, speed: 99 })
+        umpire.give_order(side, Order { course: 45, speed: 6 })
+      }
+    }
+
+    umpire.check(:alpha, heard.alpha + receive("alpha"))
+    umpire.check(:bravo, heard.bravo)
   })
 }
 
