@@ -182,6 +182,83 @@ test "a player who gives no order in time forfeits, even if they keep typing" wi
   })
 }
 
+test "no order buys a staller more time until the turn is played" with scenarios {
+  with_flags("--order-time 30s", () => {
+    (staller, other) = each(("ann", "bob"), ("bob", "ann"))
+    _ = start_duel()
+    wait(20s)
+    expect send(other, "hold\n").starts_with("ORDERED")
+    expect send(other, "hold\n").starts_with("ERROR")
+    expect send(staller, "order 10 99\n").starts_with("ERROR")
+    wait(11s)
+    winner = if other == "ann" { "Alpha" } else { "Bravo" }
+    expect receive(other).ends_with("RESULT {winner} wins by forfeit.\nBYE\n")
+  })
+}
+
+test "a duel goes on in silence while another one ends" with scenarios {
+  with_flags("--order-time 30s", () => {
+    _ = start_duel()
+    wait(15s)
+    _ = send("cat", "play\n")
+    _ = send("dan", "play\n")
+    _ = receive("cat")
+    if each(true, false) { close("ann") }
+    wait(16s)
+    expect receive("bob").starts_with("OVER")
+
+    expect send("cat", "hold\n").lines().map(line => line.cut(' ').0) == ["ORDERED"]
+    expect send("dan", "hold\n").contains("TURN 2:")
+  })
+}
+
+test "a quit that races with the other player's move gives both one replay" with scenarios {
+  with_flags("--turns 1", () => {
+    lines = ["quit\n", each("quit\n", "hold\n")]
+    _ = start_duel()
+    _ = send("ann", "hold\n")
+    names = ["ann", "bob"]
+    replies = simulate(only: [], () => tasks.map_index(2, i => send(names[i], lines[i])))
+    expect replies.all(reply => reply.count("OVER") == 1 and reply.ends_with("BYE\n"))
+    expect replies[0].cut_text("OVER").1 == replies[1].cut_text("OVER").1
+  })
+}
+
+test "a player who is partway through a line still gets the replay" with scenarios {
+  with_server(() => {
+    _ = start_duel()
+    expect send("ann", "order 04") == ""
+    replay = send("bob", "quit\n")
+    expect replay.starts_with("OVER Bravo has left the bridge.\n")
+    expect receive("ann") == replay
+  })
+}
+
+test "in a duel a mistyped line is explained, and one over 256 bytes forfeits" with scenarios {
+  with_server(() => {
+    _ = start_duel()
+    expect send("ann", "order 361 5\n").starts_with("ERROR Give a course from 000 to 360")
+    expect send("ann", "x".repeat(256) + "\n") == messages.mistake(:not_a_command)
+    expect receive("bob") == ""
+
+    expect send("ann", "x".repeat(257) + "\n") == "BYE That line is too long.\n"
+    expect receive("bob").ends_with("RESULT Bravo wins by forfeit.\nBYE\n")
+  })
+}
+
+test "a long pause in the middle of a line doesn't cut a player off" with scenarios {
+  with_flags("--order-time 30m", () => {
+    _ = send("ann", "play\nhel")
+    wait(11m)
+    expect send("ann", "p\n") == messages.help
+
+    _ = send("bob", "play\n")
+    expect send("ann", "order 04").contains("TURN 1:")
+    wait(11m)
+    expect send("ann", "5 6\n").starts_with("ORDERED")
+  })
+}
+
 test "nobody wins if neither player gives an order in time" with scenarios {
   with_flags("--order-time 30s", () => {
     _ = start_duel()

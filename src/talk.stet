@@ -46,7 +46,9 @@ fn play(edit connection: listener.Connection, code: Str) {
     id: shared_state.change(SharedLobby, (state, tx) => state.join(edit tx, code, seed)),
   }
 
-  connection.idle_timeout = forever  // A player may be waiting, and a duel has its own clock.
+  // A player may be waiting, and a duel has its own clock.
+  connection.idle_timeout = forever
+  connection.read_timeout = forever
   loop {
     outbox = shared_state.change(SharedLobby, (state, _) => state.take_outbox(member.id))
     connection.send(outbox.text)
