@@ -27,7 +27,7 @@
 - Ground lost is counted to the nearest tenth of a mile, and a half rounds up.
 - An order in a turn that was never played, because somebody left or ran out of time, has no ruling.
 - If neither player orders in time, nobody wins. A dropped connection counts as leaving, and can't be resumed.
-- The first of two players to ask cons Alpha, which gives no advantage. The connection closes after the replay.
+- The first of two players to ask cons Alpha, which gives no advantage. The connection closes after the replay. A client that is still receiving it a minute later, and then sends more, may lose the rest.
 - Commands and codes ignore case. A mistyped line is explained, but one over 256 bytes ends the connection.
 - Someone who hasn't typed `play` is disconnected after 10 silent minutes. Someone who has may wait for an opponent without limit.
 - When the server stops, duels in progress end with no replay and no result.

@@ -13,6 +13,9 @@ const max_line_size = 256
 pub const options: listener.Options = listener.Options {
   idle_timeout: 10m,
   read_timeout: 10m,
+  // Input after this resets the connection, which drops what a slow client has yet to get of the
+  // replay.
+  close_wait: 1m,
   shutdown_timeout: 4s,
   files_per_connection: 0,
   limits: tasks.Limits { cpu: :per_slice(10s), memory: 1 << 20 },
