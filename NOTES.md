@@ -2,6 +2,7 @@
 
 ## Open questions
 - **May a player hear a ruling during the game?** Whether a turn to port was excused depends on the other ship's true heading and speed, so a ruling would give part of them away. Every order is judged as it's carried out, but the rulings are only shown in the replay.
+- **May a player's own speed hint at the other ship's?** Only an overtaking ship starts at 17 to 20 knots, and only an overtaken one at 7 to 9, and the ships always start near a collision course. Someone who knows that can estimate the other's course and speed from the first report. That's taken to be fair inference, as radar plotting is, and not a message that reveals them.
 - **Is an order judged by the exact bearing, or the radar's?** By the radar's, so that nobody is faulted for what rounding hid from them. "Abeam" is a report of exactly 090 or 270.
 - **Which turn is "toward" a ship dead astern?** She's on neither side, so neither turn is a fault.
 - **When is a ship "being overtaken"?** As in Rule 13(b), when the other comes up from more than 22.5 degrees abaft her beam. "Comes up" is taken to mean that the other is faster and the range is closing, just before the order.

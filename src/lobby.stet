@@ -265,6 +265,8 @@ pub fn Lobby.give_order(edit self, edit tx: Tx, id: PlayerId, given: Order?) {
   reply = game.give_order(side, given)
   was_played = game.duel.turn() != turn
   tell(edit @players, edit tx, id, reply)
+
+  // The steps show that only this duel and its two players change.
   spec pair = (old @games).at(game_id).players
   prove pair.of(side) == id and pair.alpha != pair.bravo
   prove every other: PlayerId { status_of(@players, other) == status_of(old @players, other) }
