@@ -43,3 +43,10 @@ test "ships that pass just over a mile apart aren't at close quarters" {
   ships = Both { alpha: ship_at(0, 0, 0, 20), bravo: ship_at(1.001, 1, 180, 20) }
   expect not steer(ships, 0, 180).is_close_quarters()
 }
+
+test "an overtaking ship that has hauled out to starboard may come back to her course" {
+  // She's 33 degrees abaft the other's beam, at twice the speed. Her own turn is opening the range.
+  ships = Both { alpha: ship_at(0.93, 3.48, 15, 18), bravo: ship_at(-1.26, 4.74, 357, 9) }
+  expect steer(ships, 345, 357).moves.alpha.ruling
+    == Ruling { bearing_class: :forward, finding: :to_port_overtaking }
+}
