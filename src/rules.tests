@@ -1,3 +1,4 @@
+import ./samples
 import ./ship { Knots }
 import ./vector { Vector }
 
@@ -41,4 +42,24 @@ test "a ship that isn't coming up isn't overtaking" {
   expect not overtakes_from(180, 0, 8)
   expect not overtakes_from(180, 90, 16)  // faster, but falling behind
   expect not overtakes_from(115, 295, 7)  // closing, but too slow to catch her
+}
+
+type OnTheQuarter = Int where 113 <= it <= 247
+
+test "a ship abaft the other is overtaking if she would pass her, or is faster and closing" (
+  bearing: OnTheQuarter,
+  other_course: Degrees,
+  course: Degrees,
+  speeds: (Knots, Knots),
+) {
+  other = samples.ship_at(0, 0, other_course, speeds.0)
+  offset = vector.toward(compass.normalize(other_course + bearing)) * 2
+  own = samples.ship_at(offset.east, offset.north, course, speeds.1)
+
+  much_later = own.position_after(100_000_000) - other.position_after(100_000_000)
+  would_pass = much_later.dot(vector.toward(other_course)) > 0
+  range_before = (own.position_after(-1) - other.position_after(-1)).length()
+  range_after = (own.position_after(1) - other.position_after(1)).length()
+  is_closing = range_after < range_before - 1e-9
+  expect is_overtaking(own, other) == (would_pass or (own.speed > other.speed and is_closing))
 }
