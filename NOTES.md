@@ -5,7 +5,7 @@
 - **May a player's own speed hint at the other ship's?** Only an overtaking ship starts at 17 to 20 knots, and only an overtaken one at 7 to 9, and the ships always start near a collision course. Someone who knows that can estimate the other's course and speed from the first report. That's taken to be fair inference, as radar plotting is, and not a message that reveals them.
 - **Is an order judged by the exact bearing, or the radar's?** By the radar's, so that nobody is faulted for what rounding hid from them. "Abeam" is a report of exactly 090 or 270.
 - **Which turn is "toward" a ship dead astern?** She's on neither side, so neither turn is a fault.
-- **When is a ship "being overtaken"?** As in Rule 13(b), when the other comes up from more than 22.5 degrees abaft her beam. "Comes up" is taken to mean that the other is faster and the range is closing, just before the order.
+- **When is a ship "being overtaken"?** As in Rule 13(b), when the other comes up from more than 22.5 degrees abaft her beam. "Comes up" is taken to mean that the other is faster, and is either closing the range or gaining along the slower ship's course, just before the order. Rule 13(d), by which she stays the overtaking ship until she's past and clear, isn't applied. So she loses the excuse once she's within 22.5 degrees of the other's beam, is no longer the faster, or has turned so far away that she's falling behind.
 - **Do the rules stop applying once the ships are past and clear?** At sea, Rule 19(d) only applies while there's a risk of close quarters. SPEC.md has no such condition, so every order is judged, even a turn back to the first course.
 - **Who wins?** SPEC.md doesn't say. README.md gives the scoring that was chosen.
 

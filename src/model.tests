@@ -57,7 +57,10 @@ fn Model.ruling(self, other: Model, course: Int, resolution: Resolution) -> Text
   bearing = rounded(@bearing_to(other), resolution.degrees) % 360
   clockwise = (course - @course + 360) % 360
   is_closing = @after(1e-7).range_to(other.after(1e-7)) < @range_to(other)
-  is_overtaking = 112.5 < other.bearing_to(self) < 247.5 and @speed > other.speed and is_closing
+  is_gaining =
+    F64(@speed) * F64(@course - other.course).to_radians().cos() > F64(other.speed) + 1e-7
+  is_coming_up = @speed > other.speed and (is_closing or is_gaining)
+  is_overtaking = 112.5 < other.bearing_to(self) < 247.5 and is_coming_up
   (outcome, action) = if clockwise == 0 {
     ("no fault", "held course")
   } else if bearing < 90 or bearing > 270 {

@@ -1,6 +1,7 @@
 // Rule 19(d) of the collision regulations, on altering course for a ship seen by radar alone.
 import ./compass { Alteration, Degrees }
 import ./ship { Ship }
+import ./vector
 
 pub table Clause      | citation: Str {
   port_for_ship_ahead | "Rule 19(d)(i)"
@@ -90,9 +91,16 @@ pub proof fn some_turn_is_always_allowed(
     or not judge(bearing, -degrees, false).is_fault()
 }
 
+// Whole knots and degrees can tie exactly, as 18 knots at 60 degrees do with 9. A tie isn't a gain.
+const rounding_error = 1e-9
+
 // Rule 13(b): she's coming up with the other from more than 22.5 degrees abaft the other's beam.
+// A ship that hauls out to pass may be opening the range, but she still gains along their track.
 pub fn is_overtaking(own: Ship, other: Ship) -> Bool {
   offset = own.position - other.position
-  is_closing = offset.dot(own.velocity() - other.velocity()) < 0
-  offset.angle_from(other.course).abs() > 112.5 and own.speed > other.speed and is_closing
+  motion = own.velocity() - other.velocity()
+  is_closing = offset.dot(motion) < -rounding_error
+  is_gaining = vector.toward(other.course).dot(motion) > rounding_error
+  is_coming_up = own.speed > other.speed and (is_closing or is_gaining)
+  offset.angle_from(other.course).abs() > 112.5 and is_coming_up
 }

@@ -42,6 +42,8 @@ test "a ship that isn't coming up isn't overtaking" {
   expect not overtakes_from(180, 0, 8)
   expect not overtakes_from(180, 90, 16)  // faster, but falling behind
   expect not overtakes_from(115, 295, 7)  // closing, but too slow to catch her
+  expect not overtakes_from(120, 60, 16)  // exactly keeping pace, as the range opens
+  expect not overtakes_from(240, 300, 16)
 }
 
 type OnTheQuarter = Int where 113 <= it <= 247
