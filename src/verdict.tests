@@ -47,3 +47,20 @@ test "ships that lose the same ground draw, on any courses" {
   expect score(replay, :alpha).cables_lost == 1
   expect verdict_of(replay) == :drawn
 }
+
+test "a ship that holds on and runs the other down didn't do her part" {
+  ships = Both { alpha: ship_at(0, 0, 0, 19), bravo: ship_at(0, 4.3, 0, 7) }
+  replay = played_out(ships, Order { course: 0, speed: 19 }, Order { course: 0, speed: 0 })
+  expect replay.ending == :close_quarters and replay.turns.size == 4
+  expect not score(replay, :alpha).did_her_part
+}
+
+test "in a short duel, a ship that acts beats one that stays on a collision course" {
+  var duel = Duel(head_on(9), 3, finest)
+  for _ in 0..3 {
+    _ = duel.give_order(:alpha, Order { course: 0, speed: 12 })
+    _ = duel.give_order(:bravo, Order { course: 210, speed: 12 })
+  }
+
+  expect verdict_of(duel.replay() else panic("it had three turns")) == :won(:bravo, :did_her_part)
+}
