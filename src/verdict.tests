@@ -1,8 +1,11 @@
+import random
 import ./compass { Degrees }
 import ./duel { Duel }
+import ./encounter
 import ./samples { finest, head_on, played_out, ship_at }
-import ./ship { Order }
+import ./ship { Order, Ship }
 import ./side { both }
+import ./turn { Turn }
 
 // Two ships meet head on from six miles, and each steers one course throughout.
 fn steering(alpha: Degrees, bravo: Degrees) -> Replay {
@@ -63,4 +66,42 @@ test "in a short duel, a ship that acts beats one that stays on a collision cour
   }
 
   expect verdict_of(duel.replay() else panic("it had three turns")) == :won(:bravo, :did_her_part)
+}
+
+type TurnsPlayed = Int where 0 <= it <= 12
+
+// Whether Alpha did her part, if the duel ends once she has given these orders. Bravo stops.
+fn did_her_part_by(start: Both<Ship>, orders: [Order]) -> Bool {
+  stop = Order { course: start.bravo.course, speed: 0 }
+  var ships = start, turns = List<Turn>()
+  for order in orders {
+    played = turn.play(ships, Both { alpha: order, bravo: stop }, finest)
+    ships = played.ships_after()
+    turns.push(played)
+  }
+
+  would_have_cleared_alone(Replay { start, turns, ending: :left(:alpha) }, :alpha)
+}
+
+test "a ship that never acts didn't do her part, whenever the duel ends" (
+  seed: u32,
+  count: TurnsPlayed,
+) {
+  var rng = random.new(seed)
+  start = encounter.draw(edit rng, 30)
+  hold = Order { course: start.alpha.course, speed: start.alpha.speed }
+  expect not did_her_part_by(start, List.filled(count, hold))
+}
+
+test "whether a ship did her part doesn't depend on how long she then holds on" (
+  seed: u32,
+  orders: List<Order>,
+  last: Order,
+  count: TurnsPlayed,
+) {
+  // At this rate she reaches each course at once, so to repeat an order is to hold.
+  var rng = random.new(seed)
+  start = encounter.draw(edit rng, 180)
+  expect did_her_part_by(start, orders + [last])
+    == did_her_part_by(start, orders + List.filled(1 + count, last))
 }
