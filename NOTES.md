@@ -25,6 +25,7 @@
 - Her speed at the start is her full speed. An order may be for any whole number of knots from 0 to that.
 - A course of 360 means 000.
 - Close quarters are measured by the true distance. The turn in which they happen is played to its end.
+- A ship "did enough by herself" if her track stays a mile from where the other would have been by never acting. That includes holding her last course and speed after the duel ends, so putting off close quarters isn't enough.
 - Ground lost is counted to the nearest tenth of a mile, and a half rounds up.
 - An order in a turn that was never played, because somebody left or ran out of time, has no ruling.
 - If neither player orders in time, nobody wins. A dropped connection counts as leaving, and can't be resumed.

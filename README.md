@@ -28,7 +28,7 @@ Each player connects with a line client, such as `nc 127.0.0.1 7400`. There are 
 | `help` | list the commands and the rules |
 | `quit` | leave, and give up any duel |
 
-The ships start head on, crossing or overtaking, and you aren't told which. If nobody acts, they come to close quarters, under 1 nautical mile, which ends the duel. Bearings run clockwise from your bow, so 090 is the starboard beam.
+The ships start head on, crossing or overtaking, and you aren't told which. If nobody acts, they come to close quarters, under 1 nautical mile, within nine turns, and that ends the duel. Bearings run clockwise from your bow, so 090 is the starboard beam.
 
     TURN 2: your course 273, speed 13
     RADAR range 9.8 nm, bearing 006 relative

@@ -90,10 +90,10 @@ fn Model.ruling(self, other: Model, course: Int, resolution: Resolution) -> Text
 
 const hours_per_turn = 3.0 / 60
 
-// The least range in the coming turn. It has one dip at most, so this narrows in on that.
-fn Model.least_range_to(self, other: Model) -> F64 {
-  var low = 0.0, high = hours_per_turn
-  for _ in 0..60 {
+// The least range in the coming hours. It has one dip at most, so this narrows in on that.
+fn Model.least_range_to(self, other: Model, hours: F64 = hours_per_turn) -> F64 {
+  var low = 0.0, high = hours
+  for _ in 0..90 {
     (early, late) = (low + (high - low) / 3, high - (high - low) / 3)
     if @after(early).range_to(other.after(early)) < @after(late).range_to(other.after(late)) {
       high = late
@@ -105,7 +105,15 @@ fn Model.least_range_to(self, other: Model) -> F64 {
   @after(low).range_to(other.after(low))
 }
 
-data Tally { faults: Int = 0, kept_clear_alone: Bool = true, cables_lost: F64 = 0 }
+// `was_clear` and `will_be_clear` are of the other ship as she'd be if she had never acted.
+data Tally {
+  faults: Int = 0,
+  was_clear: Bool = true,
+  will_be_clear: Bool = false,
+  cables_lost: F64 = 0,
+}
+
+fn Tally.kept_clear_alone(self) -> Bool { @was_clear and @will_be_clear }
 
 pub type Umpire {
   settings: Settings,
@@ -124,6 +132,7 @@ pub fn Umpire.new(start: Both<Ship>, settings: Settings) -> Umpire {
   ships = both(side => model_of(start.of(side)))
   var umpire = Umpire { settings, start: ships, ships }
   umpire.log_tracks(0)
+  umpire.look_ahead(0)
   for side in Side.all {
     umpire.heard.of(side).add(briefing(side, start.of(side).speed, settings))
   }
@@ -195,6 +204,7 @@ fn Umpire.play(edit self, orders: Both<Order>) {
   @ships = both(side => steered.of(side).after(hours_per_turn))
   @orders = Both { alpha: none, bravo: none }
   @log_tracks(@turn)
+  @look_ahead(@turn)
 
   // The replay rounds this down, so the figure that's shown is nearest to half a step less.
   closest = steered.alpha.least_range_to(steered.bravo)
@@ -219,8 +229,15 @@ fn Umpire.judge(edit self, side: Side, order: Order, steered: Model) {
   off_course = F64(steered.course - @start.of(side).course).to_radians()
   edit tally = @tallies.of(side)
   if ruling.starts_with("FAULT") { tally.faults += 1 }
-  if steered.least_range_to(idle_other) < 1 { tally.kept_clear_alone = false }
+  if steered.least_range_to(idle_other) < 1 { tally.was_clear = false }
   tally.cables_lost += (F64(own.full_speed) - F64(steered.speed) * off_course.cos()) / 2
+}
+
+fn Umpire.look_ahead(edit self, turns_played: Int) {
+  for side in Side.all {
+    idle_other = @start.of(side.other()).after(F64(turns_played) * hours_per_turn)
+    @tallies.of(side).will_be_clear = @ships.of(side).least_range_to(idle_other, 10_000) >= 1
+  }
 }
 
 fn Umpire.log_tracks(edit self, number: Int) {
@@ -254,8 +271,8 @@ fn result_of(tallies: Both<Tally>, is_close_quarters: Bool) -> Text {
     (own, other) = (tallies.of(side), tallies.of(side.other()))
     if own.faults < other.faults { return "{name(side)} wins, with fewer faults." }
     if own.faults > other.faults or is_close_quarters { continue }
-    if own.kept_clear_alone != other.kept_clear_alone {
-      if own.kept_clear_alone {
+    if own.kept_clear_alone() != other.kept_clear_alone() {
+      if own.kept_clear_alone() {
         return "{name(side)} wins, since only she did enough to keep clear."
       }
     } else if own.whole_cables_lost() < other.whole_cables_lost() {
@@ -274,7 +291,7 @@ fn Umpire.replay(self) -> List<Text> {
   lines.extend(@log)
   for side in Side.all {
     tally = @tallies.of(side)
-    part = if tally.kept_clear_alone { "did" } else { "didn't do" }
+    part = if tally.kept_clear_alone() { "did" } else { "didn't do" }
     miles = (F64(tally.whole_cables_lost()) / 10).to_fixed(1)
     faults = plural(tally.faults, "fault")
     lines.push(

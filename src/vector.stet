@@ -24,7 +24,11 @@ pub fn Vector.angle_from(self, course: Degrees) -> F64 {
 // The least length of an offset that changes steadily from `start` to `end`.
 pub fn closest_approach(start: Vector, end: Vector) -> F64 {
   change = end - start
-  if start.dot(change) >= 0 { return start.length() }
-  if end.dot(change) <= 0 { return end.length() }
-  (start - change * (start.dot(change) / change.dot(change))).length()
+  if end.dot(change) <= 0 { end.length() } else { closest_ever(start, change) }
+}
+
+// The least length that an offset will ever have, if it goes on changing at this velocity.
+pub fn closest_ever(offset: Vector, velocity: Vector) -> F64 {
+  if offset.dot(velocity) >= 0 { return offset.length() }
+  (offset - velocity * (offset.dot(velocity) / velocity.dot(velocity))).length()
 }

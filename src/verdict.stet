@@ -33,7 +33,10 @@ fn would_have_cleared_alone(replay: Replay, side: Side) -> Bool {
     if closest < turn.close_quarters { return false }
   }
 
-  true
+  // The duel may have ended before they were due to meet, so she holds on as she was last going.
+  own = replay.turns.last()?.moves.of(side).after else replay.start.of(side)
+  offset = other.position_after(replay.turns.size) - own.position
+  vector.closest_ever(offset, other.velocity() - own.velocity()) >= turn.close_quarters
 }
 
 // No order is for more than her first speed, so she can't get ahead.
