@@ -295,3 +295,21 @@ test "a shutdown doesn't wait for a player who is waiting" with scenarios {
     expect receive("ann") == "BYE The server is shutting down.\n"
   })
 }
+
+test "a shutdown isn't a forfeit when both players are partway through a line" with scenarios {
+  with_server(() => {
+    _ = start_duel()
+    _ = send("ann", "hol")
+    _ = send("bob", "order 04")
+    (_, heard) = tasks.all(
+      () => send_sigterm(),
+      () => {
+        wait(300ms)
+        _ = send("ann", "d\n")
+        receive("bob")
+      },
+    )
+
+    expect heard + receive("bob") == "BYE The server is shutting down.\n"
+  })
+}
