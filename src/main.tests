@@ -313,3 +313,35 @@ test "a shutdown isn't a forfeit when both players are partway through a line" w
     expect heard + receive("bob") == "BYE The server is shutting down.\n"
   })
 }
+
+// What a player sends just before the server is stopped, and while it's stopping.
+table Typing  | before: Str | during: Str {
+  idle        | ""          | ""
+  has_ordered | "hold\n"    | ""
+  stalls      | "hol"       | ""
+  orders      | "hol"       | "d\n"
+  asks        | "hel"       | "p\n"
+}
+
+test "whatever the players are typing, a shutdown blames neither of them" with scenarios {
+  with_flags("--order-time 30s", () => {
+    (ann, bob) = (each(Typing.all), each(Typing.all))
+    _ = start_duel()
+
+    // After the longer wait, the time for this order runs out while the server is stopping.
+    wait(each(0s, 26s))
+    before = [send("ann", ann.before), send("bob", bob.before)]
+    (_, during) = tasks.all(
+      () => send_sigterm(),
+      () => {
+        wait(300ms)
+        [send("ann", ann.during), send("bob", bob.during)]
+      },
+    )
+
+    for i, name in ["ann", "bob"] {
+      whole = before[i] + during[i] + receive(name)
+      expect not whole.contains("OVER") and whole.ends_with("BYE The server is shutting down.\n")
+    }
+  })
+}
