@@ -32,4 +32,4 @@
 - The first of two players to ask cons Alpha, which gives no advantage. The connection closes after the replay. A client that is still receiving it a minute later, and then sends more, may lose the rest.
 - Commands and codes ignore case. A mistyped line is explained, but one over 256 bytes ends the connection.
 - Someone who hasn't typed `play` is disconnected after 10 silent minutes. Someone who has may wait for an opponent without limit.
-- When the server stops, duels in progress end with no replay and no result.
+- When the server stops, duels in progress end with no replay and no result, unless a player's own order or `quit` ends one in those last seconds.

@@ -5,6 +5,7 @@ part lobby_proofs
 import random
 import shared_state { SharedState, Table, Tx, Visitor }
 import tasks
+import server/listener
 import ./duel { Duel, Known, Settings, View }
 import ./encounter
 import ./messages
@@ -106,9 +107,9 @@ pub fn new(settings: Settings) -> SharedState<Lobby> {
   shared_state.new(Lobby { settings, games: Table() }, Lobby.visit_tables)
 }
 
-// Runs for as long as the server does.
+// Runs until the server begins to stop. After that, a silent player may have been cut off.
 pub fn keep_time() {
-  while tasks.sleep(1s) is :woke {
+  while tasks.sleep(1s) is :woke and not listener.is_draining() {
     tasks.isolated(
       () => shared_state.change(SharedLobby, (state, tx) => state.end_overdue_games(edit tx))
     ) catch why {

@@ -25,6 +25,8 @@ pub const options: listener.Options = listener.Options {
 unique type Member { id: PlayerId } cleanup leave(id)
 
 fn leave(id: PlayerId) {
+  // A shutdown ends connections one by one, and the first to go mustn't forfeit.
+  if listener.is_draining() { return }
   shared_state.change(SharedLobby, (state, tx) => state.leave(edit tx, id))
 }
 
