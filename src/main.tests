@@ -45,6 +45,15 @@ test "players are paired by the code that they give" with scenarios {
   })
 }
 
+test "a code in any alphabet ignores case, and how an accent was typed" with scenarios {
+  with_server(() => {
+    (ann, bob) = each(("Ålesund", "ålesund"), ("МОСТ", "мост"), ("caf\u{e9}", "cafe\u{301}"))
+    _ = send("ann", "play {ann}\n")
+    expect send("cat", "play cafe\n") == messages.welcome + messages.waiting
+    expect send("bob", "play {bob}\n").contains("START")
+  })
+}
+
 test "nobody is paired with a player who has gone" with scenarios {
   with_server(() => {
     _ = send("ann", "play\n")
