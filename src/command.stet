@@ -1,4 +1,5 @@
 // The lines that a player can send.
+import unicode
 import ./compass
 import ./ship { Knots, Order }
 
@@ -10,7 +11,7 @@ pub fn parse(line: [u8]) -> Command fails Mistake {
   text = (line.utf8() else fail Mistake.not_a_command).lower_ascii()
   match text.words().list() {
     ["play"] => :play("")
-    ["play", code] => :play(code)
+    ["play", code] => :play(unicode.name_key(code))
     ["order", course, speed] => :order(parse_order(course, speed) else fail Mistake.bad_order)
     ["order", ..] => fail Mistake.bad_order
     ["hold"] => :hold
