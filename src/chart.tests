@@ -22,3 +22,9 @@ test "any tracks fit the chart" (start: (i8, i8), alpha: List<(i8, i8)>, bravo: 
   expect lines.size <= max_rows + 4
   expect lines.all(line => line.size <= max_columns + 4)
 }
+
+test "a chart marks both starts when a long duel puts them in one place" {
+  // The ships start two miles apart, and run far in opposite directions.
+  tracks = Both { alpha: track([(0, 0), (0, -100)]), bravo: track([(0, 4), (0, 120)]) }
+  expect draw(tracks).has("| * |")
+}
