@@ -28,3 +28,14 @@ test "a chart marks both starts when a long duel puts them in one place" {
   tracks = Both { alpha: track([(0, 0), (0, -100)]), bravo: track([(0, 4), (0, 120)]) }
   expect draw(tracks).has("| * |")
 }
+
+test "any chart shows both starts, apart or as one mark" (
+  start: (i8, i8),
+  alpha: List<(i8, i8)>,
+  bravo: List<(i8, i8)>,
+) {
+  lines = draw(Both { alpha: track([(0, 0)]) + track(alpha), bravo: track([start]) + track(bravo) })
+  cells = lines.filter(line => line.starts_with("|")).join("")
+  expect (cells.count("A"), cells.count("B")) == (1, 1)
+    or (cells.has('*') and not cells.has('A') and not cells.has('B'))
+}
