@@ -1,5 +1,5 @@
 // Draws both tracks in text, north up, at a scale that fits a terminal.
-import ./side { Both, Side }
+import ./side { Both, Side, both }
 import ./vector { Vector }
 
 const max_rows = 20
@@ -35,8 +35,9 @@ pub fn draw(tracks: Both<List<Vector>>) -> List<Text> {
     mark = if mark is 'a' | '*' { '*' } else { 'b' }
   }
 
-  marks[frame.cell_of(tracks.alpha[0])] = 'A'
-  marks[frame.cell_of(tracks.bravo[0])] = 'B'
+  starts = both(side => frame.cell_of(tracks.of(side)[0]))
+  marks[starts.alpha] = 'A'
+  marks[starts.bravo] = if starts.bravo == starts.alpha { '*' } else { 'B' }
   boxed(marks) + [
     legend,
     "North is up. A row is {frame.miles_per_row.to_fixed(2)} nm, and a column half that.",
