@@ -35,6 +35,9 @@ pub fn Ship.moved(self, order: Order) -> Ship {
   claim compass.angle_between(@course, result.course) <= @turn_rate
   claim result.turn_rate == @turn_rate and result.speed == order.speed
 
+  // She takes up the course that her player was told she'd reach.
+  claim result.course == @course_toward(order.course)
+
   steered = Ship { ..self, course: @course_toward(order.course), speed: order.speed }
   Ship { ..steered, position: steered.position_after(1) }
 }
