@@ -3,10 +3,12 @@
 ## Open questions
 - **May a player hear a ruling during the game?** Whether a turn to port was excused depends on the other ship's true heading and speed, so a ruling would give part of them away. Every order is judged as it's carried out, but the rulings are only shown in the replay.
 - **May a player's own speed hint at the other ship's?** Only an overtaking ship starts at 17 to 20 knots, and only an overtaken one at 7 to 9, and the ships always start near a collision course. Someone who knows that can estimate the other's course and speed from the first report. That's taken to be fair inference, as radar plotting is, and not a message that reveals them.
-- **Is an order judged by the exact bearing, or the radar's?** By the radar's, so that nobody is faulted for what rounding hid from them. "Abeam" is a report of exactly 090 or 270.
+- **Is an order judged by the exact bearing, or the radar's?** By the radar's, so that nobody is faulted for what rounding hid from them. "Abeam" is a report of exactly 090 or 270. So a coarse radar widens the beam: with `--bearing-step 90`, a turn to starboard for a ship truly at 046 is a fault.
 - **Which turn is "toward" a ship dead astern?** She's on neither side, so neither turn is a fault.
 - **When is a ship "being overtaken"?** As in Rule 13(b), when the other comes up from more than 22.5 degrees abaft her beam. "Comes up" is taken to mean that the other is faster, and is either closing the range or gaining along the slower ship's course, just before the order. Rule 13(d), by which she stays the overtaking ship until she's past and clear, isn't applied. So she loses the excuse once she's within 22.5 degrees of the other's beam, is no longer the faster, or has turned so far away that she's falling behind.
 - **Do the rules stop applying once the ships are past and clear?** At sea, Rule 19(d) only applies while there's a risk of close quarters. SPEC.md has no such condition, so every order is judged, even a turn back to the first course.
+- **Should a player get the replay when the server ends their connection?** One who sends a line over 256 bytes, or who closes only their sending side, forfeits and gets none, though they could still read it. The alternatives are to explain the long line and go on, and to send the replay first.
+- **Should waiting be limited?** SPEC.md gives no limit, so one machine on the same network can fill the server with players who wait on codes that nobody will give.
 - **Who wins?** SPEC.md doesn't say. README.md gives the scoring that was chosen.
 
 ## Rules that must always hold

@@ -50,9 +50,9 @@ A player who leaves or runs out of time forfeits. Otherwise the one with fewer f
 Proved, for every input on which the code doesn't panic:
 - **Secrets.** While a duel goes on, all that the lobby queues for a player is their briefing, the answers to their own orders, and their own radar reports. Those depend only on the settings, the turn's number, their own ship and orders, and the other's range and bearing, which are multiples of the set resolution. That includes refusals. A duel gives out no replay until it has ended. The proof stops at the queue: it doesn't cover the connection, timing, or what a player can infer from how encounters are set up.
 - **Rulings.** Each turn judges each player's own order. It's a fault exactly in the two cases above, going by the radar's bearing, the turn that the ship really made, and whether she was found to be overtaking. Each ruling has the right bearing class and clause, and its text names both. Holding course is never a fault, and nor is turning to starboard for a ship forward of the beam.
-- **Bearings and turns.** A reported bearing is in [0, 360). No order changes either ship's course by more than the set turn rate. The course that a player is told she'll reach is as near to the ordered one as that allows.
-- **The replay.** Whether a duel ends by an order, by a player leaving or by time being called, the same replay is queued for each player who is still there. No played turn is ever changed or lost, the tracks are unbroken, and the replay's text has each turn's lines of rulings and tracks. The figures in those lines are only tested.
-- **Endings.** A turn that's found to be at close quarters ends the duel, and so does the last turn. When time is called, it's against exactly those who owe an order. Nobody wins by leaving or stalling, or with a higher count of faults than a player who stayed. One who stayed wins if the other didn't, or has a higher count.
+- **Bearings and turns.** A reported bearing is in [0, 360). No order changes either ship's course by more than the set turn rate. A ship takes up the course that her player is told, which is as near to the ordered one as that allows.
+- **The replay.** Whether a duel ends by an order, by a player leaving or by time being called, the same replay is queued for each player who is still there. No played turn is ever changed or lost, the tracks are unbroken, and the replay's text has every ruling. That it also shows both tracks and names the winner is only tested.
+- **Endings.** A turn that's found to be at close quarters ends the duel, and so does the last turn. When time is called, it's against exactly those who owe an order. Nobody wins by leaving or stalling, or with a higher count of faults than a player who stayed. One who stayed wins if the other didn't, or has a higher count. Counting the faults is only tested.
 - **Pairing.** A player is paired with the one who is waiting with the same code, if there is one. Each duel has two different players, and nobody is in two.
 
 Checked at run time: that a duel which has ended takes no further order, that a range or a distance lost isn't negative, and that positions are finite. A failed check drops that change to the lobby, and doesn't stop the server.
