@@ -1,15 +1,10 @@
 # Notes
 
 ## Open questions
-- **May a player hear a ruling during the game?** Whether a turn to port was excused depends on the other ship's true heading and speed, so a ruling would give part of them away. Every order is judged as it's carried out, but the rulings are only shown in the replay.
-- **May a player's own speed hint at the other ship's?** Only an overtaking ship starts at 17 to 20 knots, and only an overtaken one at 7 to 9, and the ships always start near a collision course. Someone who knows that can estimate the other's course and speed from the first report. That's taken to be fair inference, as radar plotting is, and not a message that reveals them.
-- **Is an order judged by the exact bearing, or the radar's?** By the radar's, so that nobody is faulted for what rounding hid from them. "Abeam" is a report of exactly 090 or 270. So a coarse radar widens the beam: with `--bearing-step 90`, a turn to starboard for a ship truly at 046 is a fault.
-- **Which turn is "toward" a ship dead astern?** She's on neither side, so neither turn is a fault.
-- **When is a ship "being overtaken"?** As in Rule 13(b), when the other comes up from more than 22.5 degrees abaft her beam. "Comes up" is taken to mean that the other is faster, and is either closing the range or gaining along the slower ship's course, just before the order. Rule 13(d), by which she stays the overtaking ship until she's past and clear, isn't applied. So she loses the excuse once she's within 22.5 degrees of the other's beam, is no longer the faster, or has turned so far away that she's falling behind.
+- **Does a ship stay the overtaking ship until she's past and clear?** Rule 13(d) isn't applied. So she loses the excuse once she's within 22.5 degrees of the other's beam, is no longer the faster, or has turned so far away that she's falling behind.
 - **Do the rules stop applying once the ships are past and clear?** At sea, Rule 19(d) only applies while there's a risk of close quarters. SPEC.md has no such condition, so every order is judged, even a turn back to the first course.
 - **Should a player get the replay when the server ends their connection?** One who sends a line over 256 bytes, or who closes only their sending side, forfeits and gets none, though they could still read it. The alternatives are to explain the long line and go on, and to send the replay first.
 - **Should waiting be limited?** SPEC.md gives no limit, so one machine on the same network can fill the server with players who wait on codes that nobody will give.
-- **Who wins?** SPEC.md doesn't say. README.md gives the scoring that was chosen.
 
 ## Rules that must always hold
 1. Until the game ends, I learn nothing of the other ship but her range and bearing, rounded to the set resolution.
@@ -26,12 +21,17 @@
 - She turns the shorter way round, and to starboard for an exact reversal. If the ordered course is beyond her turn rate, she turns as far as she can, and doesn't go on turning in the next turn.
 - Her speed at the start is her full speed. An order may be for any whole number of knots from 0 to that.
 - A course of 360 means 000.
+- Rulings are shown only in the replay, since they depend on how the other ship is really moving.
+- What a player infers from their own speed, or from how encounters start, is fair.
+- The radar's bearing decides a ruling, however coarse it is. "Abeam" is a report of exactly 090 or 270.
+- Neither turn is toward a ship dead astern.
+- A ship becomes the overtaking ship when she comes up from more than 22.5 degrees abaft the other's beam. She's coming up if, just before the order, she's the faster, and is either closing the range or gaining along the other's course.
 - Close quarters are measured by the true distance. The turn in which they happen is played to its end.
 - A ship "did enough by herself" if her track stays a mile from where the other would have been by never acting. That includes holding her last course and speed after the duel ends, so putting off close quarters isn't enough.
 - Ground lost is counted to the nearest tenth of a mile, and a half rounds up.
 - An order in a turn that was never played, because somebody left or ran out of time, has no ruling.
 - If neither player orders in time, nobody wins. A dropped connection counts as leaving, and can't be resumed.
-- The first of two players to ask cons Alpha, which gives no advantage. The connection closes after the replay. A client that is still receiving it a minute later, and then sends more, may lose the rest.
+- The first of two players to ask cons Alpha, which gives no advantage. The connection closes after the replay. A slow reader has a minute: a client that is still receiving it after that, and then sends more, may lose the rest.
 - Commands and codes ignore case. A mistyped line is explained, but one over 256 bytes ends the connection.
 - Someone who hasn't typed `play` is disconnected after 10 silent minutes. Someone who has may wait for an opponent without limit.
 - When the server stops, duels in progress end with no replay and no result, unless a player's own order or `quit` ends one in those last seconds.
