@@ -1,4 +1,4 @@
-import ./samples { head_on, played_out }
+import ./samples { conned, head_on, played_out, ship_at }
 import ./ship { Order }
 
 test "the replay has both tracks and every ruling" {
@@ -65,4 +65,36 @@ test "the replay's chart has each ship's whole track" {
 
   drawn = text(replay).lines().filter_map(line => line.strip_prefix("CHART "))
   expect drawn.join("\n") == chart.draw(tracks).join("\n")
+}
+
+// Alpha's radar shows 2.3, 2.0 and 2.3 nm as they pass.
+fn port_to_port() -> Both<Ship> {
+  Both { alpha: ship_at(0, 0, 0, 12), bravo: ship_at(-2, 1.2, 180, 12) }
+}
+
+test "a turn toward a ship is no fault once clear of her" {
+  lines = text(conned(port_to_port(), 12, [(3, 330)])).lines()
+  expect lines.has("ORDER 3 Alpha 330 at 12, on range 2.3 nm, bearing 239 relative")
+  expect lines.has(
+    "RULING 3 Alpha no fault under Rule 19(d)(ii), target abaft the beam: turned once clear of her"
+  )
+  expect lines.any(line => line.starts_with("SCORE Alpha 0 faults,"))
+}
+
+test "a ship isn't clear while the range is the least that her radar has shown" {
+  lines = text(conned(port_to_port(), 12, [(2, 330)])).lines()
+  expect lines.has("RULING 2 Alpha FAULT under Rule 19(d)(ii), target abeam: turned toward her")
+}
+
+test "a ship that is clear may resume her course, but not turn to pass within a mile" {
+  ships = Both { alpha: ship_at(0, 0, 30, 12), bravo: ship_at(-1.5, 0.1, 0, 12) }
+  lines = text(conned(ships, 12, [(2, 0), (3, 330)])).lines()
+  expect lines.has("ORDER 2 Alpha 000 at 12, on range 1.8 nm, bearing 246 relative")
+  expect lines.has(
+    "RULING 2 Alpha no fault under Rule 19(d)(ii), target abaft the beam: turned once clear of her"
+  )
+  expect lines.has("ORDER 3 Alpha 330 at 12, on range 1.8 nm, bearing 276 relative")
+  expect lines.has(
+    "RULING 3 Alpha FAULT under Rule 19(d)(i), target forward of the beam: turned to port"
+  )
 }

@@ -1,6 +1,6 @@
 // Ships and encounters that several modules' tests use.
 import ./compass { Degrees }
-import ./duel { Duel, Replay }
+import ./duel { Duel, Replay, TurnCount }
 import ./radar { Resolution }
 import ./ship { Knots, Order, Ship }
 import ./side { Both }
@@ -24,5 +24,18 @@ pub fn played_out(ships: Both<Ship>, alpha: Order, bravo: Order) -> Replay {
     if duel.replay() is some(replay) { return replay }
     _ = duel.give_order(:alpha, alpha)
     _ = duel.give_order(:bravo, bravo)
+  }
+}
+
+// Plays a duel to its end. Bravo always holds, and so does Alpha in any turn that has no entry in
+// `alterations`. Each entry is a turn's number and the course that she orders in it.
+pub fn conned(ships: Both<Ship>, turn_count: TurnCount, alterations: [(Int, Degrees)]) -> Replay {
+  var duel = Duel(ships, turn_count, finest)
+  loop {
+    if duel.replay() is some(replay) { return replay }
+    alteration = alterations.first_where(((turn, _)) => turn == duel.turn())
+    course = alteration?.1 else duel.view(:alpha).course
+    _ = duel.give_order(:alpha, Order { course, speed: ships.alpha.speed })
+    _ = duel.give_order(:bravo, Order { course: ships.bravo.course, speed: ships.bravo.speed })
   }
 }
