@@ -1,4 +1,6 @@
-import ./samples { finest, head_on, ship_at }
+import random
+import ./encounter
+import ./samples { conned, finest, head_on, ship_at }
 
 fn Duel.steer(edit self, alpha: Degrees, bravo: Degrees) {
   _ = @give_order(:alpha, Order { course: alpha, speed: 12 })
@@ -80,4 +82,28 @@ test "a duel that ends early blames the right player, and keeps the turns that w
 
   expect duel.ending == some(if has_left { :left(guilty) } else { :out_of_time(guilty) })
   expect duel.replay()?.turns.size == 3
+}
+
+type TurnBack = Int where 2 <= it <= 24
+
+test "a turn is excused only if no close quarters follow, and always once she's safely past" (
+  seed: u32,
+  hauled_out: Degrees,
+  turn_back: TurnBack,
+  course: Degrees,
+) {
+  var rng = random.new(seed)
+  replay = conned(encounter.draw(edit rng, 90), 100, [(1, hauled_out), (turn_back, course)])
+  move = replay.turns.get(turn_back - 1)?.moves.alpha else return
+  ranges = replay.turns.map(played => played.moves.alpha.seen.range)
+  has_opened = ranges[..turn_back].any(range => range < move.seen.range)
+
+  if move.ruling.text().ends_with("turned once clear of her") {
+    expect has_opened and replay.ending == :all_turns_played
+  }
+
+  // Ships that are still closing at the end might yet have met.
+  if has_opened and replay.ending == :all_turns_played and ranges[99] > ranges[98] {
+    expect not move.ruling.is_fault()
+  }
 }

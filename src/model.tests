@@ -52,7 +52,7 @@ fn Model.steered(self, course: Int, speed: Int, turn_rate: Int) -> Model {
   Model { ..self, course: reached, speed }
 }
 
-// The ruling on a turn to `course`.
+// The ruling on a turn to `course`, before any allowance for being clear of the other ship.
 fn Model.ruling(self, other: Model, course: Int, resolution: Resolution) -> Text {
   bearing = rounded(@bearing_to(other), resolution.degrees) % 360
   clockwise = (course - @course + 360) % 360
@@ -107,6 +107,7 @@ fn Model.least_range_to(self, other: Model, hours: F64 = hours_per_turn) -> F64 
 
 // `was_clear` and `will_be_clear` are of the other ship as she'd be if she had never acted.
 data Tally {
+  ranges_shown: List<Int> = [],
   faults: Int = 0,
   was_clear: Bool = true,
   will_be_clear: Bool = false,
@@ -220,7 +221,15 @@ fn Umpire.play(edit self, orders: Both<Order>) {
 
 fn Umpire.judge(edit self, side: Side, order: Order, steered: Model) {
   (own, other) = (@ships.of(side), @ships.of(side.other()))
-  ruling = own.ruling(other, steered.course, @settings.resolution)
+  range = rounded(own.range_to(other) * 10, @settings.resolution.cables)
+  @tallies.of(side).ranges_shown.push(range)
+  has_opened = @tallies.of(side).ranges_shown.any(shown => range > shown)
+
+  var ruling = own.ruling(other, steered.course, @settings.resolution)
+  if ruling.starts_with("FAULT") and has_opened and steered.least_range_to(other, 10_000) >= 1 {
+    ruling = ruling.cut(':').0.replace("FAULT", "no fault") + ": turned once clear of her"
+  }
+
   seen = own.radar(other, @settings.resolution)
   @log.push("ORDER {@turn} {name(side)} {order.course.zero_pad(3)} at {order.speed}, on {seen}")
   @log.push("RULING {@turn} {name(side)} {ruling}")
