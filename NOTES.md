@@ -2,13 +2,12 @@
 
 ## Open questions
 - **Does a ship stay the overtaking ship until she's past and clear?** Rule 13(d) isn't applied. So she loses the excuse once she's within 22.5 degrees of the other's beam, is no longer the faster, or has turned so far away that she's falling behind.
-- **Do the rules stop applying once the ships are past and clear?** At sea, Rule 19(d) only applies while there's a risk of close quarters. SPEC.md has no such condition, so every order is judged, even a turn back to the first course.
 - **Should a player get the replay when the server ends their connection?** One who sends a line over 256 bytes, or who closes only their sending side, forfeits and gets none, though they could still read it. The alternatives are to explain the long line and go on, and to send the replay first.
 - **Should waiting be limited?** SPEC.md gives no limit, so one machine on the same network can fill the server with players who wait on codes that nobody will give.
 
 ## Rules that must always hold
 1. Until the game ends, I learn nothing of the other ship but her range and bearing, rounded to the set resolution.
-2. I'm faulted for a turn to port for a ship forward of the beam that I'm not overtaking, for a turn toward a ship abeam or abaft the beam, and for nothing else.
+2. I'm faulted for a turn to port for a ship forward of the beam that I'm not overtaking, for a turn toward a ship abeam or abaft the beam, and for nothing else. Neither is a fault once I'm clear of her, and that never excuses a course that leads within a mile of a ship that holds on.
 3. Every ruling names its clause and the bearing class that triggered it.
 4. A relative bearing is at least 0 and under 360 degrees.
 5. No move changes my course by more than my ship's turn rate.

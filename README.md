@@ -39,6 +39,10 @@ There are two faults:
 - **Rule 19(d)(i):** turning to port for a ship forward of the beam, unless you're overtaking her.
 - **Rule 19(d)(ii):** turning toward a ship abeam or abaft the beam.
 
+Neither is a fault once you're clear of her, and the ruling then ends `turned once clear of her`. You're clear if both of these hold:
+- The radar range on which you gave the order is greater than the least that your radar has shown in this duel.
+- The course and speed that your ship really takes up would keep her at least 1 nm from the other from then on, if the other kept the course and speed that she had before this turn's orders.
+
 You hear the rulings in the replay, which also has a chart of both tracks:
 
     RULING 2 Alpha no fault under Rule 19(d)(i), target forward of the beam: turned to starboard

@@ -106,6 +106,13 @@ fn Duel.ship(self, side: Side) -> Ship { (reveal @ships).of(side) }
 
 fn Duel.full_speed(self, side: Side) -> Knots { (reveal @start).of(side).speed }
 
+fn Duel.last_turn(self) -> Turn? {
+  claim (result is none) == @turns.is_empty()
+  claim if result is some(last) { identical(last, unsealed(@turns[@turns.size - 1])) }
+
+  @turns.last().map(played => reveal played)
+}
+
 // The number of the turn in progress.
 pub fn Duel.turn(self) -> Int { @turns.size + 1 }
 
@@ -206,7 +213,7 @@ pub fn Duel.give_order(edit self, side: Side, order: Order) -> Degrees fails Ref
     @turns.size == (old @turns).size + 1
       and identical(
         unsealed(@turns[@turns.size - 1]),
-        turn.play(unsealed(old @ships), orders, @resolution),
+        turn.play(unsealed(old @ships), (old self).last_turn(), orders, @resolution),
       )
       and not @has_ordered(:alpha)
       and not @has_ordered(:bravo)
@@ -308,7 +315,7 @@ pub fn Duel.call_time(edit self) {
 fn Duel.play_turn(edit self, orders: Both<Order>) {
   require @ending is none
 
-  played = turn.play(reveal @ships, orders, @resolution)
+  played = turn.play(reveal @ships, @last_turn(), orders, @resolution)
   @ships = Hidden(played.ships_after())
   @orders = no_orders()
   @turns.push(Hidden(played))

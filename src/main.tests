@@ -28,6 +28,7 @@ test "a newcomer is welcomed, and a typing slip doesn't end the connection" with
     expect send("ann", "paly\n") == messages.mistake(:not_a_command)
     expect send("ann", "hold\n") == messages.not_started
     expect send("ann", "HELP\r\n") == messages.help
+    expect messages.help.contains("Neither is a fault once you're clear of her")
 
     reply = write_bytes("ann", "quit\n", 1s)
     expect reply.bytes() == "BYE\n"

@@ -18,6 +18,8 @@ pub const help = """
   HELP Bearings run clockwise from your bow: 090 is the starboard beam, 270 the port beam.
   HELP Rule 19(d)(i): don't turn to port for a ship forward of the beam, unless overtaking her.
   HELP Rule 19(d)(ii): don't turn toward a ship abeam or abaft the beam.
+  HELP Neither is a fault once you're clear of her: your radar range is greater than the least it has
+  HELP shown, and your new course and speed would keep you at least 1 nm from her if she held on.
 
   """
 

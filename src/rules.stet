@@ -22,6 +22,7 @@ pub table Finding    | is_fault: Bool | words: Str {
   toward             | true           | "turned toward her"
   away               | false          | "turned away from her"
   dead_astern        | false          | "turned with her dead astern"
+  once_clear         | false          | "turned once clear of her"
 }
 
 pub data Ruling { bearing_class: BearingClass, finding: Finding }
@@ -75,6 +76,14 @@ pub fn judge(bearing: Degrees, alteration: Alteration, is_overtaking: Bool) -> R
   }
 
   Ruling { bearing_class, finding }
+}
+
+// The ruling for a ship that is clear of the other: what would be a fault is none.
+pub fn Ruling.once_clear(self) -> Ruling {
+  claim not result.is_fault() and result.bearing_class == @bearing_class
+  claim if @is_fault() { result.finding is :once_clear } else { result == self }
+
+  if @is_fault() { Ruling { ..self, finding: :once_clear } } else { self }
 }
 
 // A player is never cornered. Holding course is no fault, and nor is a turn to one side, which

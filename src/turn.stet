@@ -1,6 +1,6 @@
 // One turn of a duel, as the umpire sees it: both orders are judged, and both ships move.
 import ./compass
-import ./radar { Contact, Resolution }
+import ./radar { Cables, Contact, Resolution }
 import ./rules { Ruling }
 import ./ship { Order, Ship }
 import ./side { Both, Side }
@@ -9,8 +9,14 @@ import ./vector
 // Ships that come nearer than this many nautical miles are at close quarters.
 pub const close_quarters = 1.0
 
-// `seen` is the radar report that the order was given on.
-pub data Move { before: Ship, seen: Contact, order: Order, ruling: Ruling, after: Ship }
+pub data Move {
+  before: Ship,
+  seen: Contact,        // the radar report that the order was given on
+  least_range: Cables,  // of that report and all her earlier ones
+  order: Order,
+  ruling: Ruling,
+  after: Ship,
+}
 
 // `closest` is the least distance between the ships at any time in the turn.
 pub data Turn { moves: Both<Move>, closest: F64 }
@@ -25,7 +31,13 @@ pub fn Turn.ships_after(self) -> Both<Ship> {
 
 pub fn Turn.is_close_quarters(self) -> Bool { @closest < close_quarters }
 
-pub fn play(ships: Both<Ship>, orders: Both<Order>, resolution: Resolution) -> Turn {
+// `previous` is the turn before this one, or none at the start of a duel.
+pub fn play(
+  ships: Both<Ship>,
+  previous: Turn?,
+  orders: Both<Order>,
+  resolution: Resolution,
+) -> Turn {
   // Each ship carries out her own order, and is judged from her own bridge.
   claim every side: Side {
     move = result.moves.of(side)
@@ -34,15 +46,18 @@ pub fn play(ships: Both<Ship>, orders: Both<Order>, resolution: Resolution) -> T
       and move.order == orders.of(side)
       and identical(move.after, own.moved(move.order))
       and move.seen == radar.observe(own, other.position, resolution)
-      and move.ruling == rules.judge(
-        move.seen.bearing,
-        compass.alteration(own.course, move.after.course),
-        rules.is_overtaking(own, other),
-      )
+      and move.is_judged_rightly(other, previous?.moves.of(side))
   }
 
-  alpha = make_move(ships.alpha, ships.bravo, orders.alpha, resolution)
-  bravo = make_move(ships.bravo, ships.alpha, orders.bravo, resolution)
+  // The least range is carried on from turn to turn.
+  claim every side: Side {
+    move = result.moves.of(side)
+    earlier = previous?.moves.of(side).least_range else move.seen.range
+    move.least_range == min(earlier, move.seen.range)
+  }
+
+  alpha = make_move(ships.alpha, ships.bravo, previous?.moves.alpha, orders.alpha, resolution)
+  bravo = make_move(ships.bravo, ships.alpha, previous?.moves.bravo, orders.bravo, resolution)
   closest = vector.closest_approach(
     bravo.before.position - alpha.before.position,
     bravo.after.position - alpha.after.position,
@@ -50,14 +65,30 @@ pub fn play(ships: Both<Ship>, orders: Both<Order>, resolution: Resolution) -> T
   Turn { moves: Both { alpha, bravo }, closest }
 }
 
-// The order is judged by the bearing that the radar showed, since the player knew no better.
-fn make_move(own: Ship, other: Ship, order: Order, resolution: Resolution) -> Move {
-  // The ruling is on the turn that she really made, and on the bearing that her radar showed.
-  claim result.ruling == rules.judge(
-    radar.observe(own, other.position, resolution).bearing,
-    compass.alteration(own.course, result.after.course),
-    rules.is_overtaking(own, other),
+// The ruling is on the turn that she really made, and on the bearing that her radar showed. A fault
+// is excused if her radar has shown a lesser range and her new course keeps clear, and only then.
+spec fn Move.is_judged_rightly(self, other: Ship, previous: Move?) -> Bool {
+  by_rule_19 = rules.judge(
+    @seen.bearing,
+    compass.alteration(@before.course, @after.course),
+    rules.is_overtaking(@before, other),
   )
+
+  has_opened = previous is some(last) and @seen.range > last.least_range
+  is_excused = by_rule_19.is_fault() and has_opened and keeps_clear(@before, @after, other)
+  @ruling == if is_excused { Ruling { ..by_rule_19, finding: :once_clear } } else { by_rule_19 }
+}
+
+// The order is judged by the bearing that the radar showed, since the player knew no better.
+fn make_move(
+  own: Ship,
+  other: Ship,
+  previous: Move?,
+  order: Order,
+  resolution: Resolution,
+) -> Move {
+  claim result.seen == radar.observe(own, other.position, resolution)
+  claim identical(result.before, own) and result.is_judged_rightly(other, previous)
 
   // An order to keep her course, or to turn to starboard for a ship ahead, is never a fault.
   claim if order.course == own.course { not result.ruling.is_fault() }
@@ -67,8 +98,17 @@ fn make_move(own: Ship, other: Ship, order: Order, resolution: Resolution) -> Mo
   }
 
   seen = radar.observe(own, other.position, resolution)
+  least_range = min(seen.range, previous?.least_range else seen.range)
   after = own.moved(order)
   alteration = compass.alteration(own.course, after.course)
-  ruling = rules.judge(seen.bearing, alteration, rules.is_overtaking(own, other))
-  Move { before: own, seen, order, ruling, after }
+  var ruling = rules.judge(seen.bearing, alteration, rules.is_overtaking(own, other))
+  if seen.range > least_range and keeps_clear(own, after, other) { ruling = ruling.once_clear() }
+  Move { before: own, seen, least_range, order, ruling, after }
+}
+
+// Whether the course and speed that a ship takes up in a move would keep her out of close quarters
+// for good, if the other held on.
+fn keeps_clear(before: Ship, after: Ship, other: Ship) -> Bool {
+  offset = other.position - before.position
+  vector.closest_ever(offset, other.velocity() - after.velocity()) >= close_quarters
 }

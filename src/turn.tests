@@ -7,7 +7,7 @@ fn steer(ships: Both<Ship>, alpha: Degrees, bravo: Degrees) -> Turn {
     bravo: Order { course: bravo, speed: ships.bravo.speed },
   }
 
-  play(ships, orders, finest)
+  play(ships, none, orders, finest)
 }
 
 test "each ship's order is judged from her own bridge" {
@@ -49,4 +49,31 @@ test "an overtaking ship that has hauled out to starboard may come back to her c
   ships = Both { alpha: ship_at(0.93, 3.48, 15, 18), bravo: ship_at(-1.26, 4.74, 357, 9) }
   expect steer(ships, 345, 357).moves.alpha.ruling
     == Ruling { bearing_class: :forward, finding: :to_port_overtaking }
+}
+
+// Alpha's ruling on an order, when her radar has already shown the least range that's given.
+fn ruling_after(least_range: Cables, ships: Both<Ship>, orders: Both<Order>) -> rules.Finding {
+  var previous = steer(ships, 0, 0)
+  previous.moves.alpha.least_range = least_range
+  play(ships, previous, orders, finest).moves.alpha.ruling.finding
+}
+
+test "a course that passes exactly a mile off is clear, and a nearer one isn't" {
+  (east, finding) = each((1.0, rules.Finding.once_clear), (0.999, rules.Finding.to_port))
+  ships = Both { alpha: ship_at(0, 0, 30, 12), bravo: ship_at(east, 3, 180, 0) }
+  orders = Both { alpha: Order { course: 0, speed: 12 }, bravo: Order { course: 180, speed: 0 } }
+  expect ruling_after(20, ships, orders) == finding
+}
+
+test "being clear goes by the course and speed that she takes up, whatever the other is ordered" {
+  // Bravo is 2.8 nm off on the port bow, and heading east to cross ahead.
+  ships = Both { alpha: ship_at(0, 0, 30, 12), bravo: ship_at(-2, 2, 90, 12) }
+  bravo = each(Order { course: 90, speed: 12 }, Order { course: 60, speed: 0 })
+
+  // An order for 270 would clear her, but the ship only reaches 000.
+  expect ruling_after(27, ships, Both { alpha: Order { course: 270, speed: 12 }, bravo })
+    == :to_port
+  slowly = Both { alpha: Order { course: 0, speed: 3 }, bravo }
+  expect ruling_after(27, ships, slowly) == :once_clear
+  expect ruling_after(28, ships, slowly) == :to_port
 }

@@ -75,7 +75,7 @@ fn did_her_part_by(start: Both<Ship>, orders: [Order]) -> Bool {
   stop = Order { course: start.bravo.course, speed: 0 }
   var ships = start, turns = List<Turn>()
   for order in orders {
-    played = turn.play(ships, Both { alpha: order, bravo: stop }, finest)
+    played = turn.play(ships, turns.last(), Both { alpha: order, bravo: stop }, finest)
     ships = played.ships_after()
     turns.push(played)
   }
