@@ -1,5 +1,5 @@
 import ./samples { conned, head_on, played_out, ship_at }
-import ./ship { Order }
+import ./ship { Order, TurnRate }
 
 test "the replay has both tracks and every ruling" {
   replay =
@@ -96,5 +96,26 @@ test "a ship that is clear may resume her course, but not turn to pass within a 
   expect lines.has("ORDER 3 Alpha 330 at 12, on range 1.8 nm, bearing 276 relative")
   expect lines.has(
     "RULING 3 Alpha FAULT under Rule 19(d)(i), target forward of the beam: turned to port"
+  )
+}
+
+// Alpha is abeam of Bravo in turn 7, and past her from turn 8.
+fn overtaking(turn_rate: TurnRate) -> Both<Ship> {
+  Both { alpha: Ship { ..ship_at(0, 0, 0, 18), turn_rate }, bravo: ship_at(-1.5, 3, 0, 8) }
+}
+
+test "a ship is still overtaking as she draws near the other's beam" {
+  lines = text(conned(overtaking(30), 12, [(6, 350)])).lines()
+  expect lines.has("ORDER 6 Alpha 350 at 18, on range 1.6 nm, bearing 288 relative")
+  expect lines.has(
+    "RULING 6 Alpha no fault under Rule 19(d)(i), target forward of the beam: turned to port while overtaking"
+  )
+}
+
+test "a ship that is past and clear is no longer overtaking" {
+  lines = text(conned(overtaking(180), 14, [(12, 180), (13, 170)])).lines()
+  expect lines.has("ORDER 13 Alpha 170 at 18, on range 1.9 nm, bearing 051 relative")
+  expect lines.has(
+    "RULING 13 Alpha no fault under Rule 19(d)(i), target forward of the beam: turned once clear of her"
   )
 }
