@@ -107,3 +107,32 @@ test "a turn is excused only if no close quarters follow, and always once she's 
     expect not move.ruling.is_fault()
   }
 }
+
+type Veer = Int where -30 <= it <= 30
+
+test "whatever an overtaking ship does, she stays so until she has drawn ahead" (
+  is_to_port: Bool,
+  steps: [(Veer, u8); 12],
+) {
+  ships = Both {
+    alpha: ship_at(0, 0, 0, 18),
+    bravo: ship_at(if is_to_port { -2 } else { 2 }, 3, 0, 8),
+  }
+
+  var duel = Duel(ships, 12, finest)
+  for (veer, slowing) in steps {
+    if duel.ending is not none { break }
+    course = compass.normalize(duel.view(:alpha).course + veer)
+    _ = duel.give_order(:alpha, Order { course, speed: 18 - Int(slowing) % 19 })
+    _ = duel.give_order(:bravo, Order { course: 0, speed: 8 })
+  }
+
+  for played in (duel.replay() else panic("it had twelve turns")).turns {
+    Both { alpha, bravo } = played.moves
+    if alpha.before.position.north > bravo.before.position.north + 1e-9 { return }
+    is_port_turn = compass.alteration(alpha.before.course, alpha.after.course) < 0
+    if is_port_turn and alpha.ruling.bearing_class is :forward {
+      expect alpha.ruling.finding == :to_port_overtaking
+    }
+  }
+}

@@ -52,15 +52,29 @@ fn Model.steered(self, course: Int, speed: Int, turn_rate: Int) -> Model {
   Model { ..self, course: reached, speed }
 }
 
-// The ruling on a turn to `course`, before any allowance for being clear of the other ship.
-fn Model.ruling(self, other: Model, course: Int, resolution: Resolution) -> Text {
-  bearing = rounded(@bearing_to(other), resolution.degrees) % 360
-  clockwise = (course - @course + 360) % 360
+fn Model.comes_up_with(self, other: Model) -> Bool {
   is_closing = @after(1e-7).range_to(other.after(1e-7)) < @range_to(other)
   is_gaining =
     F64(@speed) * F64(@course - other.course).to_radians().cos() > F64(other.speed) + 1e-7
   is_coming_up = @speed > other.speed and (is_closing or is_gaining)
-  is_overtaking = 112.5 < other.bearing_to(self) < 247.5 and is_coming_up
+  112.5 < other.bearing_to(self) < 247.5 and is_coming_up
+}
+
+fn Model.is_past(self, other: Model) -> Bool {
+  is_opening = @after(1).range_to(other.after(1)) > @after(-1).range_to(other.after(-1)) + 1e-9
+  is_opening and not (90 - 1e-7 < other.bearing_to(self) < 270 + 1e-7)
+}
+
+// The ruling on a turn to `course`, before any allowance for being clear of the other ship.
+fn Model.ruling(
+  self,
+  other: Model,
+  course: Int,
+  is_overtaking: Bool,
+  resolution: Resolution,
+) -> Text {
+  bearing = rounded(@bearing_to(other), resolution.degrees) % 360
+  clockwise = (course - @course + 360) % 360
   (outcome, action) = if clockwise == 0 {
     ("no fault", "held course")
   } else if bearing < 90 or bearing > 270 {
@@ -108,6 +122,7 @@ fn Model.least_range_to(self, other: Model, hours: F64 = hours_per_turn) -> F64 
 // `was_clear` and `will_be_clear` are of the other ship as she'd be if she had never acted.
 data Tally {
   ranges_shown: List<Int> = [],
+  is_overtaking: Bool = false,
   faults: Int = 0,
   was_clear: Bool = true,
   will_be_clear: Bool = false,
@@ -221,11 +236,14 @@ fn Umpire.play(edit self, orders: Both<Order>) {
 
 fn Umpire.judge(edit self, side: Side, order: Order, steered: Model) {
   (own, other) = (@ships.of(side), @ships.of(side.other()))
+  edit tally = @tallies.of(side)
   range = rounded(own.range_to(other) * 10, @settings.resolution.cables)
-  @tallies.of(side).ranges_shown.push(range)
-  has_opened = @tallies.of(side).ranges_shown.any(shown => range > shown)
+  tally.ranges_shown.push(range)
+  has_opened = tally.ranges_shown.any(shown => range > shown)
+  if own.is_past(other) { tally.is_overtaking = false }
+  if own.comes_up_with(other) { tally.is_overtaking = true }
 
-  var ruling = own.ruling(other, steered.course, @settings.resolution)
+  var ruling = own.ruling(other, steered.course, tally.is_overtaking, @settings.resolution)
   if ruling.starts_with("FAULT") and has_opened and steered.least_range_to(other, 10_000) >= 1 {
     ruling = ruling.cut(':').0.replace("FAULT", "no fault") + ": turned once clear of her"
   }
@@ -236,7 +254,6 @@ fn Umpire.judge(edit self, side: Side, order: Order, steered: Model) {
 
   idle_other = @start.of(side.other()).after(F64(@turn - 1) * hours_per_turn)
   off_course = F64(steered.course - @start.of(side).course).to_radians()
-  edit tally = @tallies.of(side)
   if ruling.starts_with("FAULT") { tally.faults += 1 }
   if steered.least_range_to(idle_other) < 1 { tally.was_clear = false }
   tally.cables_lost += (F64(own.full_speed) - F64(steered.speed) * off_course.cos()) / 2
