@@ -1,7 +1,6 @@
 # Notes
 
 ## Open questions
-- **Does a ship stay the overtaking ship until she's past and clear?** Rule 13(d) isn't applied. So she loses the excuse once she's within 22.5 degrees of the other's beam, is no longer the faster, or has turned so far away that she's falling behind.
 - **Should a player get the replay when the server ends their connection?** One who sends a line over 256 bytes, or who closes only their sending side, forfeits and gets none, though they could still read it. The alternatives are to explain the long line and go on, and to send the replay first.
 - **Should waiting be limited?** SPEC.md gives no limit, so one machine on the same network can fill the server with players who wait on codes that nobody will give.
 
@@ -25,6 +24,7 @@
 - The radar's bearing decides a ruling, however coarse it is. "Abeam" is a report of exactly 090 or 270.
 - Neither turn is toward a ship dead astern.
 - A ship becomes the overtaking ship when she comes up from more than 22.5 degrees abaft the other's beam. She's coming up if, just before the order, she's the faster, and is either closing the range or gaining along the other's course.
+- She stays the overtaking ship, whatever she orders, until the first order before which she's forward of the other's beam with the range opening. Both go by true positions and motion, and exactly abeam isn't forward. She may then become the overtaking ship afresh.
 - Close quarters are measured by the true distance. The turn in which they happen is played to its end.
 - A ship "did enough by herself" if her track stays a mile from where the other would have been by never acting. That includes holding her last course and speed after the duel ends, so putting off close quarters isn't enough.
 - Ground lost is counted to the nearest tenth of a mile, and a half rounds up.

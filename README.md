@@ -36,8 +36,8 @@ The ships start head on, crossing or overtaking, and you aren't told which. If n
     ORDERED course 300, speed 13
 
 There are two faults:
-- **Rule 19(d)(i):** turning to port for a ship forward of the beam, unless you're overtaking her.
-- **Rule 19(d)(ii):** turning toward a ship abeam or abaft the beam.
+- **Rule 19(d)(i):** turning to port for a ship forward of the beam, unless you're overtaking her. By Rule 13(d), you stay the overtaking ship until you're forward of her beam with the range opening.
+- **Rule 19(d)(ii):** turning toward a ship abeam or abaft the beam, even one that you're overtaking.
 
 Neither is a fault once you're clear of her, and the ruling then ends `turned once clear of her`. You're clear if both of these hold:
 - The radar range on which you gave the order is greater than the least that your radar has shown in this duel.

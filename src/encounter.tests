@@ -15,8 +15,8 @@ test "either player may be the one who overtakes" {
   for seed in 0..600 {
     var rng = random.new(seed)
     Both { alpha, bravo } = draw(edit rng, 30)
-    if rules.is_overtaking(alpha, bravo) { by_alpha += 1 }
-    if rules.is_overtaking(bravo, alpha) { by_bravo += 1 }
+    if rules.starts_overtaking(alpha, bravo) { by_alpha += 1 }
+    if rules.starts_overtaking(bravo, alpha) { by_bravo += 1 }
   }
 
   expect 70 <= by_alpha <= 130

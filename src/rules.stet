@@ -105,11 +105,19 @@ const rounding_error = 1e-9
 
 // Rule 13(b): she's coming up with the other from more than 22.5 degrees abaft the other's beam.
 // A ship that hauls out to pass may be opening the range, but she still gains along their track.
-pub fn is_overtaking(own: Ship, other: Ship) -> Bool {
+pub fn starts_overtaking(own: Ship, other: Ship) -> Bool {
   offset = own.position - other.position
   motion = own.velocity() - other.velocity()
   is_closing = offset.dot(motion) < -rounding_error
   is_gaining = vector.toward(other.course).dot(motion) > rounding_error
   is_coming_up = own.speed > other.speed and (is_closing or is_gaining)
   offset.angle_from(other.course).abs() > 112.5 and is_coming_up
+}
+
+// Rule 13(d): she stays the overtaking ship until she's forward of the other's beam, with the range
+// opening.
+pub fn is_past_and_clear(own: Ship, other: Ship) -> Bool {
+  offset = own.position - other.position
+  is_forward = vector.toward(other.course).dot(offset) > rounding_error
+  is_forward and offset.dot(own.velocity() - other.velocity()) > rounding_error
 }

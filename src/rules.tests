@@ -28,7 +28,7 @@ test "overtaking doesn't excuse a turn toward a ship abeam" {
 // The other ship is steering north at 8 knots, and sees ours two miles off at `bearing`.
 fn overtakes_from(bearing: Degrees, course: Degrees, speed: Knots) -> Bool {
   other = Ship { position: Vector { east: 0, north: 0 }, course: 0, speed: 8, turn_rate: 30 }
-  is_overtaking(Ship { ..other, position: vector.toward(bearing) * 2, course, speed }, other)
+  starts_overtaking(Ship { ..other, position: vector.toward(bearing) * 2, course, speed }, other)
 }
 
 test "a ship overtakes from more than 22.5 degrees abaft the beam" {
@@ -63,5 +63,23 @@ test "a ship abaft the other is overtaking if she would pass her, or is faster a
   range_before = (own.position_after(-1) - other.position_after(-1)).length()
   range_after = (own.position_after(1) - other.position_after(1)).length()
   is_closing = range_after < range_before - 1e-9
-  expect is_overtaking(own, other) == (would_pass or (own.speed > other.speed and is_closing))
+  expect starts_overtaking(own, other) == (would_pass or (own.speed > other.speed and is_closing))
+}
+
+// The other ship is making 8 knots on `heading`. Ours is two miles off, and her `bearing` and
+// `course` are relative to that heading.
+fn is_past_at(heading: Degrees, bearing: Degrees, course: Degrees, speed: Knots) -> Bool {
+  Vector { east, north } = vector.toward(compass.normalize(heading + bearing)) * 2
+  own = samples.ship_at(east, north, compass.normalize(heading + course), speed)
+  is_past_and_clear(own, samples.ship_at(0, 0, heading, 8))
+}
+
+test "a ship is past and clear only forward of the other's beam, with the range opening" {
+  heading = each(0..360)
+  expect is_past_at(heading, 89, 0, 16) and is_past_at(heading, 271, 0, 16)
+  expect not is_past_at(heading, 90, 30, 16)  // opening, but exactly abeam
+  expect not is_past_at(heading, 270, 330, 16)
+  expect not is_past_at(heading, 45, 0, 8)   // ahead, but keeping station
+  expect not is_past_at(heading, 0, 60, 16)  // ahead, with the range exactly steady
+  expect not is_past_at(heading, 45, 0, 7)   // ahead, but dropping back
 }

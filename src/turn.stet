@@ -13,6 +13,7 @@ pub data Move {
   before: Ship,
   seen: Contact,        // the radar report that the order was given on
   least_range: Cables,  // of that report and all her earlier ones
+  is_overtaking: Bool,  // when she gave the order
   order: Order,
   ruling: Ruling,
   after: Ship,
@@ -56,6 +57,14 @@ pub fn play(
     move.least_range == min(earlier, move.seen.range)
   }
 
+  // A ship that was overtaking, whatever she ordered, stays so until she's past and clear.
+  claim every side: Side {
+    (own, other) = (ships.of(side), ships.of(side.other()))
+    was_overtaking = previous is some(last) and last.moves.of(side).is_overtaking
+    stays_so = was_overtaking and not rules.is_past_and_clear(own, other)
+    result.moves.of(side).is_overtaking == (stays_so or rules.starts_overtaking(own, other))
+  }
+
   alpha = make_move(ships.alpha, ships.bravo, previous?.moves.alpha, orders.alpha, resolution)
   bravo = make_move(ships.bravo, ships.alpha, previous?.moves.bravo, orders.bravo, resolution)
   closest = vector.closest_approach(
@@ -68,11 +77,8 @@ pub fn play(
 // The ruling is on the turn that she really made, and on the bearing that her radar showed. A fault
 // is excused if her radar has shown a lesser range and her new course keeps clear, and only then.
 spec fn Move.is_judged_rightly(self, other: Ship, previous: Move?) -> Bool {
-  by_rule_19 = rules.judge(
-    @seen.bearing,
-    compass.alteration(@before.course, @after.course),
-    rules.is_overtaking(@before, other),
-  )
+  by_rule_19 =
+    rules.judge(@seen.bearing, compass.alteration(@before.course, @after.course), @is_overtaking)
 
   has_opened = previous is some(last) and @seen.range > last.least_range
   is_excused = by_rule_19.is_fault() and has_opened and keeps_clear(@before, @after, other)
@@ -97,13 +103,23 @@ fn make_move(
     not result.ruling.is_fault()
   }
 
+  // Nothing in her past makes a fault of a turn that this moment alone would allow.
+  spec turned = compass.alteration(own.course, result.after.course)
+  claim if result.ruling.is_fault() {
+    rules.judge(result.seen.bearing, turned, rules.starts_overtaking(own, other)).is_fault()
+  }
+
   seen = radar.observe(own, other.position, resolution)
   least_range = min(seen.range, previous?.least_range else seen.range)
+  was_overtaking = previous?.is_overtaking else false
+  is_overtaking = rules.starts_overtaking(own, other)
+    or (was_overtaking and not rules.is_past_and_clear(own, other))
+
   after = own.moved(order)
   alteration = compass.alteration(own.course, after.course)
-  var ruling = rules.judge(seen.bearing, alteration, rules.is_overtaking(own, other))
+  var ruling = rules.judge(seen.bearing, alteration, is_overtaking)
   if seen.range > least_range and keeps_clear(own, after, other) { ruling = ruling.once_clear() }
-  Move { before: own, seen, least_range, order, ruling, after }
+  Move { before: own, seen, least_range, is_overtaking, order, ruling, after }
 }
 
 // Whether the course and speed that a ship takes up in a move would keep her out of close quarters

@@ -77,3 +77,19 @@ test "being clear goes by the course and speed that she takes up, whatever the o
   expect ruling_after(27, ships, slowly) == :once_clear
   expect ruling_after(28, ships, slowly) == :to_port
 }
+
+test "a ship that has been past and clear may become the overtaking ship afresh" {
+  var ships = Both { alpha: ship_at(0, 0, 0, 18), bravo: ship_at(-1.5, 1, 0, 8) }
+  var previous: Turn? = none, was_overtaking = List<Bool>()
+
+  // She's abeam in turn 3 and past in turn 4. Then she stops, drops astern and comes up again.
+  for speed in [18, 18, 18, 0, 0, 0, 0, 0, 18, 18] {
+    orders = Both { alpha: Order { course: 0, speed }, bravo: Order { course: 0, speed: 8 } }
+    played = play(ships, previous, orders, finest)
+    was_overtaking.push(played.moves.alpha.is_overtaking)
+    ships = played.ships_after()
+    previous = played
+  }
+
+  expect was_overtaking == [true, true, true, false, false, false, false, false, false, true]
+}
