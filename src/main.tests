@@ -244,15 +244,27 @@ test "a player who is partway through a line still gets the replay" with scenari
   })
 }
 
-test "in a duel a mistyped line is explained, and one over 256 bytes forfeits" with scenarios {
+const too_long = "ERROR That line is too long.\n"
+
+test "in a duel a mistyped line is explained, and one over 256 bytes is ignored" with scenarios {
   with_server(() => {
     _ = start_duel()
     expect send("ann", "order 361 5\n").starts_with("ERROR Give a course from 000 to 360")
     expect send("ann", "x".repeat(256) + "\n") == messages.mistake(:not_a_command)
     expect receive("bob") == ""
 
-    expect send("ann", "x".repeat(257) + "\n") == "BYE That line is too long.\n"
-    expect receive("bob").ends_with("RESULT Bravo wins by forfeit.\nBYE\n")
+    expect send("ann", "x".repeat(257) + "\n") == too_long
+    heard = send("ann", " ".repeat(257) + "quit\nhold\n")
+    expect heard.starts_with(too_long + "ORDERED") and heard.lines().size == 2
+    expect receive("bob") == ""
+    expect send("bob", "hold\n").contains("TURN 2:")
+  })
+}
+
+test "a newcomer may play after a line of 100,000 bytes" with scenarios {
+  with_server(() => {
+    expect send("ann", "x".repeat(100_000) + "\n") == messages.welcome + too_long
+    expect send("ann", "play\n") == messages.waiting
   })
 }
 
