@@ -268,6 +268,94 @@ test "a newcomer may play after a line of 100,000 bytes" with scenarios {
   })
 }
 
+type Stage = newcomer | waiting | in_duel
+type Excess = Int where 1 <= it <= 70_000
+
+// Brings Ann to this stage, with nothing left for her to read.
+fn reach(stage: Stage) {
+  match stage {
+    :newcomer => _ = receive("ann")
+    :waiting => _ = send("ann", "play\n")
+    :in_duel => _ = start_duel()
+  }
+}
+
+test "any long line gets one error and does nothing else, wherever it's split" (
+  stage: Stage,
+  excess: Excess,
+  split: Size,
+  has_crlf: Bool,
+) with scenarios {
+  with_server(() => {
+    reach(stage)
+    ending = if has_crlf { "\r\n" } else { "\n" }
+    text = "quit".pad_start(256 + excess) + ending + "help".pad_end(256) + ending
+    at = split % text.size
+    expect send("ann", text[..at]) + send("ann", text[at..]) == too_long + messages.help
+    if stage is :in_duel { expect receive("bob") == "" }
+  })
+}
+
+test "a line of 256 bytes isn't too long while its CR LF is on the way" with scenarios {
+  with_server(() => {
+    reach(each(Stage.all))
+    expect send("ann", "help".pad_end(256) + "\r") == ""
+    expect send("ann", "\n") == messages.help
+  })
+}
+
+test "a player who never finishes a long line still hears the whole duel" with scenarios {
+  with_flags("--order-time 30s", () => {
+    expect send("ann", "play\n" + "x".repeat(300)).ends_with(messages.waiting + too_long)
+    _ = send("bob", "play\n")
+    expect send("ann", "xxx").contains("TURN 1:")
+
+    ending = each("quit\n", "hold\n", "")
+    var bob = send("bob", ending)
+    wait(31s)
+    bob.add(if bob.contains("OVER") { "" } else { receive("bob") })
+    expect receive("ann") == "OVER" + (bob.cut_text("OVER").1 else panic("Bob has no replay"))
+  })
+}
+
+test "a long line gains no time for an order, or for a newcomer" with scenarios {
+  with_flags("--order-time 10m", () => {
+    (stage, last_words) = each(
+      (Stage.newcomer, "BYE You were silent for too long.\n"),
+      (Stage.in_duel, "RESULT Nobody wins.\nBYE\n"),
+    )
+
+    reach(stage)
+    wait(5m)
+    expect send("ann", "x".repeat(300)) == too_long
+    wait(4m)
+    expect send("ann", each("x", "\n")) == ""
+    wait(50s)
+    expect receive("ann") == ""
+    wait(11s)
+    expect receive("ann").ends_with(last_words)
+  })
+}
+
+test "a newcomer who types on after a long line has ten minutes again" with scenarios {
+  with_server(() => {
+    reach(:newcomer)
+    wait(9m)
+    expect send("ann", "x".repeat(300) + "\nhelp\n") == too_long + messages.help
+    wait(9m)
+    expect send("ann", "play\n") == messages.waiting
+  })
+}
+
+test "a shutdown says goodbye to a player who is partway through a long line" with scenarios {
+  with_server(() => {
+    reach(each(Stage.all))
+    expect send("ann", "x".repeat(300)) == too_long
+    send_sigterm()
+    expect receive("ann") == "BYE The server is shutting down.\n"
+  })
+}
+
 test "a long pause in the middle of a line doesn't cut a player off" with scenarios {
   with_flags("--order-time 30m", () => {
     _ = send("ann", "play\nhel")
