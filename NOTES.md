@@ -1,7 +1,7 @@
 # Notes
 
 ## Open questions
-- **Should a player get the replay when the server ends their connection?** One who sends a line over 256 bytes, or who closes only their sending side, forfeits and gets none, though they could still read it. The alternatives are to explain the long line and go on, and to send the replay first.
+- **Should a player get the replay when the server ends their connection?** One who closes only their sending side forfeits and gets none, though they could still read it.
 - **Should waiting be limited?** SPEC.md gives no limit, so one machine on the same network can fill the server with players who wait on codes that nobody will give.
 
 ## Rules that must always hold
@@ -31,6 +31,7 @@
 - An order in a turn that was never played, because somebody left or ran out of time, has no ruling.
 - If neither player orders in time, nobody wins. A dropped connection counts as leaving, and can't be resumed.
 - The first of two players to ask cons Alpha, which gives no advantage. The connection closes after the replay. A slow reader has a minute: a client that is still receiving it after that, and then sends more, may lose the rest.
-- Commands and codes ignore case. A mistyped line is explained, but one over 256 bytes ends the connection.
+- Commands and codes ignore case. A mistyped line is explained.
+- A line over 256 bytes, not counting its ending, gets one error as soon as it's too long, and is otherwise ignored whole. It gains no time, not even on a newcomer's 10 minutes.
 - Someone who hasn't typed `play` is disconnected after 10 silent minutes. Someone who has may wait for an opponent without limit.
 - When the server stops, duels in progress end with no replay and no result, unless a player's own order or `quit` ends one in those last seconds.

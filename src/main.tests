@@ -337,6 +337,17 @@ test "a long line gains no time for an order, or for a newcomer" with scenarios 
   })
 }
 
+test "a newcomer is cut off if a line becomes too long after their ten minutes" with scenarios {
+  with_server(() => {
+    reach(:newcomer)
+    wait(9m)
+    expect send("ann", "xxx") == ""
+    wait(2m)
+    heard = send("ann", "x".repeat(300) + each("", "\n"))
+    expect heard == too_long + "BYE You were silent for too long.\n"
+  })
+}
+
 test "a newcomer who types on after a long line has ten minutes again" with scenarios {
   with_server(() => {
     reach(:newcomer)

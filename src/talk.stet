@@ -33,13 +33,27 @@ fn leave(id: PlayerId) {
 pub fn handle_connection(edit connection: listener.Connection) {
   connection.send(messages.welcome)
   loop {
-    connection.mark_idle()
-    line = connection.read_line(max_line_size)
+    line = read_newcomer_line(edit connection)
     match parse_or_explain(edit connection, line) else continue {
       :play(code) => return play(edit connection, code)
       :order(_) | :hold => connection.send(messages.not_started)
       :help => connection.send(messages.help)
       :quit => return connection.send(messages.goodbye)
+    }
+  }
+}
+
+// Returns the next line that isn't too long. Those that are don't break a newcomer's silence.
+fn read_newcomer_line(edit connection: listener.Connection) -> List<u8> {
+  deadline = Clock.monotonic() + options.idle_timeout
+  loop {
+    connection.idle_timeout = deadline - Clock.monotonic()
+    connection.mark_idle()
+    return connection.read_line(max_line_size) catch :too_long {
+      connection.send(messages.too_long)
+      connection.mark_idle()
+      tasks.limit_waits(deadline - Clock.monotonic(), () => connection.skip_line())
+      continue
     }
   }
 }
@@ -54,18 +68,14 @@ fn play(edit connection: listener.Connection, code: Str) {
   // A player may be waiting, and a duel has its own clock.
   connection.idle_timeout = forever
   connection.read_timeout = forever
+  var is_in_long_line = false
   loop {
     outbox = shared_state.change(SharedLobby, (state, _) => state.take_outbox(member.id))
     connection.send(outbox.text)
     if outbox.is_last { return }
 
     connection.mark_idle()
-    line = connection.read_line_or(
-      max_line_size,
-      lobby.output_added_for(member.id),
-      () => shared_state.read(SharedLobby, state => state.has_output(member.id)),
-    ) else continue
-
+    line = read_player_line(edit connection, member.id, edit is_in_long_line) else continue
     match parse_or_explain(edit connection, line) else continue {
       :play(_) => connection.send(messages.already_playing)
       :order(order) => give_order(member.id, order)
@@ -74,6 +84,40 @@ fn play(edit connection: listener.Connection, code: Str) {
       :quit => shared_state.change(SharedLobby, (state, tx) => state.quit(edit tx, member.id))
     }
   }
+}
+
+// Returns none if there's no line to act on yet, as when the player has something to be sent.
+fn read_player_line(
+  edit connection: listener.Connection,
+  id: PlayerId,
+  edit is_in_long_line: Bool,
+) -> List<u8>? {
+  output_added = lobby.output_added_for(id)
+  if not is_in_long_line {
+    return connection.read_line_or(
+      max_line_size,
+      output_added,
+      () => has_output(id),
+    ) catch :too_long {
+      is_in_long_line = true
+      connection.send(messages.too_long)
+      none
+    }
+  }
+
+  // A long line is dropped as it arrives. `skip_line` would hold up the replay until it had ended.
+  if connection.wait_for_input_or(output_added, forever, () => has_output(id)) is :input {
+    (dropped, rest) = connection.buffered().cut('\n')
+    is_in_long_line = rest is none
+    connection.skip(if is_in_long_line { dropped.size } else { dropped.size + 1 })
+    _ = tasks.yield_now()  // In a flood that wait never waits, and nobody else would be served.
+  }
+
+  none
+}
+
+fn has_output(id: PlayerId) -> Bool {
+  shared_state.read(SharedLobby, state => state.has_output(id))
 }
 
 fn give_order(id: PlayerId, order: Order?) {
@@ -94,7 +138,6 @@ pub fn send_goodbye(socket: net.Conn, reason: listener.EndReason) {
     :full => _ = Net.write(socket, "BYE The server is full.\n")
     :draining => _ = Net.write(socket, "BYE The server is shutting down.\n")
     :idle => _ = Net.write(socket, "BYE You were silent for too long.\n")
-    :too_long => _ = Net.write(socket, "BYE That line is too long.\n")
-    :stopped(_) | :closed | :aborted => {}
+    :stopped(_) | :too_long | :closed | :aborted => {}
   }
 }
