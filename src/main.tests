@@ -1,4 +1,5 @@
 // These tests run the real main on a simulated network and clock.
+import net
 import random
 import tasks
 import server/scenarios { checkpoint, close, send_sigterm, wait, write_bytes }
@@ -241,6 +242,36 @@ test "a player who is partway through a line still gets the replay" with scenari
     replay = send("bob", "quit\n")
     expect replay.starts_with("OVER Bravo has left the bridge.\n")
     expect receive("ann") == replay
+  })
+}
+
+// A scene's named connections can only be closed whole, so these tests use a socket of their own.
+fn connect_and_send(text: Str) -> net.Conn {
+  socket = net.connect("127.0.0.1", scenarios.port)
+  socket.add(text.bytes)
+  wait(1s)
+  socket
+}
+
+fn read_to_end(socket: net.Conn) -> Text {
+  var heard = List<u8>()
+  while socket.next() is some(piece) { heard.extend(piece) }
+  heard.utf8_lossy()
+}
+
+test "a player who closes only their sending side gets the replay" with scenarios {
+  with_server(() => {
+    ann = connect_and_send("play\n")
+    _ = send("bob", "play\n")
+    ann.add("hold\n".bytes)
+    wait(1s)
+    expect send("bob", "hold\n").contains("TURN 2:")
+    Net.shutdown(ann)
+
+    replay = receive("bob")
+    expect replay.starts_with("OVER Alpha has left the bridge.\n") and replay.count("RULING 1") == 2
+    expect replay.ends_with("RESULT Bravo wins by forfeit.\nBYE\n")
+    expect read_to_end(ann).ends_with(replay)
   })
 }
 
