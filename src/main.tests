@@ -275,6 +275,55 @@ test "a player who closes only their sending side gets the replay" with scenario
   })
 }
 
+// Bravo holds. Alpha then sends her last words at once, and closes her sending side if she's told
+// to. Returns all that each of them heard.
+fn duel_ending_with(last_words: Str, is_half_closed: Bool) -> (Text, Text) {
+  alpha = connect_and_send("play\n")
+  Random.below.answer_next(1)
+  bravo = connect_and_send("play\nhold\n")
+  alpha.add(last_words.bytes)
+  if is_half_closed { Net.shutdown(alpha) }
+  (read_to_end(alpha), read_to_end(bravo))
+}
+
+table Line | text: Str {
+  hold     | "hold"
+  order    | "order 45 6"
+  help     | "help"
+  mistake  | "paly"
+  quit     | "quit"
+}
+
+test "closing the sending side is just like quit after the whole lines that were sent" (
+  whole_lines: List<Line>,
+  unfinished: Line?,
+  is_unfinished_long: Bool,
+  is_last_turn: Bool,
+) with scenarios {
+  with_flags(if is_last_turn { "--turns 1" } else { "" }, () => {
+    sent = whole_lines.map(line => "{line.text}\n").join("")
+    (closed, typed) = if is_unfinished_long {
+      ("x".repeat(300), "x".repeat(300) + "\nquit\n")
+    } else {
+      (copy (unfinished?.text else ""), "quit\n")
+    }
+
+    (alpha, bravo) = duel_ending_with(sent + closed, true)
+    expect (alpha, bravo) == duel_ending_with(sent + typed, false)
+    expect alpha.cut_text("OVER").1 == (bravo.cut_text("OVER").1 else panic("Bravo has no replay"))
+  })
+}
+
+test "a player who closes their sending side while waiting is dropped, and not paired"
+    with scenarios {
+  with_server(() => {
+    ann = connect_and_send("play\n")
+    Net.shutdown(ann)
+    expect read_to_end(ann) == messages.welcome + messages.waiting
+    expect send("bob", "play\n") == messages.welcome + messages.waiting
+  })
+}
+
 const too_long = "ERROR That line is too long.\n"
 
 test "in a duel a mistyped line is explained, and one over 256 bytes is ignored" with scenarios {
