@@ -1,7 +1,6 @@
 # Notes
 
 ## Open questions
-- **Should a player get the replay when the server ends their connection?** One who closes only their sending side forfeits and gets none, though they could still read it.
 - **Should waiting be limited?** SPEC.md gives no limit, so one machine on the same network can fill the server with players who wait on codes that nobody will give.
 
 ## Rules that must always hold
@@ -11,7 +10,7 @@
 4. A relative bearing is at least 0 and under 360 degrees.
 5. No move changes my course by more than my ship's turn rate.
 6. Close quarters are never missed, even if the ships pass each other between two radar reports.
-7. However a game ends, short of the server stopping, the players who are still connected get the same replay, with both tracks and every ruling.
+7. However a game ends, short of the server stopping, the players who can still read get the same replay, with both tracks and every ruling.
 
 ## Other rules
 - A turn is played once both players have ordered. An order can't be taken back.
@@ -30,8 +29,9 @@
 - Ground lost is counted to the nearest tenth of a mile, and a half rounds up.
 - An order in a turn that was never played, because somebody left or ran out of time, has no ruling.
 - If neither player orders in time, nobody wins. A dropped connection counts as leaving, and can't be resumed.
+- In a duel, closing the sending side is just like typing `quit` after the whole lines that were sent. An unfinished line is dropped. Before a duel, it ends the connection with no message.
 - The first of two players to ask cons Alpha, which gives no advantage. The connection closes after the replay. A slow reader has a minute: a client that is still receiving it after that, and then sends more, may lose the rest.
 - Commands and codes ignore case. A mistyped line is explained.
 - A line over 256 bytes, not counting its ending, gets one error as soon as it's too long, and is otherwise ignored whole. It gains no time, not even on a newcomer's 10 minutes.
 - Someone who hasn't typed `play` is disconnected after 10 silent minutes. Someone who has may wait for an opponent without limit.
-- When the server stops, duels in progress end with no replay and no result, unless a player's own order or `quit` ends one in those last seconds.
+- When the server stops, duels in progress end with no replay and no result, unless a player's own order, `quit` or close ends one in those last seconds.

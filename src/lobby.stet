@@ -201,6 +201,8 @@ pub fn Lobby.leave(edit self, edit tx: Tx, id: PlayerId) {
   @players.remove(id)
 }
 
+pub fn Lobby.is_waiting(self, id: PlayerId) -> Bool { @players.at(id).status is :waiting(_) }
+
 pub fn Lobby.has_output(self, id: PlayerId) -> Bool { @players.at(id).outbox != Outbox {} }
 
 pub fn Lobby.take_outbox(edit self, id: PlayerId) -> Outbox {

@@ -75,13 +75,20 @@ fn play(edit connection: listener.Connection, code: Str) {
     if outbox.is_last { return }
 
     connection.mark_idle()
-    line = read_player_line(edit connection, member.id, edit is_in_long_line) else continue
-    match parse_or_explain(edit connection, line) else continue {
+    line = read_player_line(edit connection, member.id, edit is_in_long_line) catch :closed {
+      if is_waiting(member.id) { fail listener.EndReason.closed }
+
+      // They may have closed only their sending side, and still be reading.
+      quit(member.id)
+      continue
+    }
+
+    match parse_or_explain(edit connection, line else continue) else continue {
       :play(_) => connection.send(messages.already_playing)
       :order(order) => give_order(member.id, order)
       :hold => give_order(member.id, none)
       :help => connection.send(messages.help)
-      :quit => shared_state.change(SharedLobby, (state, tx) => state.quit(edit tx, member.id))
+      :quit => quit(member.id)
     }
   }
 }
@@ -118,6 +125,14 @@ fn read_player_line(
 
 fn has_output(id: PlayerId) -> Bool {
   shared_state.read(SharedLobby, state => state.has_output(id))
+}
+
+fn is_waiting(id: PlayerId) -> Bool {
+  shared_state.read(SharedLobby, state => state.is_waiting(id))
+}
+
+fn quit(id: PlayerId) {
+  shared_state.change(SharedLobby, (state, tx) => state.quit(edit tx, id))
 }
 
 fn give_order(id: PlayerId, order: Order?) {
