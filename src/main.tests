@@ -478,6 +478,39 @@ test "a player may wait for an opponent for longer than a newcomer may be silent
   })
 }
 
+const nobody_came = "BYE Nobody came.\n"
+
+test "a wait ends after --wait-time, and a duel doesn't" with scenarios {
+  with_flags("--wait-time 2s", () => {
+    wait(each(0s, 400ms, 900ms))
+    since = checkpoint()
+    _ = send("ann", "play desk7\n")
+    wait(1s)
+    expect send("ann", "help\n") == messages.help
+
+    reply = write_bytes("ann", "", 5s)
+    expect reply.bytes() == nobody_came and reply.is_closed()
+    expect 2000 <= checkpoint().at - since.at <= 2200
+
+    expect send("bob", "play desk7\n") == messages.welcome + messages.waiting
+    wait(1s)
+    expect send("cat", "play desk7\n").contains("TURN 1:")
+    wait(5s)
+    _ = send("cat", "hold\n")
+    expect send("bob", "hold\n").contains("TURN 2:")
+  })
+}
+
+test "an abandoned terminal isn't paired with a student who comes ten minutes later"
+    with scenarios {
+  with_server(() => {
+    _ = send("ann", "play\n")
+    wait(10m)
+    expect send("bob", "play\n") == messages.welcome + messages.waiting
+    expect receive("ann") == nobody_came
+  })
+}
+
 test "a shutdown during a duel isn't a forfeit" with scenarios {
   with_server(() => {
     _ = start_duel()
