@@ -511,6 +511,50 @@ test "an abandoned terminal isn't paired with a student who comes ten minutes la
   })
 }
 
+table Fidget | text: Text {
+  nothing    | ""
+  help       | "help\n"
+  play_again | "play\n"
+  order      | "hold\n"
+  part_line  | "hel"
+  long_line  | "x".repeat(300) + "\n"
+  endless    | "x".repeat(300)
+}
+
+type Seconds = Int where 4 <= it <= 250
+
+// `delay` is the time since the player before.
+data Waiter { delay: Seconds, fidget: Fidget, is_joined_in_time: Bool }
+
+test "each wait ends ten minutes after its own play, whatever is typed, unless somebody comes" (
+  waiters: [Waiter; 3],
+) with scenarios {
+  with_server(() => {
+    var deadlines = List<Int>()
+    for i, waiter in waiters {
+      wait(Duration.from_seconds(waiter.delay))
+      deadlines.push(checkpoint().at + 600_000)
+      _ = send("waiter-{i}", "play desk{i}\n")
+    }
+
+    for i, waiter in waiters { _ = send("waiter-{i}", waiter.fidget.text) }
+    for i, waiter in waiters {
+      wait(Duration.from_ms(deadlines[i] - 1500 - checkpoint().at))
+      expect receive("waiter-{i}") == ""
+      if not waiter.is_joined_in_time { wait(600ms) }
+      expect send("partner-{i}", "play desk{i}\n").contains("START") == waiter.is_joined_in_time
+
+      wait(1s)
+      heard = receive("waiter-{i}")
+      expect if waiter.is_joined_in_time {
+        heard.ends_with("relative\n")
+      } else {
+        heard == nobody_came
+      }
+    }
+  })
+}
+
 test "a shutdown during a duel isn't a forfeit" with scenarios {
   with_server(() => {
     _ = start_duel()
