@@ -1,7 +1,7 @@
 # Notes
 
 ## Open questions
-- **Should waiting be limited?** SPEC.md gives no limit, so one machine on the same network can fill the server with players who wait on codes that nobody will give.
+- **Does a long line count as silence before `play`?** It's taken to, since it "gains me no time". So a newcomer who sends nothing else for 10 minutes is told that they were silent for too long, though any shorter mistake would have restarted that time.
 
 ## Rules that must always hold
 1. Until the game ends, I learn nothing of the other ship but her range and bearing, rounded to the set resolution.
@@ -33,5 +33,5 @@
 - The first of two players to ask cons Alpha, which gives no advantage. The connection closes after the replay. A slow reader has a minute: a client that is still receiving it after that, and then sends more, may lose the rest.
 - Commands and codes ignore case. A mistyped line is explained.
 - A line over 256 bytes, not counting its ending, gets one error as soon as it's too long, and is otherwise ignored whole. It gains no time, not even on a newcomer's 10 minutes.
-- Someone who hasn't typed `play` is disconnected after 10 silent minutes. Someone who has may wait for an opponent without limit.
+- Someone who hasn't typed `play` is disconnected after 10 silent minutes. Someone who is still unpaired `--wait-time` after `play` is sent `BYE Nobody came.` and disconnected, whatever they've typed since.
 - When the server stops, duels in progress end with no replay and no result, unless a player's own order, `quit` or close ends one in those last seconds.

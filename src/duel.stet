@@ -17,6 +17,7 @@ pub data Settings {
   turn_rate: TurnRate,
   resolution: Resolution,
   order_time: Duration,
+  wait_time: Duration,
 }
 
 pub type Ending =

@@ -20,7 +20,9 @@ type GameId = distinct Int
 pub data Outbox { text: Text = "", is_last: Bool = false }
 
 type Status = waiting(code: Text) | playing(GameId, Side) | finished
-data Player { status: Status, outbox: Outbox = Outbox {} }
+
+// `joined` is when they asked to play.
+data Player { status: Status, joined: MonotonicTime, outbox: Outbox = Outbox {} }
 
 // `turn_began` is when the players were sent their latest radar reports.
 data Game { players: Both<PlayerId>, duel: Duel, turn_began: MonotonicTime }
@@ -108,12 +110,26 @@ pub fn new(settings: Settings) -> SharedState<Lobby> {
 }
 
 // Runs until the server begins to stop. After that, a silent player may have been cut off.
-pub fn keep_time() {
+pub fn keep_time() { _ = tasks.all(keep_order_time, keep_wait_time) }
+
+fn keep_order_time() {
   while tasks.sleep(1s) is :woke and not listener.is_draining() {
     tasks.isolated(
       () => shared_state.change(SharedLobby, (state, tx) => state.end_overdue_games(edit tx))
     ) catch why {
       Log.line("couldn't end the overdue duels: {why}")
+    }
+  }
+}
+
+fn keep_wait_time() {
+  var pause = 0s
+  while tasks.sleep(pause) is :woke and not listener.is_draining() {
+    pause = tasks.isolated(
+      () => shared_state.change(SharedLobby, (state, tx) => state.end_overdue_waits(edit tx))
+    ) catch why {
+      Log.line("couldn't end the overdue waits: {why}")
+      1s
     }
   }
 }
@@ -144,7 +160,7 @@ pub fn Lobby.join(edit self, edit tx: Tx, code: Str, seed: Int) -> PlayerId {
 
   @next_id += 1
   id = PlayerId(@next_id)
-  @players.put(id, Player { status: :waiting(code) })
+  @players.put(id, Player { status: :waiting(code), joined: Clock.monotonic() })
   if @waiting.get(code) is some(opponent) {
     @waiting.remove(code)
     pair = Both { alpha: opponent, bravo: id }
@@ -174,7 +190,7 @@ pub fn Lobby.quit(edit self, edit tx: Tx, id: PlayerId) {
   match @players.at(id).status {
     :waiting(code) => {
       @waiting.remove(code)
-      dismiss(edit @players, edit tx, id, "")
+      dismiss(edit @players, edit tx, id, messages.goodbye)
     }
     :playing(game_id, side) => {
       @games.at_to_edit(game_id).duel.leave(side)
@@ -337,6 +353,36 @@ fn Lobby.call_time(edit self, edit tx: Tx, game_id: GameId) {
   announce(edit @players, edit @games, edit tx, game_id)
 }
 
+// Sends away each player who has waited for the whole wait time. Returns how long it is until the
+// next could be due, which nobody who joins meanwhile can shorten.
+pub fn Lobby.end_overdue_waits(edit self, edit tx: Tx) -> Duration {
+  // No duel is disturbed.
+  claim identical(@games, old @games)
+
+  now = Clock.monotonic()
+  for code in @waiting.keys_where((_, id) => @time_left_to_wait(id, now) <= 0s) {
+    @end_wait(edit tx, code)
+  }
+
+  var soonest = @settings.wait_time
+  @waiting.each((_, id) => { soonest = min(soonest, @time_left_to_wait(id, now)) })
+  soonest
+}
+
+fn Lobby.time_left_to_wait(self, id: PlayerId, now: MonotonicTime) -> Duration {
+  @settings.wait_time - (now - @players.at(id).joined)
+}
+
+fn Lobby.end_wait(edit self, edit tx: Tx, code: Str) {
+  // The player is told that nobody came, and can no longer be paired.
+  spec waiter = (old @waiting).at(code)
+  claim unsent(@players, waiter) == unsent(old @players, waiter) + messages.nobody_came.bytes
+  claim status_of(@players, waiter) == some(:finished) and not @waiting.has(code)
+
+  dismiss(edit @players, edit tx, @waiting.at(code), messages.nobody_came)
+  @waiting.remove(code)
+}
+
 // The functions below each do part of a change, during which a Lobby's claims don't hold. So they
 // take its tables, and not the Lobby.
 
@@ -428,7 +474,7 @@ fn announce(edit players: Players, edit games: Games, edit tx: Tx, game_id: Game
 
   Game { players: pair, duel, .. } = games.at(game_id)
   if duel.replay() is some(whole) {
-    text = replay.text(whole)
+    text = replay.text(whole) + messages.goodbye
     for side in Side.all { dismiss(edit players, edit tx, pair.of(side), text) }
     games.remove(game_id)
   } else {
@@ -439,7 +485,7 @@ fn announce(edit players: Players, edit games: Games, edit tx: Tx, game_id: Game
 }
 
 fn dismiss(edit players: Players, edit tx: Tx, id: PlayerId, last_words: Str) {
-  claim unsent(players, id) == unsent(old players, id) + last_words.bytes + messages.goodbye.bytes
+  claim unsent(players, id) == unsent(old players, id) + last_words.bytes
   claim players.get(id) is some(now)
     and now.status is :finished
     and now.outbox.is_last
@@ -448,7 +494,7 @@ fn dismiss(edit players: Players, edit tx: Tx, id: PlayerId, last_words: Str) {
     other == id or identical(players.get(other), (old players).get(other))
   }
 
-  tell(edit players, edit tx, id, last_words + messages.goodbye)
+  tell(edit players, edit tx, id, last_words)
   edit player = players.at_to_edit(id)
   player.status = :finished
   player.outbox.is_last = true

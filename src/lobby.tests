@@ -63,7 +63,8 @@ test "every word that a player hears, from the briefing to the result, is the mo
   resolution: Resolution,
   rounds: [Round; 12],
 ) {
-  var trial = Trial(Settings { turn_count: 12, turn_rate, resolution, order_time: 1m }, seed)
+  var trial =
+    Trial(Settings { turn_count: 12, turn_rate, resolution, order_time: 1m, wait_time: 1m }, seed)
   trial.play(rounds)
   expect trial.check(:alpha) == trial.check(:bravo)
 }
@@ -74,6 +75,7 @@ test "the longest duel is the model's" {
     turn_rate: 180,
     resolution: samples.finest,
     order_time: 1m,
+    wait_time: 1m,
   }
 
   var trial = Trial(settings, each(0..6))
@@ -98,7 +100,14 @@ test "a duel that ends early has the model's replay" (
   has_one_ordered: Bool,
   end: EarlyEnd,
 ) {
-  settings = Settings { turn_count: 12, turn_rate: 30, resolution: samples.finest, order_time: 1m }
+  settings = Settings {
+    turn_count: 12,
+    turn_rate: 30,
+    resolution: samples.finest,
+    order_time: 1m,
+    wait_time: 1m,
+  }
+
   var trial = Trial(settings, seed)
   trial.play(rounds[..played])
   if has_one_ordered { trial.order_in(rounds[played], rounds[played].first) }
@@ -137,8 +146,16 @@ type Step =
 test "whatever players do, each duel ends once, and nothing is left when all have gone" (
   steps: List<Step>,
 ) {
-  settings = Settings { turn_count: 2, turn_rate: 30, resolution: samples.finest, order_time: 1m }
+  settings = Settings {
+    turn_count: 2,
+    turn_rate: 30,
+    resolution: samples.finest,
+    order_time: 1m,
+    wait_time: 1m,
+  }
+
   var lobby = Lobby { settings, games: Table() }, tx = Tx.for_test(), seated = Map<Seat, PlayerId>()
+  var halves_waited = Map<PlayerId, Int>()
   for step in steps {
     match step {
       :join(seat, has_code) => if not seated.has(seat) {
@@ -149,7 +166,12 @@ test "whatever players do, each duel ends once, and nothing is left when all hav
       :hang_up(seat) => if seated.swap_remove(seat) is some(id) { lobby.leave(edit tx, id) }
       :half_the_time_passes => {
         _ = tasks.sleep(30s)
+        for _, id in seated {
+          if lobby.is_waiting(id) { halves_waited.increment(id) }
+        }
+
         lobby.end_overdue_games(edit tx)
+        expect 0s < lobby.end_overdue_waits(edit tx) <= 1m
       }
     }
 
@@ -161,7 +183,8 @@ test "whatever players do, each duel ends once, and nothing is left when all hav
     lobby.quit(edit tx, id)
     heard = lobby.take_outbox(id).text
     expect heard.count("RESULT") == heard.count("START You con")
-    expect heard.count("BYE") == 1 and heard.ends_with("BYE\n")
+    last_words = if halves_waited.get(id) == 2 { messages.nobody_came } else { "BYE\n" }
+    expect heard.count("BYE") == 1 and heard.ends_with(last_words)
     lobby.leave(edit tx, id)
   }
 

@@ -9,7 +9,7 @@ import ./radar { BearingStep, RangeStep, Resolution }
 import ./ship { TurnRate }
 import ./talk
 
-type OrderTime = Duration where it >= 1s, "has to be at least 1s"
+type TimeLimit = Duration where it >= 1s, "has to be at least 1s"
 
 data Options is cli.Cli {
   listen: net.Address,            // where players connect
@@ -17,7 +17,8 @@ data Options is cli.Cli {
   turn_rate: TurnRate = 30,       // the most degrees that a ship can turn in one of them
   range_step: RangeStep = 1,      // the radar's resolution in range, in tenths of a mile
   bearing_step: BearingStep = 1,  // its resolution in bearing, in degrees that divide 90
-  order_time: OrderTime = 5m,     // how long a player has to give each order
+  order_time: TimeLimit = 5m,     // how long a player has to give each order
+  wait_time: TimeLimit = 10m,     // how long a player may wait for an opponent
 }
 
 fn Options.settings(self) -> Settings {
@@ -26,6 +27,7 @@ fn Options.settings(self) -> Settings {
     turn_rate: @turn_rate,
     resolution: Resolution { cables: @range_step, degrees: @bearing_step },
     order_time: @order_time,
+    wait_time: @wait_time,
   }
 }
 

@@ -99,7 +99,7 @@ test "a turn is played once both players have ordered" with scenarios {
 test "all that arrives on a connection in a duel is the model's" (seed: u32) with scenarios {
   with_flags("--turns 4 --turn-rate 20 --range-step 2 --bearing-step 5 --order-time 2m", () => {
     resolution = Resolution { cables: 2, degrees: 5 }
-    settings = Settings { turn_count: 4, turn_rate: 20, resolution, order_time: 2m }
+    settings = Settings { turn_count: 4, turn_rate: 20, resolution, order_time: 2m, wait_time: 10m }
     var rng = random.new(seed)
     var umpire = Umpire(encounter.draw(edit rng, 20), settings)
 
@@ -448,7 +448,7 @@ test "a shutdown says goodbye to a player who is partway through a long line" wi
 }
 
 test "a long pause in the middle of a line doesn't cut a player off" with scenarios {
-  with_flags("--order-time 30m", () => {
+  with_flags("--order-time 30m --wait-time 30m", () => {
     _ = send("ann", "play\nhel")
     wait(11m)
     expect send("ann", "p\n") == messages.help
@@ -469,7 +469,7 @@ test "nobody wins if neither player gives an order in time" with scenarios {
 }
 
 test "a player may wait for an opponent for longer than a newcomer may be silent" with scenarios {
-  with_server(() => {
+  with_flags("--wait-time 12m", () => {
     _ = receive("cat")
     _ = send("ann", "play\n")
     wait(11m)

@@ -65,7 +65,7 @@ fn play(edit connection: listener.Connection, code: Str) {
     id: shared_state.change(SharedLobby, (state, tx) => state.join(edit tx, code, seed)),
   }
 
-  // A player may be waiting, and a duel has its own clock.
+  // The lobby keeps the time for a wait and for a duel.
   connection.idle_timeout = forever
   connection.read_timeout = forever
   var is_in_long_line = false

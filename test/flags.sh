@@ -3,7 +3,7 @@
 set -e
 
 for bad in turns=0 turns=101 turn-rate=0 turn-rate=181 range-step=0 bearing-step=0 bearing-step=7 \
-  order-time=0s; do
+  order-time=0s wait-time=0s wait-time=999ms; do
   flag="--${bad%=*}"
   code=0
   timeout 10 "$PROGRAM" --listen "127.0.0.1:$PORT" "$flag" "${bad#*=}" 2>error.txt || code=$?
