@@ -1,16 +1,20 @@
 # Notes
 
 ## Open questions
-- **Does a long line count as silence before `play`?** It's taken to, since it "gains me no time". So a newcomer who sends nothing else for 10 minutes is told that they were silent for too long, though any shorter mistake would have restarted that time.
+- **How should the radar round an exact half?** Exercises make that common, as with a target on 045 and `--bearing-step 10`, and the ticket only settles ties at a mile. A range is taken to round up, and a bearing away from the bow, so that a steady bearing reads steady and port is treated like starboard.
 
 ## Rules that must always hold
-1. Until the game ends, I learn nothing of the other ship but her range and bearing, rounded to the set resolution.
+1. Until a duel or a practice ends, I learn nothing of the other ship but her range and bearing, rounded to the set resolution.
 2. I'm faulted for a turn to port for a ship forward of the beam that I'm not overtaking, for a turn toward a ship abeam or abaft the beam, and for nothing else. Neither is a fault once I'm clear of her, and that never excuses a course that leads within a mile of a ship that holds on.
 3. Every ruling names its clause and the bearing class that triggered it.
 4. A relative bearing is at least 0 and under 360 degrees.
 5. No move changes my course by more than my ship's turn rate.
 6. Close quarters are never missed, even if the ships pass each other between two radar reports.
 7. However a game ends, short of the server stopping, the players who can still read get the same replay, with both tracks and every ruling.
+8. Exactly a mile is clear, on any heading, wherever a rule asks for a mile.
+9. In a practice, the same start, flags and orders always give the same reports and replay, whoever else is on the server.
+10. I never pass a practice with a fault or after close quarters.
+11. Nobody who's practising is ever paired.
 
 ## Other rules
 - A turn is played once both players have ordered. An order can't be taken back.
@@ -19,7 +23,7 @@
 - Her speed at the start is her full speed. An order may be for any whole number of knots from 0 to that.
 - A course of 360 means 000.
 - Rulings are shown only in the replay, since they depend on how the other ship is really moving.
-- What a player infers from their own speed, or from how encounters start, is fair.
+- What a player infers from their own speed, from how encounters start, from an exercise's name or from an earlier replay is fair.
 - The radar's bearing decides a ruling, however coarse it is. "Abeam" is a report of exactly 090 or 270.
 - Neither turn is toward a ship dead astern.
 - A ship becomes the overtaking ship when she comes up from more than 22.5 degrees abaft the other's beam. She's coming up if, just before the order, she's the faster, and is either closing the range or gaining along the other's course.
@@ -29,9 +33,13 @@
 - Ground lost is counted to the nearest tenth of a mile, and a half rounds up.
 - An order in a turn that was never played, because somebody left or ran out of time, has no ruling.
 - If neither player orders in time, nobody wins. A dropped connection counts as leaving, and can't be resumed.
-- In a duel, closing the sending side is just like typing `quit` after the whole lines that were sent. An unfinished line is dropped. Before a duel, it ends the connection with no message.
-- The first of two players to ask cons Alpha, which gives no advantage. The connection closes after the replay. A slow reader has a minute: a client that is still receiving it after that, and then sends more, may lose the rest.
+- In a duel or a practice, closing the sending side is just like typing `quit` after the whole lines that were sent. An unfinished line is dropped. At any other time, it ends the connection with no message.
+- The first of two players to ask cons Alpha, which gives no advantage. The connection closes after a duel's replay. A slow reader has a minute: a client that is still receiving it after that, and then sends more, may lose the rest.
 - Commands and codes ignore case. A mistyped line is explained.
-- A line over 256 bytes, not counting its ending, gets one error as soon as it's too long, and is otherwise ignored whole. It gains no time, not even on a newcomer's 10 minutes.
-- Someone who hasn't typed `play` is disconnected after 10 silent minutes. Someone who is still unpaired `--wait-time` after `play` is sent `BYE Nobody came.` and disconnected, whatever they've typed since.
-- When the server stops, duels in progress end with no replay and no result, unless a player's own order, `quit` or close ends one in those last seconds.
+- A line over 256 bytes, not counting its ending, gets one error as soon as it's too long, and is otherwise ignored whole. It counts as silence, so it gains no time, not even on a newcomer's 10 minutes.
+- A newcomer is disconnected after 10 silent minutes. A refused command isn't silence. Someone who has finished a practice is a newcomer again, with a fresh 10 minutes. Someone who is still unpaired `--wait-time` after `play` is sent `BYE Nobody came.` and disconnected, whatever they've typed since.
+- `practise` or `again` while waiting or in a game gets `ERROR You have already asked to play.`, whatever else is wrong with it. Otherwise an unknown name gets `ERROR There is no such exercise.`, and `again` before any practice on this connection gets `ERROR You haven't practised yet.` None of them changes what `again` restarts.
+- In a practice Bravo is never late, so only Alpha can run out of time.
+- An exercise's order for a turn after the last is never given, and has no part in "still heading for close quarters".
+- In the exercises file, spaces may come before a `#`, a comment may be in any encoding, and a range needs a digit on each side of its point. Line numbers count blank lines and comments. A file with no exercises is allowed.
+- When the server stops, duels and practices in progress end with no replay and no result, unless a player's own order, `quit` or close ends one in those last seconds.
