@@ -104,6 +104,9 @@ fn Model.ruling(
 
 const hours_per_turn = 3.0 / 60
 
+// Exactly a mile is clear, even if it's worked out as a little less.
+const mile = 0.999_999_999
+
 // The least range in the coming hours. It has one dip at most, so this narrows in on that.
 fn Model.least_range_to(self, other: Model, hours: F64 = hours_per_turn) -> F64 {
   var low = 0.0, high = hours
@@ -225,9 +228,9 @@ fn Umpire.play(edit self, orders: Both<Order>) {
   // The replay rounds this down, so the figure that's shown is nearest to half a step less.
   closest = steered.alpha.least_range_to(steered.bravo)
   @log.push("CLOSEST {@turn} ~{closest - 0.005} nm")
-  if closest < 1 or @turn == @settings.turn_count {
-    @ending = if closest < 1 { "OVER Close quarters!" } else { "OVER The fog lifts." }
-    @result = result_of(@tallies, closest < 1)
+  if closest < mile or @turn == @settings.turn_count {
+    @ending = if closest < mile { "OVER Close quarters!" } else { "OVER The fog lifts." }
+    @result = result_of(@tallies, closest < mile)
   } else {
     @turn += 1
     @send_reports()
@@ -244,7 +247,7 @@ fn Umpire.judge(edit self, side: Side, order: Order, steered: Model) {
   if own.comes_up_with(other) { tally.is_overtaking = true }
 
   var ruling = own.ruling(other, steered.course, tally.is_overtaking, @settings.resolution)
-  if ruling.starts_with("FAULT") and has_opened and steered.least_range_to(other, 10_000) >= 1 {
+  if ruling.starts_with("FAULT") and has_opened and steered.least_range_to(other, 10_000) >= mile {
     ruling = ruling.cut(':').0.replace("FAULT", "no fault") + ": turned once clear of her"
   }
 
@@ -255,14 +258,14 @@ fn Umpire.judge(edit self, side: Side, order: Order, steered: Model) {
   idle_other = @start.of(side.other()).after(F64(@turn - 1) * hours_per_turn)
   off_course = F64(steered.course - @start.of(side).course).to_radians()
   if ruling.starts_with("FAULT") { tally.faults += 1 }
-  if steered.least_range_to(idle_other) < 1 { tally.was_clear = false }
+  if steered.least_range_to(idle_other) < mile { tally.was_clear = false }
   tally.cables_lost += (F64(own.full_speed) - F64(steered.speed) * off_course.cos()) / 2
 }
 
 fn Umpire.look_ahead(edit self, turns_played: Int) {
   for side in Side.all {
     idle_other = @start.of(side.other()).after(F64(turns_played) * hours_per_turn)
-    @tallies.of(side).will_be_clear = @ships.of(side).least_range_to(idle_other, 10_000) >= 1
+    @tallies.of(side).will_be_clear = @ships.of(side).least_range_to(idle_other, 10_000) >= mile
   }
 }
 

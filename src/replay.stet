@@ -120,5 +120,7 @@ fn coordinate_text(miles: F64, positive: Char, negative: Char) -> Text {
   "{miles.abs().to_fixed(2)} {if miles <= -0.005 { negative } else { positive }}"
 }
 
-// Rounds down, so that close quarters never read as 1.00.
-fn distance_text(miles: F64) -> Text { ((miles * 100).floor() / 100).to_fixed(2) }
+// Rounds down, so that close quarters never read as 1.00, though exactly a mile does.
+fn distance_text(miles: F64) -> Text {
+  (((miles + vector.rounding_error) * 100).floor() / 100).to_fixed(2)
+}

@@ -1,4 +1,4 @@
-import ./samples { conned, head_on, played_out, ship_at }
+import ./samples { conned, head_on, played_out, rotated, ship_at }
 import ./ship { Order, TurnRate }
 
 test "the replay has both tracks and every ruling" {
@@ -118,4 +118,21 @@ test "a ship that is past and clear is no longer overtaking" {
   expect lines.has(
     "RULING 13 Alpha no fault under Rule 19(d)(i), target forward of the beam: turned once clear of her"
   )
+}
+
+test "ships that pass exactly a mile apart are clear on any heading, and nearer ones aren't" {
+  (east, ending, closest, part) = each(
+    (1.0, "The fog lifts.", "1.00", "did"),
+    (0.999_999, "Close quarters!", "0.99", "didn't do"),
+  )
+
+  ships = Both { alpha: ship_at(0, 0, 0, 10), bravo: ship_at(east, 1.7, 180, 10) }
+  for heading in 0..360 {
+    lines = text(conned(rotated(ships, heading), 3, [])).lines()
+    expect lines[0] == "OVER {ending}" and lines.has("CLOSEST 2 {closest} nm")
+
+    // After one turn they have yet to pass, so her part is judged by looking ahead.
+    score = "SCORE Alpha 0 faults, {part} enough by herself to keep clear, lost 0.0 nm"
+    expect lines.has(score) and text(conned(rotated(ships, heading), 1, [])).lines().has(score)
+  }
 }

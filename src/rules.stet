@@ -1,7 +1,7 @@
 // Rule 19(d) of the collision regulations, on altering course for a ship seen by radar alone.
 import ./compass { Alteration, Degrees }
 import ./ship { Ship }
-import ./vector
+import ./vector { rounding_error }
 
 pub table Clause      | citation: Str {
   port_for_ship_ahead | "Rule 19(d)(i)"
@@ -99,9 +99,6 @@ pub proof fn some_turn_is_always_allowed(
   claim not judge(bearing, degrees, is_overtaking).is_fault()
     or not judge(bearing, -degrees, false).is_fault()
 }
-
-// Whole knots and degrees can tie exactly, as 18 knots at 60 degrees do with 9. A tie isn't a gain.
-const rounding_error = 1e-9
 
 // Rule 13(b): she's coming up with the other from more than 22.5 degrees abaft the other's beam.
 // A ship that hauls out to pass may be opening the range, but she still gains along their track.

@@ -3,7 +3,7 @@ import ./compass { Degrees }
 import ./duel { Duel, Replay, TurnCount }
 import ./radar { Resolution }
 import ./ship { Knots, Order, Ship }
-import ./side { Both }
+import ./side { Both, both }
 import ./vector { Vector }
 
 pub const finest = Resolution { cables: 1, degrees: 1 }
@@ -15,6 +15,16 @@ pub fn ship_at(east: F64, north: F64, course: Degrees, speed: Knots) -> Ship {
 // Alpha steers north and Bravo south, and together they close 1.2 miles in a turn.
 pub fn head_on(miles: F64) -> Both<Ship> {
   Both { alpha: ship_at(0, 0, 0, 12), bravo: ship_at(0, miles, 180, 12) }
+}
+
+// The same encounter on another heading: all of it is turned clockwise about the origin.
+pub fn rotated(ships: Both<Ship>, degrees: Degrees) -> Both<Ship> {
+  both(side => {
+    ship = ships.of(side)
+    position = vector.toward(degrees) * ship.position.north
+      + vector.toward(compass.normalize(degrees + 90)) * ship.position.east
+    Ship { ..ship, position, course: compass.normalize(ship.course + degrees) }
+  })
 }
 
 // Plays a duel of 12 turns to its end, with the same two orders in every turn.

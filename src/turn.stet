@@ -9,6 +9,9 @@ import ./vector
 // Ships that come nearer than this many nautical miles are at close quarters.
 pub const close_quarters = 1.0
 
+// Exactly a mile is clear.
+pub fn is_too_close(miles: F64) -> Bool { miles + vector.rounding_error < close_quarters }
+
 pub data Move {
   before: Ship,
   seen: Contact,        // the radar report that the order was given on
@@ -30,7 +33,7 @@ pub fn Turn.ships_after(self) -> Both<Ship> {
   Both { alpha: @moves.alpha.after, bravo: @moves.bravo.after }
 }
 
-pub fn Turn.is_close_quarters(self) -> Bool { @closest < close_quarters }
+pub fn Turn.is_close_quarters(self) -> Bool { is_too_close(@closest) }
 
 // `previous` is the turn before this one, or none at the start of a duel.
 pub fn play(
@@ -126,5 +129,5 @@ fn make_move(
 // for good, if the other held on.
 fn keeps_clear(before: Ship, after: Ship, other: Ship) -> Bool {
   offset = other.position - before.position
-  vector.closest_ever(offset, other.velocity() - after.velocity()) >= close_quarters
+  not is_too_close(vector.closest_ever(offset, other.velocity() - after.velocity()))
 }

@@ -1,5 +1,5 @@
 import ./compass { Degrees }
-import ./samples { finest, head_on, ship_at }
+import ./samples { finest, head_on, rotated, ship_at }
 
 fn steer(ships: Both<Ship>, alpha: Degrees, bravo: Degrees) -> Turn {
   orders = Both {
@@ -61,8 +61,11 @@ fn ruling_after(least_range: Cables, ships: Both<Ship>, orders: Both<Order>) -> 
 test "a course that passes exactly a mile off is clear, and a nearer one isn't" {
   (east, finding) = each((1.0, rules.Finding.once_clear), (0.999, rules.Finding.to_port))
   ships = Both { alpha: ship_at(0, 0, 30, 12), bravo: ship_at(east, 3, 180, 0) }
-  orders = Both { alpha: Order { course: 0, speed: 12 }, bravo: Order { course: 180, speed: 0 } }
-  expect ruling_after(20, ships, orders) == finding
+  for course in 0..360 {
+    bravo = Order { course: compass.normalize(course + 180), speed: 0 }
+    orders = Both { alpha: Order { course, speed: 12 }, bravo }
+    expect ruling_after(20, rotated(ships, course), orders) == finding
+  }
 }
 
 test "being clear goes by the course and speed that she takes up, whatever the other is ordered" {

@@ -4,6 +4,10 @@ import ./compass { Degrees }
 pub data Vector { east: F64, north: F64 }
 pub Vector is vector
 
+// Whole knots and degrees can tie exactly, as 18 knots at 60 degrees do with 9. Figures that differ
+// by less than this are equal, or the arithmetic's last bit would decide.
+pub const rounding_error = 1e-9
+
 // The vector of length 1 along a course.
 pub fn toward(course: Degrees) -> Vector {
   radians = F64(course).to_radians()

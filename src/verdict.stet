@@ -30,13 +30,13 @@ fn would_have_cleared_alone(replay: Replay, side: Side) -> Bool {
       other.position_after(index) - move.before.position,
       other.position_after(index + 1) - move.after.position,
     )
-    if closest < turn.close_quarters { return false }
+    if turn.is_too_close(closest) { return false }
   }
 
   // The duel may have ended before they were due to meet, so she holds on as she was last going.
   own = replay.turns.last()?.moves.of(side).after else replay.start.of(side)
   offset = other.position_after(replay.turns.size) - own.position
-  vector.closest_ever(offset, other.velocity() - own.velocity()) >= turn.close_quarters
+  not turn.is_too_close(vector.closest_ever(offset, other.velocity() - own.velocity()))
 }
 
 // No order is for more than her first speed, so she can't get ahead.
