@@ -31,13 +31,21 @@ fn Model.bearing_to(self, other: Model) -> F64 {
   bearing
 }
 
+// A half rounds up.
 fn rounded(value: F64, step: Int) -> Int {
-  ((value / F64(step)).round().to_int() else panic("not finite")) * step
+  ((value / F64(step) + 0.5 + 1e-10).floor().to_int() else panic("not finite")) * step
+}
+
+// A half rounds away from the bow.
+fn Model.radar_bearing(self, other: Model, resolution: Resolution) -> Int {
+  bearing = @bearing_to(other)
+  if bearing <= 180 { return rounded(bearing, resolution.degrees) }
+  (360 - rounded(360 - bearing, resolution.degrees)) % 360
 }
 
 fn Model.radar(self, other: Model, resolution: Resolution) -> Text {
   miles = F64(rounded(@range_to(other) * 10, resolution.cables)) / 10
-  bearing = rounded(@bearing_to(other), resolution.degrees) % 360
+  bearing = @radar_bearing(other, resolution)
   "range {miles.to_fixed(1)} nm, bearing {bearing.zero_pad(3)} relative"
 }
 
@@ -57,7 +65,7 @@ fn Model.comes_up_with(self, other: Model) -> Bool {
   is_gaining =
     F64(@speed) * F64(@course - other.course).to_radians().cos() > F64(other.speed) + 1e-7
   is_coming_up = @speed > other.speed and (is_closing or is_gaining)
-  112.5 < other.bearing_to(self) < 247.5 and is_coming_up
+  112.5 + 1e-7 < other.bearing_to(self) < 247.5 - 1e-7 and is_coming_up
 }
 
 fn Model.is_past(self, other: Model) -> Bool {
@@ -73,7 +81,7 @@ fn Model.ruling(
   is_overtaking: Bool,
   resolution: Resolution,
 ) -> Text {
-  bearing = rounded(@bearing_to(other), resolution.degrees) % 360
+  bearing = @radar_bearing(other, resolution)
   clockwise = (course - @course + 360) % 360
   (outcome, action) = if clockwise == 0 {
     ("no fault", "held course")

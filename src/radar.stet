@@ -1,7 +1,7 @@
 // What a ship's radar shows. It's given where the target is, and never how she's moving.
 import ./compass { Degrees }
 import ./ship { Ship }
-import ./vector { Vector }
+import ./vector { Vector, rounding_error }
 
 // A cable is a tenth of a nautical mile.
 pub type Cables = Int where 0 <= it
@@ -27,9 +27,10 @@ pub fn observe(own: Ship, target: Vector, resolution: Resolution) -> Contact {
   }
 }
 
-// The nearest multiple of `step`.
+// The nearest multiple of `step`. An exact half rounds away from zero.
 fn round_to(value: F64, step: Int) -> Int {
-  steps = (value / F64(step)).round().to_int() else panic("a range or bearing isn't finite")
+  nudged = if value < 0 { value - rounding_error } else { value + rounding_error }
+  steps = (nudged / F64(step)).round().to_int() else panic("a range or bearing isn't finite")
   steps * step
 }
 

@@ -39,3 +39,11 @@ test "a report is within half a step of the truth" (
   error = (F64((contact.bearing + course - bearing).floor_mod(360)) - 0.3).abs()
   expect min(error, 360 - error) <= F64(resolution.degrees) / 2 + 1e-6
 }
+
+test "an exact half rounds up in range, and away from the bow in bearing, on any heading" {
+  coarse = Resolution { cables: 2, degrees: 10 }
+  for course in 0..360 {
+    expect seen(course, F64(course + 85), 2.3, coarse) == Contact { range: 24, bearing: 90 }
+    expect seen(course, F64(course + 275), 1.1, coarse) == Contact { range: 12, bearing: 270 }
+  }
+}

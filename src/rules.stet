@@ -108,7 +108,7 @@ pub fn starts_overtaking(own: Ship, other: Ship) -> Bool {
   is_closing = offset.dot(motion) < -rounding_error
   is_gaining = vector.toward(other.course).dot(motion) > rounding_error
   is_coming_up = own.speed > other.speed and (is_closing or is_gaining)
-  offset.angle_from(other.course).abs() > 112.5 and is_coming_up
+  offset.angle_from(other.course).abs() > 112.5 + rounding_error and is_coming_up
 }
 
 // Rule 13(d): she stays the overtaking ship until she's forward of the other's beam, with the range

@@ -83,3 +83,13 @@ test "a ship is past and clear only forward of the other's beam, with the range 
   expect not is_past_at(heading, 0, 60, 16)  // ahead, with the range exactly steady
   expect not is_past_at(heading, 45, 0, 7)   // ahead, but dropping back
 }
+
+test "a ship exactly 22.5 degrees abaft the beam isn't overtaking, on any heading" {
+  for heading in 0..360 {
+    // Two equal legs, on 090 and on 135 from the other's bow, end on 112.5.
+    Vector { east, north } = vector.toward(compass.normalize(heading + 90))
+      + vector.toward(compass.normalize(heading + 135))
+    own = samples.ship_at(east, north, heading, 16)
+    expect not starts_overtaking(own, samples.ship_at(0, 0, heading, 8))
+  }
+}
