@@ -1,8 +1,10 @@
 // A duel from its start to its end. The truth about the ships is sealed in here, and has two ways
-// out: a player's `view`, and the `replay` once it's over.
+// out: a player's `view`, and the `replay` once it's over. A practice is a duel in which the server
+// cons Bravo.
 import ./compass { Degrees }
 import ./lobby { SharedLobby }
 import ./radar { Contact, Resolution }
+import ./script { Script }
 import ./ship { Knots, Order, Ship, TurnRate }
 import ./side { Both, Side }
 import ./turn { Turn }
@@ -31,6 +33,7 @@ pub type Duel {
   pub readonly turn_count: TurnCount,
   pub readonly resolution: Resolution,
   pub readonly ending: Ending? = none,
+  script: List<Hidden<Order>>,  // in a practice, Bravo's order for each turn
   start: Hidden<Both<Ship>>,
   ships: Hidden<Both<Ship>>,
   orders: Hidden<Both<Order?>>,  // for the turn in progress
@@ -38,6 +41,10 @@ pub type Duel {
 }
   // Somebody always owes an order, since the second one plays the turn.
   claim unsealed(@orders).alpha is none or unsealed(@orders).bravo is none
+
+  // In a practice, Bravo has always given her script's order for the turn in progress.
+  claim @script.is_empty() or @script.size == @turn_count
+  claim if @script.get(@turns.size) is some(order) { unsealed(@orders).bravo == unsealed(order) }
 
   // The tracks are unbroken, from the start to where the ships are now.
   claim every index, played in @turns {
@@ -53,9 +60,11 @@ pub type Duel {
   }
   claim if @ending is none { @turns.size < @turn_count }
 
-  // A duel keeps its settings, and its ships keep their turn rates.
+  // A duel keeps its settings and its script, and its ships keep their turn rates.
   claim every method {
-    @turn_count == old @turn_count and @resolution == old @resolution
+    @turn_count == old @turn_count
+      and @resolution == old @resolution
+      and identical(@script, old @script)
   }
   claim every side: Side {
     unsealed(@ships).of(side).turn_rate == unsealed(@start).of(side).turn_rate
@@ -81,12 +90,19 @@ spec fn ships_after(start: Hidden<Both<Ship>>, turns: [Hidden<Turn>], count: Int
 pub data View { turn: Int, course: Degrees, speed: Knots, full_speed: Knots, contact: Contact }
 
 // The whole truth.
-pub data Replay { start: Both<Ship>, turns: List<Turn>, ending: Ending }
+pub data Replay { start: Both<Ship>, turns: List<Turn>, ending: Ending, is_practice: Bool = false }
 
 pub type Refusal = already_ordered | over_full_speed(Knots)
 
-// A ship's speed at the start is her full speed.
-pub fn Duel.new(ships: Both<Ship>, turn_count: TurnCount, resolution: Resolution) -> Duel {
+// A ship's speed at the start is her full speed. With a script, it's a practice.
+pub fn Duel.new(
+  ships: Both<Ship>,
+  turn_count: TurnCount,
+  resolution: Resolution,
+  script: Script? = none,
+) -> Duel {
+  require if script is some(given) { given.legs.all(leg => leg.order.speed <= ships.bravo.speed) }
+
   claim identical(unsealed(result.start), ships) and result.turns.is_empty()
   claim result.turn_count == turn_count and result.resolution == resolution
 
@@ -95,13 +111,38 @@ pub fn Duel.new(ships: Both<Ship>, turn_count: TurnCount, resolution: Resolution
   claim result.full_speed(:alpha) == ships.alpha.speed
   claim result.full_speed(:bravo) == ships.bravo.speed
 
-  Duel { turn_count, resolution, start: Hidden(ships), ships: Hidden(ships), orders: no_orders() }
+  claim result.is_practice() == (script is not none)
+  claim if script is some(given) {
+    hold = Order { course: ships.bravo.course, speed: ships.bravo.speed }
+    every index, order in result.script { unsealed(order) == (given.order_in(index + 1) else hold) }
+  }
+
+  hidden: List<Hidden<Order>> = if script is some(given) {
+    hold = Order { course: ships.bravo.course, speed: ships.bravo.speed }
+    List.filled_by(turn_count, index => Hidden(given.order_in(index + 1) else hold))
+  } else {
+    []
+  }
+
+  Duel {
+    turn_count,
+    resolution,
+    script: hidden,
+    start: Hidden(ships),
+    ships: Hidden(ships),
+    orders: opening_orders(hidden, 0),
+  }
 }
 
 // For claims, in which `reveal` can't be written.
 fn unsealed<T: Copy>(hidden: Hidden<T>) -> T { reveal hidden }
 
-fn no_orders() -> Hidden<Both<Order?>> { Hidden(Both<Order?> { alpha: none, bravo: none }) }
+// The orders that have been given as a turn begins. The server never keeps a player waiting.
+fn opening_orders(script: [Hidden<Order>], turns_played: Int) -> Hidden<Both<Order?>> {
+  Hidden(Both<Order?> { alpha: none, bravo: script.get(turns_played).map(order => reveal order) })
+}
+
+pub fn Duel.is_practice(self) -> Bool { not @script.is_empty() }
 
 fn Duel.ship(self, side: Side) -> Ship { (reveal @ships).of(side) }
 
@@ -153,7 +194,9 @@ pub data Known {
   full_speed: Knots,
   pending: Order?,
   other_has_ordered: Bool,
+  is_practice: Bool,
   turn: Int,
+  turn_count: TurnCount,
 }
 
 pub spec fn Duel.known_to(self, side: Side) -> Known {
@@ -162,7 +205,9 @@ pub spec fn Duel.known_to(self, side: Side) -> Known {
     full_speed: unsealed(@start).of(side).speed,
     pending: unsealed(@orders).of(side),
     other_has_ordered: unsealed(@orders).of(side.other()) is not none,
+    is_practice: @is_practice(),
     turn: @turn(),
+    turn_count: @turn_count,
   }
 }
 
@@ -172,13 +217,15 @@ pub fn Duel.replay(self) -> Replay? {
   // However the duel ended, the replay has its start and every turn that was played.
   claim if result is some(whole) {
     whole.ending == @ending
+      and whole.is_practice == @is_practice()
       and identical(whole.start, unsealed(@start))
       and whole.turns.size == @turns.size
       and every index, played in @turns { identical(whole.turns[index], unsealed(played)) }
   }
 
   ending = try @ending
-  Replay { start: reveal @start, turns: @turns.map(played => reveal played), ending }
+  turns = @turns.map(played => reveal played)
+  Replay { start: reveal @start, turns, ending, is_practice: @is_practice() }
 }
 
 pub fn Duel.has_ordered(self, side: Side) -> Bool { (reveal @orders).of(side) is not none }
@@ -217,7 +264,7 @@ pub fn Duel.give_order(edit self, side: Side, order: Order) -> Degrees fails Ref
         turn.play(unsealed(old @ships), (old self).last_turn(), orders, @resolution),
       )
       and not @has_ordered(:alpha)
-      and not @has_ordered(:bravo)
+      and @has_ordered(:bravo) == (@is_practice() and @turns.size < @turn_count)
   }
 
   // An order ends the duel only at close quarters, or in its last turn.
@@ -266,8 +313,9 @@ pub fn an_order_reveals_nothing(
 
   claim result
 
-  spec looked_alike =
-    identical(a.known_to(side), b.known_to(side)) and (giver != side or order_in_a == order_in_b)
+  spec looked_alike = identical(a.known_to(side), b.known_to(side))
+    and (giver != side or order_in_a == order_in_b)
+    and (side is :alpha or not a.is_practice())  // No player cons Bravo in a practice.
   is_accepted_in_a = a.accepts(giver, order_in_a)
   is_accepted_in_b = b.accepts(giver, order_in_b)
 
@@ -318,8 +366,8 @@ fn Duel.play_turn(edit self, orders: Both<Order>) {
 
   played = turn.play(reveal @ships, @last_turn(), orders, @resolution)
   @ships = Hidden(played.ships_after())
-  @orders = no_orders()
   @turns.push(Hidden(played))
+  @orders = opening_orders(@script, @turns.size)
   if played.is_close_quarters() {
     @ending = :close_quarters
   } else if @turns.size == @turn_count {

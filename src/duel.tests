@@ -1,5 +1,6 @@
 import random
 import ./encounter
+import ./script { Leg }
 import ./samples { conned, finest, head_on, ship_at }
 
 fn Duel.steer(edit self, alpha: Degrees, bravo: Degrees) {
@@ -135,4 +136,26 @@ test "whatever an overtaking ship does, she stays so until she has drawn ahead" 
       expect alpha.ruling.finding == :to_port_overtaking
     }
   }
+}
+
+test "in a practice each order plays a turn, and Bravo holds until her script says otherwise" {
+  (haul, slow) = (Order { course: 250, speed: 12 }, Order { course: 250, speed: 3 })
+  legs: List<Leg> = [Leg { first_turn: 2, order: haul }, Leg { first_turn: 5, order: slow }]
+  var duel = Duel(head_on(20), 6, finest, Script { legs })
+  for turn in 1..=6 {
+    expect duel.turn() == turn
+    _ = duel.give_order(:alpha, Order { course: 0, speed: 12 })
+  }
+
+  moves = (duel.replay() else panic("it had six turns")).turns.map(played => played.moves.bravo)
+  expect moves.map(move => move.order)
+    == [Order { course: 180, speed: 12 }, haul, haul, haul, slow, slow]
+  expect moves.map(move => move.after.course) == [180, 210, 240, 250, 250, 250]
+}
+
+test "in a practice only Alpha can run out of time" {
+  var duel = Duel(head_on(6), 12, finest, Script {})
+  for _ in 0..each(0, 2) { _ = duel.give_order(:alpha, Order { course: 0, speed: 12 }) }
+  duel.call_time()
+  expect duel.ending == some(:out_of_time(:alpha))
 }
