@@ -15,6 +15,8 @@ pub fn text(replay: Replay) -> Text {
     result.contains(turn_lines(index + 1, played, replay.start.alpha.position))
   }
 
+  claim if replay.is_practice { result.ends_with("RESULT {verdict.assess(replay).words}\n") }
+
   origin = replay.start.alpha.position
   var out = "OVER {ending_text(replay.ending)}\n"
   out.add("REPLAY Positions are in nautical miles from where Alpha began.\n")
@@ -34,7 +36,12 @@ pub fn text(replay: Replay) -> Text {
     out.add("SCORE {side.title} {score_text(scores.of(side))}\n")
   }
 
-  out.add("RESULT {verdict_text(verdict.decide(replay.ending, scores))}\n")
+  if replay.is_practice {
+    out.add("RESULT {verdict.assess(replay).words}\n")
+  } else {
+    out.add("RESULT {verdict_text(verdict.decide(replay.ending, scores))}\n")
+  }
+
   out
 }
 

@@ -1,5 +1,5 @@
-// Who won a duel, and why.
-import ./duel { Ending, Replay }
+// Who won a duel, or whether a practice was passed, and why.
+import ./duel { Duel, Ending, Replay }
 import ./radar { Cables }
 import ./side { Both, Side }
 import ./turn
@@ -13,6 +13,14 @@ pub data Score {
 
 pub type Reason = forfeit | fewer_faults | did_her_part | less_ground_lost
 pub type Verdict = won(Side, Reason) | drawn | both_lost
+
+pub table Assessment | words: Str {
+  not_finished       | "Not passed: not finished."
+  close_quarters     | "Not passed: close quarters."
+  faulted            | "Not passed: an order was faulted."
+  still_in_danger    | "Not passed: still heading for close quarters."
+  passed             | "Passed."
+}
 
 pub fn score(replay: Replay, side: Side) -> Score {
   Score {
@@ -86,6 +94,41 @@ pub fn decide(ending: Ending, scores: Both<Score>) -> Verdict {
 
 fn alpha_if(is_alpha: Bool) -> Side {
   if is_alpha { :alpha } else { :bravo }
+}
+
+// How Alpha did in a practice. Bravo's faults don't count.
+pub fn assess(replay: Replay) -> Assessment {
+  spec is_faultless = every played in replay.turns { not played.moves.alpha.ruling.is_fault() }
+  spec saw_it_through = replay.ending is :all_turns_played
+  claim (result is :not_finished)
+    == (gave_up(replay.ending, :alpha) or gave_up(replay.ending, :bravo))
+  claim (result is :close_quarters) == (replay.ending is :close_quarters)
+  claim (result is :faulted) == (saw_it_through and not is_faultless)
+  claim (result is :passed) == (saw_it_through and is_faultless and not ends_in_danger(replay))
+
+  match replay.ending {
+    :left(_) | :out_of_time(_) | :both_out_of_time => :not_finished
+    :close_quarters => :close_quarters
+    :all_turns_played if replay.turns.any(played => played.moves.alpha.ruling.is_fault()) =>
+      :faulted
+    :all_turns_played => if ends_in_danger(replay) { :still_in_danger } else { :passed }
+  }
+}
+
+// Whether the ships' last courses and speeds would bring them to close quarters.
+fn ends_in_danger(replay: Replay) -> Bool {
+  Both { alpha, bravo } = (replay.turns.last()?.ships_after() else replay.start)
+  offset = bravo.position - alpha.position
+  turn.is_too_close(vector.closest_ever(offset, bravo.velocity() - alpha.velocity()))
+}
+
+// However a practice went, a pass means that no turn of it had a fault or close quarters.
+pub proof fn a_pass_is_clean(duel: Duel) {
+  claim if duel.replay() is some(replay) and assess(replay) is :passed {
+    every played in replay.turns {
+      not played.moves.alpha.ruling.is_fault() and not played.is_close_quarters()
+    }
+  }
 }
 
 spec fn gave_up(ending: Ending, side: Side) -> Bool {
