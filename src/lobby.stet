@@ -1,5 +1,5 @@
-// The state that all connections share: who is waiting, the duels in progress, and what each player
-// has yet to be sent.
+// The state that all connections share: who is waiting, the duels and practices in progress, and
+// what each player has yet to be sent.
 part lobby_proofs
 
 import random
@@ -10,22 +10,34 @@ import ./duel { Duel, Known, Settings, View }
 import ./encounter
 import ./messages
 import ./replay
+import ./script { Script }
 import ./ship { Order }
-import ./side { Both, Side }
+import ./side { Side }
+import ./verdict
 
 pub type PlayerId = distinct Int
 type GameId = distinct Int
 
-// What a player has yet to be sent. If `is_last` is set, the connection ends after that.
-pub data Outbox { text: Text = "", is_last: Bool = false }
+// What becomes of a player who has finished: their connection ends, or they're a newcomer again.
+pub type Parting = hang_up | stay
+
+// What a player has yet to be sent. It has a parting if that's the last of it.
+pub data Outbox { text: Text = "", parting: Parting? = none }
 
 type Status = waiting(code: Text) | playing(GameId, Side) | finished
 
 // `joined` is when they asked to play.
 data Player { status: Status, joined: MonotonicTime, outbox: Outbox = Outbox {} }
 
+// Who cons each ship. In a practice, no player cons Bravo.
+data Crew { alpha: PlayerId, bravo: PlayerId? }
+
+fn Crew.of(self, side: Side) -> PlayerId? {
+  if side is :alpha { @alpha } else { @bravo }
+}
+
 // `turn_began` is when the players were sent their latest radar reports.
-data Game { players: Both<PlayerId>, duel: Duel, turn_began: MonotonicTime }
+data Game { players: Crew, duel: Duel, turn_began: MonotonicTime }
 
 type Players = Table<PlayerId, Player>
 type Games = Table<GameId, Game>
@@ -39,13 +51,17 @@ pub type Lobby {
   games: Games,
   next_id: Int = 0,
 }
-  // A duel is in progress between two different players, and each of them cons one ship in it.
+  // A duel is in progress between two different players, and each of them cons one ship in it. A
+  // practice has one player.
   claim every game_id: GameId {
     if @games.get(game_id) is some(game) {
       Int(game_id) <= @next_id
         and game.duel.ending is none
         and status_of(@players, game.players.alpha) == some(:playing(game_id, :alpha))
-        and status_of(@players, game.players.bravo) == some(:playing(game_id, :bravo))
+        and game.duel.is_practice() == (game.players.bravo is none)
+        and if game.players.bravo is some(bravo) {
+          status_of(@players, bravo) == some(:playing(game_id, :bravo))
+        }
     }
   }
 
@@ -58,10 +74,10 @@ pub type Lobby {
   claim every id: PlayerId {
     if @players.get(id) is some(player) {
       Int(id) <= @next_id and match player.status {
-        :waiting(code) => @waiting.get(code) == id and not player.outbox.is_last
+        :waiting(code) => @waiting.get(code) == id and player.outbox.parting is none
         :playing(game_id, side) => @games.get(game_id) is some(game)
           and game.players.of(side) == id
-          and not player.outbox.is_last
+          and player.outbox.parting is none
         :finished => true
       }
     }
@@ -149,7 +165,7 @@ pub fn Lobby.join(edit self, edit tx: Tx, code: Str, seed: Int) -> PlayerId {
       and game.players.alpha == opponent
       and game.players.bravo == result
       and every side: Side {
-        id = game.players.of(side)
+        id = if side is :alpha { opponent } else { result }
         unsent(@players, id)
           == unsent(old @players, id) + opening(game.duel.view(side), side, @settings).bytes
       }
@@ -163,14 +179,48 @@ pub fn Lobby.join(edit self, edit tx: Tx, code: Str, seed: Int) -> PlayerId {
   @players.put(id, Player { status: :waiting(code), joined: Clock.monotonic() })
   if @waiting.get(code) is some(opponent) {
     @waiting.remove(code)
-    pair = Both { alpha: opponent, bravo: id }
-    start_game(edit @players, edit @games, edit tx, GameId(@next_id), pair, @settings, seed)
+    crew = Crew { alpha: opponent, bravo: id }
+    duel = draw_duel(@settings, seed, none)
+    start_game(edit @players, edit @games, edit tx, GameId(@next_id), crew, @settings, duel)
   } else {
     @waiting.put(code, id)
     tell(edit @players, edit tx, id, messages.waiting)
   }
 
   id
+}
+
+// Adds a player, and starts their practice at once. `seed` chooses the encounter.
+pub fn Lobby.practise(edit self, edit tx: Tx, seed: Int) -> PlayerId {
+  // They're alone in a game that depends on nothing else in the lobby, and are sent its opening.
+  claim status_of(@players, result) is some(:playing(game_id, :alpha))
+    and @games.get(game_id) is some(game)
+    and game.players == Crew { alpha: result, bravo: none }
+    and identical(game.duel, draw_duel(@settings, seed, Script {}))
+    and unsent(@players, result) == opening(game.duel.view(:alpha), :alpha, @settings).bytes
+
+  // Nobody else hears of it, or leaves the queue.
+  claim identical(@waiting, old @waiting) and not (old @players).has(result)
+  claim every other: PlayerId {
+    other == result or identical(@players.get(other), (old @players).get(other))
+  }
+
+  @next_id += 1
+  (id, game_id) = (PlayerId(@next_id), GameId(@next_id))
+  @players.put(id, Player { status: :playing(game_id, :alpha), joined: Clock.monotonic() })
+  crew = Crew { alpha: id, bravo: none }
+  duel = draw_duel(@settings, seed, Script {})
+  start_game(edit @players, edit @games, edit tx, game_id, crew, @settings, duel)
+  id
+}
+
+fn draw_duel(settings: Settings, seed: Int, script: Script?) -> Duel {
+  claim result.ending is none and follows(result, settings)
+  claim result.is_practice() == (script is not none)
+
+  var rng = random.new(seed)
+  ships = encounter.draw(edit rng, settings.turn_rate)
+  Duel(ships, settings.turn_count, settings.resolution, script)
 }
 
 // Takes a player out of the queue, or ends their duel. They still get their last messages.
@@ -181,16 +231,17 @@ pub fn Lobby.quit(edit self, edit tx: Tx, id: PlayerId) {
   claim if status_of(old @players, id) is some(:playing(game_id, leaver)) {
     game = (old @games).at(game_id)
     every side: Side {
-      player = game.players.of(side)
-      unsent(@players, player)
-        == unsent(old @players, player) + news(after_leaving(game.duel, leaver), side).bytes
+      if game.players.of(side) is some(player) {
+        unsent(@players, player)
+          == unsent(old @players, player) + news(after_leaving(game.duel, leaver), side).bytes
+      }
     }
   }
 
   match @players.at(id).status {
     :waiting(code) => {
       @waiting.remove(code)
-      dismiss(edit @players, edit tx, id, messages.goodbye)
+      dismiss(edit @players, edit tx, id, messages.goodbye, :hang_up)
     }
     :playing(game_id, side) => {
       @games.at_to_edit(game_id).duel.leave(side)
@@ -207,10 +258,11 @@ pub fn Lobby.leave(edit self, edit tx: Tx, id: PlayerId) {
   // Their opponent is sent the replay.
   claim if status_of(old @players, id) is some(:playing(game_id, leaver)) {
     game = (old @games).at(game_id)
-    opponent = game.players.of(leaver.other())
-    unsent(@players, opponent)
-      == unsent(old @players, opponent)
-        + news(after_leaving(game.duel, leaver), leaver.other()).bytes
+    if game.players.of(leaver.other()) is some(opponent) {
+      unsent(@players, opponent)
+        == unsent(old @players, opponent)
+          + news(after_leaving(game.duel, leaver), leaver.other()).bytes
+    }
   }
 
   @quit(edit tx, id)
@@ -249,9 +301,9 @@ pub fn Lobby.give_order(edit self, edit tx: Tx, id: PlayerId, given: Order?) {
   }
 
   claim if status_of(old @players, id) is some(:playing(game_id, giver))
-      and @games.get(game_id) is some(now) {
+      and @games.get(game_id) is some(now)
+      and now.players.of(giver.other()) is some(opponent) {
     was = (old @games).at(game_id).duel
-    opponent = now.players.of(giver.other())
     unsent(@players, opponent)
       == unsent(old @players, opponent) + new_report(was, now.duel, giver.other()).bytes
   }
@@ -269,7 +321,9 @@ pub fn Lobby.give_order(edit self, edit tx: Tx, id: PlayerId, given: Order?) {
     game = (old @games).at(game_id)
     ended = after_order(game.duel, giver, given)
     ended.ending is not none and every side: Side {
-      unsent(@players, game.players.of(side)).ends_with(news(ended, side).bytes)
+      if game.players.of(side) is some(player) {
+        unsent(@players, player).ends_with(news(ended, side).bytes)
+      }
     }
   }
 
@@ -285,11 +339,11 @@ pub fn Lobby.give_order(edit self, edit tx: Tx, id: PlayerId, given: Order?) {
   was_played = game.duel.turn() != turn
   tell(edit @players, edit tx, id, reply)
 
-  // The steps show that only this duel and its two players change.
-  spec pair = (old @games).at(game_id).players
-  prove pair.of(side) == id and pair.alpha != pair.bravo
+  // The steps show that only this duel and its players change.
+  spec crew = (old @games).at(game_id).players
+  prove crew.of(side) == id and crew.bravo != crew.alpha
   prove every other: PlayerId { status_of(@players, other) == status_of(old @players, other) }
-  prove @games.get(game_id) is some(now) and now.players == pair
+  prove @games.get(game_id) is some(now) and now.players == crew
   prove every other: GameId {
     other == game_id or identical(@games.get(other), (old @games).get(other))
   }
@@ -300,16 +354,18 @@ pub fn Lobby.give_order(edit self, edit tx: Tx, id: PlayerId, given: Order?) {
   }
 
   prove every other: PlayerId {
-    other == pair.alpha
-      or other == pair.bravo
+    other == crew.alpha
+      or crew.bravo == other
       or identical(@players.get(other), (old @players).get(other))
   }
 
   prove if @games.get(game_id) is some(now) {
-    now.players == pair
+    now.players == crew
       and now.duel.ending is none
-      and status_of(@players, pair.alpha) == some(:playing(game_id, :alpha))
-      and status_of(@players, pair.bravo) == some(:playing(game_id, :bravo))
+      and status_of(@players, crew.alpha) == some(:playing(game_id, :alpha))
+      and if crew.bravo is some(bravo) {
+        status_of(@players, bravo) == some(:playing(game_id, :bravo))
+      }
   }
 }
 
@@ -323,6 +379,7 @@ fn Game.give_order(edit self, side: Side, given: Order?) -> Text {
     if follows(old @duel, settings) { follows(@duel, settings) }
   }
 
+  claim @duel.is_practice() == (old @duel).is_practice()
   claim @duel.ending is none or @duel.turn() != (old @duel).turn()
 
   view = @duel.view(side)
@@ -344,9 +401,10 @@ fn Lobby.call_time(edit self, edit tx: Tx, game_id: GameId) {
   // Both players are sent the replay.
   spec game = (old @games).at(game_id)
   claim every side: Side {
-    player = game.players.of(side)
-    unsent(@players, player)
-      == unsent(old @players, player) + news(after_calling_time(game.duel), side).bytes
+    if game.players.of(side) is some(player) {
+      unsent(@players, player)
+        == unsent(old @players, player) + news(after_calling_time(game.duel), side).bytes
+    }
   }
 
   @games.at_to_edit(game_id).duel.call_time()
@@ -379,7 +437,7 @@ fn Lobby.end_wait(edit self, edit tx: Tx, code: Str) {
   claim unsent(@players, waiter) == unsent(old @players, waiter) + messages.nobody_came.bytes
   claim status_of(@players, waiter) == some(:finished) and not @waiting.has(code)
 
-  dismiss(edit @players, edit tx, @waiting.at(code), messages.nobody_came)
+  dismiss(edit @players, edit tx, @waiting.at(code), messages.nobody_came, :hang_up)
   @waiting.remove(code)
 }
 
@@ -391,20 +449,18 @@ fn start_game(
   edit games: Games,
   edit tx: Tx,
   game_id: GameId,
-  pair: Both<PlayerId>,
+  crew: Crew,
   settings: Settings,
-  seed: Int,
+  duel: Duel,
 ) {
-  proved require pair.alpha != pair.bravo
+  proved require crew.bravo != crew.alpha and duel.ending is none
 
-  claim games.get(game_id) is some(game)
-    and game.players == pair
-    and game.duel.ending is none
-    and follows(game.duel, settings)
+  claim games.get(game_id) is some(game) and game.players == crew and identical(game.duel, duel)
   claim every side: Side {
-    id = pair.of(side)
-    unsent(players, id)
-      == unsent(old players, id) + opening(games.at(game_id).duel.view(side), side, settings).bytes
+    if crew.of(side) is some(id) {
+      unsent(players, id)
+        == unsent(old players, id) + opening(duel.view(side), side, settings).bytes
+    }
   }
 
   claim every other: GameId {
@@ -412,30 +468,30 @@ fn start_game(
   }
 
   claim every id: PlayerId {
-    if id != pair.alpha and id != pair.bravo {
+    if id != crew.alpha and crew.bravo != id {
       identical(players.get(id), (old players).get(id))
     } else {
       (old players).get(id) is some(was)
         and players.get(id) is some(now)
-        and now.status == :playing(game_id, if id == pair.alpha { :alpha } else { :bravo })
-        and now.outbox.is_last == was.outbox.is_last
+        and now.status == :playing(game_id, if id == crew.alpha { :alpha } else { :bravo })
+        and now.outbox.parting == was.outbox.parting
     }
   }
 
-  var rng = random.new(seed)
-  ships = encounter.draw(edit rng, settings.turn_rate)
-  duel = Duel(ships, settings.turn_count, settings.resolution)
-  players.at_to_edit(pair.alpha).status = :playing(game_id, :alpha)
-  players.at_to_edit(pair.bravo).status = :playing(game_id, :bravo)
-  tell(edit players, edit tx, pair.alpha, messages.start(:alpha, duel.view(:alpha), settings))
-  tell(edit players, edit tx, pair.bravo, messages.start(:bravo, duel.view(:bravo), settings))
-  prove every side: Side {
-    id = pair.of(side)
-    unsent(players, id)
-      == unsent(old players, id) + messages.start(side, duel.view(side), settings).bytes
+  for side in Side.all {
+    id = crew.of(side) else continue
+    players.at_to_edit(id).status = :playing(game_id, side)
+    tell(edit players, edit tx, id, messages.start(side, duel.view(side), settings))
   }
 
-  games.put(game_id, Game { players: pair, duel, turn_began: Clock.monotonic() })
+  prove every side: Side {
+    if crew.of(side) is some(id) {
+      unsent(players, id)
+        == unsent(old players, id) + messages.start(side, duel.view(side), settings).bytes
+    }
+  }
+
+  games.put(game_id, Game { players: crew, duel, turn_began: Clock.monotonic() })
   announce(edit players, edit games, edit tx, game_id)
 }
 
@@ -444,10 +500,11 @@ fn announce(edit players: Players, edit games: Games, edit tx: Tx, game_id: Game
   spec game = (old games).at(game_id)
   spec is_over = game.duel.ending is not none
   claim (old games).has(game_id)
-  claim if game.players.alpha != game.players.bravo {
+  claim if game.players.bravo != game.players.alpha {
     every side: Side {
-      id = game.players.of(side)
-      unsent(players, id) == unsent(old players, id) + news(game.duel, side).bytes
+      if game.players.of(side) is some(id) {
+        unsent(players, id) == unsent(old players, id) + news(game.duel, side).bytes
+      }
     }
   }
 
@@ -461,34 +518,41 @@ fn announce(edit players: Players, edit games: Games, edit tx: Tx, game_id: Game
     other == game_id or identical(games.get(other), (old games).get(other))
   }
 
+  spec parting = if may_try_again(game.duel) { Parting.stay } else { Parting.hang_up }
   claim every id: PlayerId {
-    if id != game.players.alpha and id != game.players.bravo {
+    if id != game.players.alpha and game.players.bravo != id {
       identical(players.get(id), (old players).get(id))
     } else {
       (old players).get(id) is some(was)
         and players.get(id) is some(now)
         and now.status == (if is_over { :finished } else { was.status })
-        and now.outbox.is_last == (is_over or was.outbox.is_last)
+        and now.outbox.parting == (if is_over { some(parting) } else { was.outbox.parting })
     }
   }
 
-  Game { players: pair, duel, .. } = games.at(game_id)
+  Game { players: crew, duel, .. } = games.at(game_id)
   if duel.replay() is some(whole) {
-    text = replay.text(whole) + messages.goodbye
-    for side in Side.all { dismiss(edit players, edit tx, pair.of(side), text) }
+    may_stay = whole.is_practice and verdict.assess(whole) is not :not_finished
+    text = replay.text(whole) + if may_stay { messages.ready } else { messages.goodbye }
+    for side in Side.all {
+      id = crew.of(side) else continue
+      dismiss(edit players, edit tx, id, text, if may_stay { :stay } else { :hang_up })
+    }
+
     games.remove(game_id)
   } else {
     for side in Side.all {
-      tell(edit players, edit tx, pair.of(side), messages.report(duel.view(side)))
+      id = crew.of(side) else continue
+      tell(edit players, edit tx, id, messages.report(duel.view(side)))
     }
   }
 }
 
-fn dismiss(edit players: Players, edit tx: Tx, id: PlayerId, last_words: Str) {
+fn dismiss(edit players: Players, edit tx: Tx, id: PlayerId, last_words: Str, parting: Parting) {
   claim unsent(players, id) == unsent(old players, id) + last_words.bytes
   claim players.get(id) is some(now)
     and now.status is :finished
-    and now.outbox.is_last
+    and now.outbox.parting == parting
     and (old players).has(id)
   claim every other: PlayerId {
     other == id or identical(players.get(other), (old players).get(other))
@@ -497,7 +561,7 @@ fn dismiss(edit players: Players, edit tx: Tx, id: PlayerId, last_words: Str) {
   tell(edit players, edit tx, id, last_words)
   edit player = players.at_to_edit(id)
   player.status = :finished
-  player.outbox.is_last = true
+  player.outbox.parting = parting
 }
 
 fn tell(edit players: Players, edit tx: Tx, id: PlayerId, text: Str) {
@@ -505,7 +569,7 @@ fn tell(edit players: Players, edit tx: Tx, id: PlayerId, text: Str) {
   claim (old players).get(id) is some(was)
     and players.get(id) is some(now)
     and now.status == was.status
-    and now.outbox.is_last == was.outbox.is_last
+    and now.outbox.parting == was.outbox.parting
   claim every other: PlayerId {
     other == id or identical(players.get(other), (old players).get(other))
   }

@@ -4,6 +4,7 @@ import ./model { Umpire }
 import ./radar { Resolution }
 import ./samples
 import ./ship { Knots, TurnRate }
+import ./side { Both }
 
 // A duel in a real lobby, and the same duel in the model.
 type Trial { lobby: Lobby, tx: Tx, ids: Both<PlayerId>, umpire: Umpire }
@@ -53,7 +54,7 @@ fn Trial.play(edit self, rounds: [Round]) {
 fn Trial.check(edit self, side: Side) -> Text {
   outbox = @lobby.take_outbox(@ids.of(side))
   @umpire.check(side, outbox.text)
-  expect outbox.is_last
+  expect outbox.parting == some(:hang_up)
   outbox.text.cut_text("OVER").1 else ""
 }
 
@@ -134,10 +135,67 @@ test "a duel that ends early has the model's replay" (
   expect trial.check(:alpha) == trial.check(:bravo)
 }
 
+// Gives Alpha's orders in a practice that has just begun, ends it if they don't, and checks all
+// that she was sent.
+fn check_practice(
+  edit lobby: Lobby,
+  id: PlayerId,
+  edit umpire: Umpire,
+  choices: [Choice],
+  is_silent: Bool,
+) {
+  var tx = Tx.for_test()
+  for choice in choices {
+    // One speed in the range is too fast.
+    given: Order? = match choice {
+      :hold => none
+      :order(course, speed) => Order {
+        course,
+        speed: min(Int(speed) % (umpire.full_speed(:alpha) + 2), 99),
+      }
+    }
+
+    lobby.give_order(edit tx, id, given)
+    if umpire.ending is none { umpire.give_order(:alpha, given) }
+  }
+
+  is_finished = umpire.ending is not none
+  if is_silent {
+    _ = tasks.sleep(1m)
+    lobby.end_overdue_games(edit tx)
+    if not is_finished { umpire.call_time() }
+  } else {
+    lobby.quit(edit tx, id)
+    if not is_finished { umpire.leave(:alpha) }
+  }
+
+  outbox = lobby.take_outbox(id)
+  umpire.check(:alpha, outbox.text)
+  expect outbox.parting == some(if is_finished { :stay } else { :hang_up })
+}
+
+type ShortGame = Int where 1 <= it <= 13
+
+test "every word of a drawn practice is the model's, however it ends" (
+  seed: u32,
+  turn_count: ShortGame,
+  turn_rate: TurnRate,
+  resolution: Resolution,
+  choices: [Choice; 12],
+  is_silent: Bool,
+) {
+  settings = Settings { turn_count, turn_rate, resolution, order_time: 1m, wait_time: 1m }
+  var lobby = Lobby { settings, games: Table() }, tx = Tx.for_test(), rng = random.new(seed)
+  var umpire = Umpire(encounter.draw(edit rng, turn_rate), settings, Map<Int, Order>())
+  id = lobby.practise(edit tx, seed)
+  check_practice(edit lobby, id, edit umpire, choices, is_silent)
+}
+
 type Seat = Int where 0 <= it < 5
 
 type Step =
   | join(Seat, has_code: Bool)
+  | practise(Seat)
   | hold(Seat)
   | quit(Seat)
   | hang_up(Seat)
@@ -155,11 +213,15 @@ test "whatever players do, each duel ends once, and nothing is left when all hav
   }
 
   var lobby = Lobby { settings, games: Table() }, tx = Tx.for_test(), seated = Map<Seat, PlayerId>()
-  var halves_waited = Map<PlayerId, Int>()
+  var halves_waited = Map<PlayerId, Int>(), practising = Set<PlayerId>()
   for step in steps {
     match step {
       :join(seat, has_code) => if not seated.has(seat) {
         seated[seat] = lobby.join(edit tx, if has_code { "desk" } else { "" }, seat)
+      }
+      :practise(seat) => if not seated.has(seat) {
+        seated[seat] = lobby.practise(edit tx, seat)
+        practising.add(seated.get(seat) else panic("it was just set"))
       }
       :hold(seat) => if seated.get(seat) is some(id) { lobby.give_order(edit tx, id, none) }
       :quit(seat) => if seated.get(seat) is some(id) { lobby.quit(edit tx, id) }
@@ -175,8 +237,9 @@ test "whatever players do, each duel ends once, and nothing is left when all hav
       }
     }
 
-    expect lobby.players.count((_, player) => player.status is :playing(_, _))
-      == 2 * lobby.games.size()
+    playing = lobby.players.keys_where((_, player) => player.status is :playing(_, _))
+    alone = playing.count(id => practising.has(id))
+    expect playing.size - alone == 2 * (lobby.games.size() - alone)
   }
 
   for _, id in seated {
@@ -184,7 +247,12 @@ test "whatever players do, each duel ends once, and nothing is left when all hav
     heard = lobby.take_outbox(id).text
     expect heard.count("RESULT") == heard.count("START You con")
     last_words = if halves_waited.get(id) == 2 { messages.nobody_came } else { "BYE\n" }
-    expect heard.count("BYE") == 1 and heard.ends_with(last_words)
+    if practising.has(id) and not heard.contains("not finished") {
+      expect not heard.contains("BYE") and heard.ends_with(messages.ready)
+    } else {
+      expect heard.count("BYE") == 1 and heard.ends_with(last_words)
+    }
+
     lobby.leave(edit tx, id)
   }
 

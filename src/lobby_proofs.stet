@@ -4,10 +4,15 @@ part of lobby
 // What a player is due when a duel starts, moves on a turn or ends.
 fn news(duel: Duel, side: Side) -> Text {
   if duel.replay() is some(whole) {
-    replay.text(whole) + messages.goodbye
+    replay.text(whole) + if may_try_again(duel) { messages.ready } else { messages.goodbye }
   } else {
     messages.report(duel.view(side))
   }
+}
+
+// Whether this was a practice, and its player neither left nor ran out of time.
+fn may_try_again(duel: Duel) -> Bool {
+  duel.is_practice() and duel.ending is some(:all_turns_played | :close_quarters)
 }
 
 fn after_leaving(take duel: Duel, side: Side) -> Duel {

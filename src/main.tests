@@ -623,3 +623,82 @@ test "whatever the players are typing, a shutdown blames neither of them" with s
     }
   })
 }
+
+const ready = "READY Type again, practise, play or quit.\n"
+const already_asked = "ERROR You have already asked to play.\n"
+
+// Sends a command that starts a practice, and then a line a turn until it ends. The player holds
+// once the orders run out. Returns all that they heard.
+fn practise(name: Str, command: Str, orders: [Str] = []) -> Text {
+  var heard = send(name, "{command}\n")
+  for turn in 0..100 {
+    if heard.contains("RESULT") { break }
+    heard.add(
+      send(name, if orders.get(turn) is some(order) { "order {order}\n" } else { "hold\n" })
+    )
+  }
+
+  heard
+}
+
+test "one who practises isn't paired, and may then play" with scenarios {
+  with_server(() => {
+    _ = send("ann", "play\n")
+    expect send("ann", "practise\n") == already_asked
+
+    heard = practise("bob", each("practise", "PRACTICE"))
+    expect heard.starts_with(messages.welcome + "START You con Alpha")
+    expect heard.ends_with("RESULT Not passed: close quarters.\n" + ready)
+    expect receive("ann") == ""
+
+    expect send("bob", "hold\n") == messages.not_started
+    expect send("bob", "play\n").starts_with("START You con Bravo")
+    expect send("bob", "practise\n") == already_asked
+
+    reply = write_bytes("bob", "quit\n", 1s)
+    expect reply.bytes().ends_with("RESULT Alpha wins by forfeit.\nBYE\n") and reply.is_closed()
+  })
+}
+
+test "one who is practising can't ask to play, and isn't disturbed by one who does" with scenarios {
+  with_server(() => {
+    _ = send("ann", "practise\n")
+    expect send("ann", "play\npractise\n") == already_asked.repeat(2)
+    expect send("bob", "play\n") == messages.welcome + messages.waiting
+    expect send("ann", "hold\n").lines().map(line => line.cut(' ').0)
+      == ["ORDERED", "TURN", "RADAR"]
+  })
+}
+
+test "a finished practice gives a fresh ten minutes, even partway through a line" with scenarios {
+  with_flags("--turns 1", () => {
+    reach(:newcomer)
+    wait(9m)
+    _ = send("ann", "practise\n")
+    wait(4m)
+    expect send("ann", each("hold\n", "hold\nhel")).ends_with(ready)
+    wait(9m + 50s)
+    expect receive("ann") == ""
+    wait(11s)
+    expect receive("ann") == "BYE You were silent for too long.\n"
+  })
+}
+
+test "lines sent ahead are read in order, across the end of a practice" with scenarios {
+  with_flags("--turns 1", () => {
+    (last_line, last_words) = each(("quit\n", "BYE\n"), ("", ""))
+    ann = connect_and_send("practise\nhold\nhold\npractise\nhold\n{last_line}")
+    Net.shutdown(ann)
+    heard = read_to_end(ann)
+    expect heard.contains(ready + messages.not_started + "START")
+    expect heard.count("RESULT") == 2 and heard.ends_with(ready + last_words)
+  })
+}
+
+test "a shutdown ends a practice with no result" with scenarios {
+  with_flags("--turns 1", () => {
+    _ = send("ann", each("practise\n", "practise\nhold\n"))
+    send_sigterm()
+    expect receive("ann") == "BYE The server is shutting down.\n"
+  })
+}

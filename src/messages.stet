@@ -24,6 +24,7 @@ pub const help = """
   """
 
 pub const waiting = "WAITING for another player.\n"
+pub const ready = "READY Type again, practise, play or quit.\n"
 pub const goodbye = "BYE\n"
 pub const nobody_came = "BYE Nobody came.\n"
 pub const already_playing = "ERROR You have already asked to play.\n"

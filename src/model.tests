@@ -144,6 +144,8 @@ fn Tally.kept_clear_alone(self) -> Bool { @was_clear and @will_be_clear }
 
 pub type Umpire {
   settings: Settings,
+  script: Map<Int, Order>?,  // in a practice, Bravo's new orders by turn
+  standing_order: Order? = none,
   start: Both<Model>,
   ships: Both<Model>,
   orders: Both<Order?> = Both { alpha: none, bravo: none },
@@ -155,9 +157,13 @@ pub type Umpire {
   result: Text = "",
 }
 
-pub fn Umpire.new(start: Both<Ship>, settings: Settings) -> Umpire {
+pub fn Umpire.new(
+  start: Both<Ship>,
+  settings: Settings,
+  script: Map<Int, Order>? = none,
+) -> Umpire {
   ships = both(side => model_of(start.of(side)))
-  var umpire = Umpire { settings, start: ships, ships }
+  var umpire = Umpire { settings, script, start: ships, ships }
   umpire.log_tracks(0)
   umpire.look_ahead(0)
   for side in Side.all {
@@ -205,15 +211,24 @@ pub fn Umpire.give_order(edit self, side: Side, given: Order?) {
   @heard.of(side).add("ORDERED course {reached.zero_pad(3)}, speed {order.speed}{note}\n")
   @orders.of(side) = order
   if @orders is Both { alpha: some(alpha), bravo: some(bravo) } { @play(Both { alpha, bravo }) }
+  if side is :alpha and @script is some(script) {
+    if script.get(@turn) is some(new_order) { @standing_order = new_order }
+    @give_order(:bravo, @standing_order)
+  }
 }
+
+const not_finished = "Not passed: not finished."
 
 pub fn Umpire.leave(edit self, side: Side) {
   @ending = "OVER {name(side)} has left the bridge."
-  @result = "{name(side.other())} wins by forfeit."
+  @result = if @script is none { "{name(side.other())} wins by forfeit." } else { not_finished }
 }
 
 pub fn Umpire.call_time(edit self) {
-  if Side.all.filter(side => @orders.of(side) is none) is [late] {
+  if @script is not none {
+    @ending = "OVER Alpha gave no order in time."
+    @result = not_finished
+  } else if Side.all.filter(side => @orders.of(side) is none) is [late] {
     @ending = "OVER {name(late)} gave no order in time."
     @result = "{name(late.other())} wins by forfeit."
   } else {
@@ -238,7 +253,11 @@ fn Umpire.play(edit self, orders: Both<Order>) {
   @log.push("CLOSEST {@turn} ~{closest - 0.005} nm")
   if closest < mile or @turn == @settings.turn_count {
     @ending = if closest < mile { "OVER Close quarters!" } else { "OVER The fog lifts." }
-    @result = result_of(@tallies, closest < mile)
+    @result = if @script is none {
+      result_of(@tallies, closest < mile)
+    } else {
+      @practice_result(closest < mile)
+    }
   } else {
     @turn += 1
     @send_reports()
@@ -303,6 +322,13 @@ fn Umpire.send_reports(edit self) {
 // A half rounds up.
 fn Tally.whole_cables_lost(self) -> Int { rounded(@cables_lost + 1e-7, 1) }
 
+fn Umpire.practice_result(self, is_close_quarters: Bool) -> Text {
+  if is_close_quarters { return "Not passed: close quarters." }
+  if @tallies.alpha.faults > 0 { return "Not passed: an order was faulted." }
+  if @ships.alpha.least_range_to(@ships.bravo, 1_000_000) >= mile { return "Passed." }
+  "Not passed: still heading for close quarters."
+}
+
 fn result_of(tallies: Both<Tally>, is_close_quarters: Bool) -> Text {
   for side in Side.all {
     (own, other) = (tallies.of(side), tallies.of(side.other()))
@@ -336,7 +362,11 @@ fn Umpire.replay(self) -> List<Text> {
     )
   }
 
-  lines + ["RESULT {@result}", "BYE"]
+  may_stay = @script is not none and @result != not_finished
+  lines + [
+    "RESULT {@result}",
+    if may_stay { "READY Type again, practise, play or quit." } else { "BYE" },
+  ]
 }
 
 // Checks all that a player heard, from their briefing to the end.

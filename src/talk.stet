@@ -4,7 +4,7 @@ import shared_state
 import tasks
 import server/listener
 import ./command { Command }
-import ./lobby { PlayerId, SharedLobby }
+import ./lobby { Parting, PlayerId, SharedLobby }
 import ./messages
 import ./ship { Order }
 
@@ -35,7 +35,8 @@ pub fn handle_connection(edit connection: listener.Connection) {
   loop {
     line = read_newcomer_line(edit connection)
     match parse_or_explain(edit connection, line) else continue {
-      :play(code) => return play(edit connection, code)
+      :play(code) => if play(edit connection, code) is :hang_up { return }
+      :practise => if practise(edit connection, new_seed()) is :hang_up { return }
       :order(_) | :hold => connection.send(messages.not_started)
       :help => connection.send(messages.help)
       :quit => return connection.send(messages.goodbye)
@@ -46,6 +47,7 @@ pub fn handle_connection(edit connection: listener.Connection) {
 // Returns the next line that isn't too long. Those that are don't break a newcomer's silence.
 fn read_newcomer_line(edit connection: listener.Connection) -> List<u8> {
   deadline = Clock.monotonic() + options.idle_timeout
+  connection.read_timeout = options.read_timeout
   loop {
     connection.idle_timeout = deadline - Clock.monotonic()
     connection.mark_idle()
@@ -58,21 +60,29 @@ fn read_newcomer_line(edit connection: listener.Connection) -> List<u8> {
   }
 }
 
-// Serves a player from their `play` until their last message.
-fn play(edit connection: listener.Connection, code: Str) {
-  seed = Random.below(Int.max_value())
-  member = Member {
-    id: shared_state.change(SharedLobby, (state, tx) => state.join(edit tx, code, seed)),
-  }
+fn new_seed() -> Int { Random.below(Int.max_value()) }
 
-  // The lobby keeps the time for a wait and for a duel.
+fn play(edit connection: listener.Connection, code: Str) -> Parting {
+  seed = new_seed()
+  id = shared_state.change(SharedLobby, (state, tx) => state.join(edit tx, code, seed))
+  serve(edit connection, Member { id })
+}
+
+fn practise(edit connection: listener.Connection, seed: Int) -> Parting {
+  id = shared_state.change(SharedLobby, (state, tx) => state.practise(edit tx, seed))
+  serve(edit connection, Member { id })
+}
+
+// Serves a player from when they enter the lobby until its last message to them.
+fn serve(edit connection: listener.Connection, take member: Member) -> Parting {
+  // The lobby keeps the time for a wait and for a game.
   connection.idle_timeout = forever
   connection.read_timeout = forever
   var is_in_long_line = false
   loop {
     outbox = shared_state.change(SharedLobby, (state, _) => state.take_outbox(member.id))
     connection.send(outbox.text)
-    if outbox.is_last { return }
+    if outbox.parting is some(parting) { return parting }
 
     connection.mark_idle()
     line = read_player_line(edit connection, member.id, edit is_in_long_line) catch :closed {
@@ -84,7 +94,7 @@ fn play(edit connection: listener.Connection, code: Str) {
     }
 
     match parse_or_explain(edit connection, line else continue) else continue {
-      :play(_) => connection.send(messages.already_playing)
+      :play(_) | :practise => connection.send(messages.already_playing)
       :order(order) => give_order(member.id, order)
       :hold => give_order(member.id, none)
       :help => connection.send(messages.help)
