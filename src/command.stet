@@ -3,7 +3,7 @@ import unicode
 import ./compass
 import ./ship { Knots, Order }
 
-pub type Command = play(code: Text) | practise | order(Order) | hold | help | quit
+pub type Command = play(code: Text) | practise | again | order(Order) | hold | help | quit
 pub type Mistake = not_a_command | bad_order
 
 // Case and extra spaces don't matter.
@@ -13,6 +13,7 @@ pub fn parse(line: [u8]) -> Command fails Mistake {
     ["play"] => :play("")
     ["play", code] => :play(unicode.name_key(code))
     ["practise" | "practice"] => :practise
+    ["again"] => :again
     ["order", course, speed] => :order(parse_order(course, speed) else fail Mistake.bad_order)
     ["order", ..] => fail Mistake.bad_order
     ["hold"] => :hold

@@ -644,11 +644,12 @@ fn practise(name: Str, command: Str, orders: [Str] = []) -> Text {
 test "one who practises isn't paired, and may then play" with scenarios {
   with_server(() => {
     _ = send("ann", "play\n")
-    expect send("ann", "practise\n") == already_asked
+    expect send("ann", "practise\nagain\n") == already_asked.repeat(2)
 
     heard = practise("bob", each("practise", "PRACTICE"))
     expect heard.starts_with(messages.welcome + "START You con Alpha")
     expect heard.ends_with("RESULT Not passed: close quarters.\n" + ready)
+    expect messages.welcome + practise("bob", "again") == heard
     expect receive("ann") == ""
 
     expect send("bob", "hold\n") == messages.not_started
@@ -663,7 +664,7 @@ test "one who practises isn't paired, and may then play" with scenarios {
 test "one who is practising can't ask to play, and isn't disturbed by one who does" with scenarios {
   with_server(() => {
     _ = send("ann", "practise\n")
-    expect send("ann", "play\npractise\n") == already_asked.repeat(2)
+    expect send("ann", "play\npractise\nagain\n") == already_asked.repeat(3)
     expect send("bob", "play\n") == messages.welcome + messages.waiting
     expect send("ann", "hold\n").lines().map(line => line.cut(' ').0)
       == ["ORDERED", "TURN", "RADAR"]
@@ -700,5 +701,39 @@ test "a shutdown ends a practice with no result" with scenarios {
     _ = send("ann", each("practise\n", "practise\nhold\n"))
     send_sigterm()
     expect receive("ann") == "BYE The server is shutting down.\n"
+  })
+}
+
+const not_practised = "ERROR You haven't practised yet.\n"
+
+test "again restarts this connection's last practice, and practise draws a new one" with scenarios {
+  with_server(() => {
+    expect send("ann", "again\n") == messages.welcome + not_practised
+    first = practise("ann", "practise")
+    second = practise("ann", "practise")
+    expect second != first
+    expect send("bob", "again\n") == messages.welcome + not_practised
+    _ = practise("bob", "practise")
+
+    expect practise("ann", "again", ["0 0"]) != second
+    expect practise("ann", "AGAIN") == second
+  })
+}
+
+test "a practice goes the same way while others practise and duel at the same time" with scenarios {
+  with_flags("--turns 2", () => {
+    names = ["ann", "bob"]
+    for name in names { _ = receive(name) }
+    alone = names.map(name => practise(name, "practise", ["45 6"]))
+    (in_company, _, _) = simulate(
+      only: [],
+      () => tasks.all(
+        () => tasks.map(names, name => practise(name, "again", ["45 6"])),
+        () => send("cat", "play\nhold\n"),
+        () => send("dan", "play\nhold\nquit\n"),
+      ),
+    )
+
+    expect in_company == alone
   })
 }

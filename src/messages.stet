@@ -28,6 +28,7 @@ pub const ready = "READY Type again, practise, play or quit.\n"
 pub const goodbye = "BYE\n"
 pub const nobody_came = "BYE Nobody came.\n"
 pub const already_playing = "ERROR You have already asked to play.\n"
+pub const not_practised = "ERROR You haven't practised yet.\n"
 pub const too_long = "ERROR That line is too long.\n"
 pub const not_started = "ERROR You aren't in a duel yet.\n"
 

@@ -32,11 +32,20 @@ fn leave(id: PlayerId) {
 
 pub fn handle_connection(edit connection: listener.Connection) {
   connection.send(messages.welcome)
+  var last_practice: Int? = none
   loop {
     line = read_newcomer_line(edit connection)
     match parse_or_explain(edit connection, line) else continue {
       :play(code) => if play(edit connection, code) is :hang_up { return }
-      :practise => if practise(edit connection, new_seed()) is :hang_up { return }
+      :practise => {
+        seed = new_seed()
+        last_practice = seed
+        if practise(edit connection, seed) is :hang_up { return }
+      }
+      :again => match last_practice {
+        some(seed) => if practise(edit connection, seed) is :hang_up { return }
+        none => connection.send(messages.not_practised)
+      }
       :order(_) | :hold => connection.send(messages.not_started)
       :help => connection.send(messages.help)
       :quit => return connection.send(messages.goodbye)
@@ -94,7 +103,7 @@ fn serve(edit connection: listener.Connection, take member: Member) -> Parting {
     }
 
     match parse_or_explain(edit connection, line else continue) else continue {
-      :play(_) | :practise => connection.send(messages.already_playing)
+      :play(_) | :practise | :again => connection.send(messages.already_playing)
       :order(order) => give_order(member.id, order)
       :hold => give_order(member.id, none)
       :help => connection.send(messages.help)
