@@ -1,6 +1,6 @@
 // The lines that a player can send.
 import unicode
-import ./compass
+import ./compass { Degrees }
 import ./ship { Knots, Order }
 
 pub type Command = play(code: Text) | practise | again | order(Order) | hold | help | quit
@@ -23,11 +23,15 @@ pub fn parse(line: [u8]) -> Command fails Mistake {
   }
 }
 
+pub fn parse_order(course: Str, speed: Str) -> Order? {
+  Order { course: try parse_degrees(course), speed: try Knots.of(try speed.parse_digits(10)) }
+}
+
 // North may be given as 000 or as 360.
-fn parse_order(course: Str, speed: Str) -> Order? {
-  degrees = try course.parse_digits(10)
+pub fn parse_degrees(text: Str) -> Degrees? {
+  degrees = try text.parse_digits(10)
   if degrees > 360 { return none }
-  Order { course: compass.normalize(Int(degrees)), speed: try Knots.of(try speed.parse_digits(10)) }
+  compass.normalize(Int(degrees))
 }
 
 expect parse("play") == :play("")
