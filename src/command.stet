@@ -3,7 +3,16 @@ import unicode
 import ./compass { Degrees }
 import ./ship { Knots, Order }
 
-pub type Command = play(code: Text) | practise | again | order(Order) | hold | help | quit
+pub type Command =
+  | play(code: Text)
+  | practise(name: Text?)
+  | again
+  | exercises
+  | order(Order)
+  | hold
+  | help
+  | quit
+
 pub type Mistake = not_a_command | bad_order
 
 // Case and extra spaces don't matter.
@@ -12,8 +21,10 @@ pub fn parse(line: [u8]) -> Command fails Mistake {
   match text.words().list() {
     ["play"] => :play("")
     ["play", code] => :play(unicode.name_key(code))
-    ["practise" | "practice"] => :practise
+    ["practise" | "practice"] => :practise(none)
+    ["practise" | "practice", name] => :practise(name)
     ["again"] => :again
+    ["exercises"] => :exercises
     ["order", course, speed] => :order(parse_order(course, speed) else fail Mistake.bad_order)
     ["order", ..] => fail Mistake.bad_order
     ["hold"] => :hold
@@ -36,7 +47,8 @@ pub fn parse_degrees(text: Str) -> Degrees? {
 
 expect parse("play") == :play("")
 expect parse("  PLAY  Desk7 ") == :play("desk7")
-expect parse("practise") == :practise and parse("Practice") == :practise
+expect parse("practise") == :practise(none)
+expect parse("Practice  Head-On") == :practise("head-on")
 expect parse("order 045 12") == :order(Order { course: 45, speed: 12 })
 expect parse("order 360 0") == :order(Order { course: 0, speed: 0 })
 expect parse("play two words") fails :not_a_command

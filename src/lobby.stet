@@ -8,6 +8,7 @@ import tasks
 import server/listener
 import ./duel { Duel, Known, Settings, View }
 import ./encounter
+import ./exercise { Exercise }
 import ./messages
 import ./replay
 import ./script { Script }
@@ -17,6 +18,9 @@ import ./verdict
 
 pub type PlayerId = distinct Int
 type GameId = distinct Int
+
+// All that decides how a practice starts, and what Bravo does in it.
+pub type Practice = drawn(seed: Int) | set(Exercise)
 
 // What becomes of a player who has finished: their connection ends, or they're a newcomer again.
 pub type Parting = hang_up | stay
@@ -190,13 +194,13 @@ pub fn Lobby.join(edit self, edit tx: Tx, code: Str, seed: Int) -> PlayerId {
   id
 }
 
-// Adds a player, and starts their practice at once. `seed` chooses the encounter.
-pub fn Lobby.practise(edit self, edit tx: Tx, seed: Int) -> PlayerId {
+// Adds a player, and starts their practice at once.
+pub fn Lobby.practise(edit self, edit tx: Tx, practice: Practice) -> PlayerId {
   // They're alone in a game that depends on nothing else in the lobby, and are sent its opening.
   claim status_of(@players, result) is some(:playing(game_id, :alpha))
     and @games.get(game_id) is some(game)
     and game.players == Crew { alpha: result, bravo: none }
-    and identical(game.duel, draw_duel(@settings, seed, Script {}))
+    and identical(game.duel, set_up(@settings, practice))
     and unsent(@players, result) == opening(game.duel.view(:alpha), :alpha, @settings).bytes
 
   // Nobody else hears of it, or leaves the queue.
@@ -209,9 +213,21 @@ pub fn Lobby.practise(edit self, edit tx: Tx, seed: Int) -> PlayerId {
   (id, game_id) = (PlayerId(@next_id), GameId(@next_id))
   @players.put(id, Player { status: :playing(game_id, :alpha), joined: Clock.monotonic() })
   crew = Crew { alpha: id, bravo: none }
-  duel = draw_duel(@settings, seed, Script {})
+  duel = set_up(@settings, practice)
   start_game(edit @players, edit @games, edit tx, game_id, crew, @settings, duel)
   id
+}
+
+fn set_up(settings: Settings, practice: Practice) -> Duel {
+  claim result.ending is none and follows(result, settings) and result.is_practice()
+
+  match practice {
+    :drawn(seed) => draw_duel(settings, seed, Script {})
+    :set(exercise) => {
+      ships = exercise.ships(settings.turn_rate)
+      Duel(ships, settings.turn_count, settings.resolution, exercise.script)
+    }
+  }
 }
 
 fn draw_duel(settings: Settings, seed: Int, script: Script?) -> Duel {

@@ -187,7 +187,7 @@ test "every word of a drawn practice is the model's, however it ends" (
   settings = Settings { turn_count, turn_rate, resolution, order_time: 1m, wait_time: 1m }
   var lobby = Lobby { settings, games: Table() }, tx = Tx.for_test(), rng = random.new(seed)
   var umpire = Umpire(encounter.draw(edit rng, turn_rate), settings, Map<Int, Order>())
-  id = lobby.practise(edit tx, seed)
+  id = lobby.practise(edit tx, :drawn(seed))
   check_practice(edit lobby, id, edit umpire, choices, is_silent)
 }
 
@@ -220,7 +220,7 @@ test "whatever players do, each duel ends once, and nothing is left when all hav
         seated[seat] = lobby.join(edit tx, if has_code { "desk" } else { "" }, seat)
       }
       :practise(seat) => if not seated.has(seat) {
-        seated[seat] = lobby.practise(edit tx, seat)
+        seated[seat] = lobby.practise(edit tx, :drawn(seat))
         practising.add(seated.get(seat) else panic("it was just set"))
       }
       :hold(seat) => if seated.get(seat) is some(id) { lobby.give_order(edit tx, id, none) }

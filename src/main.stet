@@ -1,9 +1,12 @@
 // Fog Bridge Duel: a server on which two players con ships through fog by radar alone.
 import cli
+import io
 import net
+import settings
 import tasks
 import server/listener
 import ./duel { Settings, TurnCount }
+import ./exercise { Exercises }
 import ./lobby { SharedLobby }
 import ./radar { BearingStep, RangeStep, Resolution }
 import ./ship { TurnRate }
@@ -19,6 +22,7 @@ data Options is cli.Cli {
   bearing_step: BearingStep = 1,  // its resolution in bearing, in degrees that divide 90
   order_time: TimeLimit = 5m,     // how long a player has to give each order
   wait_time: TimeLimit = 10m,     // how long a player may wait for an opponent
+  exercises: cli.File?,           // the exercises that players may practise, one on each line
 }
 
 fn Options.settings(self) -> Settings {
@@ -31,9 +35,17 @@ fn Options.settings(self) -> Settings {
   }
 }
 
-// The exit code is 2 for a bad option, and 1 for any other failure.
+fn read_exercises(file: cli.File) -> Exercises {
+  contents = io.read(file.path()) catch why { fail settings.invalid("--exercises", "{why}") }
+  exercise.parse(contents) catch bad {
+    fail settings.invalid("--exercises", "line {bad.number}: {bad.problem.words}")
+  }
+}
+
+// The exit code is 2 for a bad option or exercises file, and 1 for any other failure.
 fn main() {
   options = cli.read<Options>("fog-bridge-duel")
+  exercises = if options.exercises is some(file) { read_exercises(file) } else { Exercises() }
   address = options.listen
   with SharedLobby = lobby.new(options.settings()) {
     has_listened = listener.serve(
@@ -41,7 +53,7 @@ fn main() {
       address.port,
       talk.options,
       port => Console.line("listening on {address.line_with_port(port)}"),
-      connection => talk.handle_connection(edit connection),
+      connection => talk.handle_connection(edit connection, exercises),
       talk.send_goodbye,
       background: lobby.keep_time,
     )

@@ -2,7 +2,7 @@
 import net
 import random
 import tasks
-import server/scenarios { checkpoint, close, send_sigterm, wait, write_bytes }
+import server/scenarios { checkpoint, close, send_sigterm, start_command, wait, write_bytes }
 import ./encounter
 import ./messages
 import ./model { Umpire }
@@ -735,5 +735,74 @@ test "a practice goes the same way while others practise and duel at the same ti
     )
 
     expect in_company == alone
+  })
+}
+
+const week_3 = """
+  # week 3
+  crossing own 000 12 target 045 6.0 going 270 12
+  Rogue own 000 12 target 350 8 going 180 12 turn 3 130 12 turn 9 130 6
+
+  mile own 000 10 target 030 2.0 going 180 10
+
+  """
+
+fn with_exercises(file: Str, flags: Str, scenario: fn()) {
+  line = "--listen 127.0.0.1:8090 --exercises set.txt {flags}"
+  scenarios.run(main, settings: line.words().list(), files: [("set.txt", file.bytes)], scenario)
+}
+
+const no_such_exercise = "ERROR There is no such exercise.\n"
+
+test "exercises are listed at any time" with scenarios {
+  with_exercises(week_3, "", () => {
+    reach(each(Stage.all))
+    expect send("ann", "exercises\n") == "EXERCISES crossing rogue mile\n"
+    _ = send("cat", "practise mile\n")
+    expect send("cat", "EXERCISES\n") == "EXERCISES crossing rogue mile\n"
+  })
+}
+
+test "with no file there are no exercises" with scenarios {
+  with_server(() => {
+    reach(:newcomer)
+    expect send("ann", "exercises\npractise mile\n") == "EXERCISES (none)\n" + no_such_exercise
+  })
+}
+
+test "a refusal doesn't change what again restarts" with scenarios {
+  with_exercises(week_3, "--turns 2", () => {
+    reach(:newcomer)
+    expect send("ann", "practise fog\nagain\n") == no_such_exercise + not_practised
+    opening = send("ann", "practise mile\n")
+    expect send("ann", "practise rogue\npractise fog\n") == already_asked.repeat(2)
+    expect send("ann", "hold\nhold\npractise fog\n").ends_with(ready + no_such_exercise)
+    expect send("ann", "again\n") == opening
+  })
+}
+
+test "a bad exercise stops the server before it listens" with scenarios {
+  (line, problem) = each(
+    ("MILE own 000 10 target 030 2.0 going 180 10", "same name"),
+    ("near own 000 10 target 030 1.0 going 180 10", "range"),
+    ("fine own 000 10 target 030 2.25 going 180 10", "one decimal"),
+    ("fast own 000 10 target 030 2.0 going 180 10 turn 2 180 11", "full speed"),
+    ("twice own 000 10 target 030 2.0 going 180 10 turn 4 200 10 turn 4 220 10", "greater"),
+    ("short own 000 10 target 030 2.0", "going COURSE SPEED"),
+  )
+
+  file = week_3 + line
+  scenarios.run(main, autostart: false, files: [("set.txt", file.bytes)], () => {
+    server = start_command("--listen 127.0.0.1:8090 --exercises set.txt")
+    expect server.wait_for_exit(1s) == 2 and server.stdout() == ""
+    expect server.stderr().contains("line 6: ") and server.stderr().contains(problem)
+  })
+}
+
+test "an unreadable exercises file stops the server before it listens" with scenarios {
+  scenarios.run(main, autostart: false, files: [("sets/one.txt", week_3.bytes)], () => {
+    server = start_command("--listen 127.0.0.1:8090 --exercises {each("missing.txt", "sets")}")
+    expect server.wait_for_exit(1s) == 2 and server.stdout() == ""
+    expect server.stderr().contains("--exercises")
   })
 }

@@ -29,6 +29,7 @@ pub const goodbye = "BYE\n"
 pub const nobody_came = "BYE Nobody came.\n"
 pub const already_playing = "ERROR You have already asked to play.\n"
 pub const not_practised = "ERROR You haven't practised yet.\n"
+pub const no_such_exercise = "ERROR There is no such exercise.\n"
 pub const too_long = "ERROR That line is too long.\n"
 pub const not_started = "ERROR You aren't in a duel yet.\n"
 

@@ -4,11 +4,13 @@ import shared_state
 import tasks
 import server/listener
 import ./command { Command }
-import ./lobby { Parting, PlayerId, SharedLobby }
+import ./exercise { Exercises }
+import ./lobby { Parting, PlayerId, Practice, SharedLobby }
 import ./messages
 import ./ship { Order }
 
 const max_line_size = 256
+const max_piece_size = 16 << 10
 
 pub const options: listener.Options = listener.Options {
   idle_timeout: 10m,
@@ -30,27 +32,46 @@ fn leave(id: PlayerId) {
   shared_state.change(SharedLobby, (state, tx) => state.leave(edit tx, id))
 }
 
-pub fn handle_connection(edit connection: listener.Connection) {
+pub fn handle_connection(edit connection: listener.Connection, exercises: Exercises) {
   connection.send(messages.welcome)
-  var last_practice: Int? = none
+  var last_practice: Practice? = none
   loop {
     line = read_newcomer_line(edit connection)
     match parse_or_explain(edit connection, line) else continue {
-      :play(code) => if play(edit connection, code) is :hang_up { return }
-      :practise => {
-        seed = new_seed()
-        last_practice = seed
-        if practise(edit connection, seed) is :hang_up { return }
+      :play(code) => if play(edit connection, code, exercises) is :hang_up { return }
+      :practise(name) => if choose_practice(name, exercises) is some(practice) {
+        if practise(edit connection, practice, exercises) is :hang_up { return }
+        last_practice = practice
+      } else {
+        connection.send(messages.no_such_exercise)
       }
-      :again => match last_practice {
-        some(seed) => if practise(edit connection, seed) is :hang_up { return }
-        none => connection.send(messages.not_practised)
+      :again => if last_practice is some(practice) {
+        if practise(edit connection, practice, exercises) is :hang_up { return }
+      } else {
+        connection.send(messages.not_practised)
       }
+      :exercises => list_exercises(edit connection, exercises)
       :order(_) | :hold => connection.send(messages.not_started)
       :help => connection.send(messages.help)
       :quit => return connection.send(messages.goodbye)
     }
   }
+}
+
+// Returns none if no exercise has this name.
+fn choose_practice(name: Text?, exercises: Exercises) -> Practice? {
+  if name is some(given) { :set(try exercises.get(given)) } else { :drawn(new_seed()) }
+}
+
+// A long list is sent in pieces, since the whole might not fit in a connection's memory.
+fn list_exercises(edit connection: listener.Connection, exercises: Exercises) {
+  var piece: Text = if exercises.is_empty() { "EXERCISES (none)" } else { "EXERCISES" }
+  for name, _ in exercises {
+    if piece.size >= max_piece_size { connection.send(replace(edit piece, "")) }
+    piece.add(" {name}")
+  }
+
+  connection.send(piece + "\n")
 }
 
 // Returns the next line that isn't too long. Those that are don't break a newcomer's silence.
@@ -71,19 +92,27 @@ fn read_newcomer_line(edit connection: listener.Connection) -> List<u8> {
 
 fn new_seed() -> Int { Random.below(Int.max_value()) }
 
-fn play(edit connection: listener.Connection, code: Str) -> Parting {
+fn play(edit connection: listener.Connection, code: Str, exercises: Exercises) -> Parting {
   seed = new_seed()
   id = shared_state.change(SharedLobby, (state, tx) => state.join(edit tx, code, seed))
-  serve(edit connection, Member { id })
+  serve(edit connection, Member { id }, exercises)
 }
 
-fn practise(edit connection: listener.Connection, seed: Int) -> Parting {
-  id = shared_state.change(SharedLobby, (state, tx) => state.practise(edit tx, seed))
-  serve(edit connection, Member { id })
+fn practise(
+  edit connection: listener.Connection,
+  practice: Practice,
+  exercises: Exercises,
+) -> Parting {
+  id = shared_state.change(SharedLobby, (state, tx) => state.practise(edit tx, practice))
+  serve(edit connection, Member { id }, exercises)
 }
 
 // Serves a player from when they enter the lobby until its last message to them.
-fn serve(edit connection: listener.Connection, take member: Member) -> Parting {
+fn serve(
+  edit connection: listener.Connection,
+  take member: Member,
+  exercises: Exercises,
+) -> Parting {
   // The lobby keeps the time for a wait and for a game.
   connection.idle_timeout = forever
   connection.read_timeout = forever
@@ -103,7 +132,8 @@ fn serve(edit connection: listener.Connection, take member: Member) -> Parting {
     }
 
     match parse_or_explain(edit connection, line else continue) else continue {
-      :play(_) | :practise | :again => connection.send(messages.already_playing)
+      :play(_) | :practise(_) | :again => connection.send(messages.already_playing)
+      :exercises => list_exercises(edit connection, exercises)
       :order(order) => give_order(member.id, order)
       :hold => give_order(member.id, none)
       :help => connection.send(messages.help)
