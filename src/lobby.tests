@@ -191,6 +191,60 @@ test "every word of a drawn practice is the model's, however it ends" (
   check_practice(edit lobby, id, edit umpire, choices, is_silent)
 }
 
+// Round figures, which often tie exactly.
+type Point = Int where 0 <= it < 24
+type Pace = Int where 0 <= it <= 4
+type HalfMiles = Int where 3 <= it <= 12
+data Motion { point: Point, pace: Pace }
+
+fn Motion.order(self) -> Order { Order { course: @point * 15, speed: @pace * 5 } }
+
+fn Motion.words(self) -> Text { "{@point * 15} {@pace * 5}" }
+
+// The orders for one turn. Alpha holds with none, and Bravo keeps to her last.
+data Plan { alpha: Motion?, bravo: Motion? }
+
+test "every word of an exercise in round figures is the model's" (
+  own: Motion,
+  bearing: Point,
+  range: HalfMiles,
+  going: Motion,
+  resolution: Resolution,
+  plans: [Plan; 8],
+) {
+  miles = F64(range) / 2
+  var line = "x own {own.words()} target {bearing * 15} {miles} going {going.words()}"
+  var script = Map<Int, Order>()
+  for index, plan in plans {
+    if plan.bravo is some(motion) and motion.pace <= going.pace {
+      line.add(" turn {index + 1} {motion.words()}")
+      script[index + 1] = motion.order()
+    }
+  }
+
+  angle = F64((own.point + bearing) * 15).to_radians()
+  start = Both {
+    alpha: samples.ship_at(0, 0, own.order().course, own.order().speed),
+    bravo: samples.ship_at(
+      miles * angle.sin(),
+      miles * angle.cos(),
+      going.order().course,
+      going.order().speed,
+    ),
+  }
+
+  settings = Settings { turn_count: 8, turn_rate: 30, resolution, order_time: 1m, wait_time: 1m }
+  var lobby = Lobby { settings, games: Table() }, tx = Tx.for_test()
+  var umpire = Umpire(start, settings, script)
+  id = lobby.practise(edit tx, :set(exercise.parse(line).values()[0]))
+  choices: List<Choice> = plans.map(plan => match plan.alpha {
+    some(motion) => :order(motion.order().course, u8(min(motion.pace, own.pace) * 5))
+    none => :hold
+  })
+
+  check_practice(edit lobby, id, edit umpire, choices, false)
+}
+
 type Seat = Int where 0 <= it < 5
 
 type Step =

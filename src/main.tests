@@ -806,3 +806,131 @@ test "an unreadable exercises file stops the server before it listens" with scen
     expect server.stderr().contains("--exercises")
   })
 }
+
+// Expects these whole lines in this order, with any others between them.
+fn expect_lines(heard: Str, wanted: [Str]) {
+  expect heard.lines().filter(line => wanted.has(line)) == wanted
+}
+
+test "a student retries a crossing until they pass it, and then plays" with scenarios {
+  with_exercises(week_3, "", () => {
+    reach(:newcomer)
+    held = practise("ann", "practise crossing")
+    opening = held.cut_text("ORDERED").0
+    expect opening.lines().size == 6 and opening.count("START ") == 4
+    expect opening.ends_with(
+      "TURN 1: your course 000, speed 12\nRADAR range 6.0 nm, bearing 045 relative\n"
+    )
+    expect held.count("ORDERED") == 6
+    expect_lines(held, [
+      "OVER Close quarters!",
+      "TRACK 0 Bravo 4.24 N 4.24 E, course 270, speed 12",
+      "CLOSEST 6 0.90 nm",
+    ])
+    expect held.count("SCORE") == 2
+      and held.ends_with("RESULT Not passed: close quarters.\n" + ready)
+
+    to_starboard = practise("ann", "again", ["030 12", "060 12"])
+    expect to_starboard.starts_with(opening) and to_starboard.count("ORDERED") == 12
+    expect to_starboard.contains(
+      "TURN 3: your course 060, speed 12\nRADAR range 4.1 nm, bearing 333 relative\n"
+    )
+    expect_lines(to_starboard, ["CLOSEST 5 2.73 nm", "RESULT Passed."])
+
+    to_port = practise("ann", "again", ["330 12", "300 12", "270 12"])
+    closest = to_port.lines().filter(line => line.starts_with("CLOSEST"))
+    expect closest.size == 12
+    expect closest.all(line => line.words().get(2)?.to_float() is some(miles) and miles >= 5)
+    expect to_port.contains("SCORE Alpha 2 faults,")
+    expect to_port.ends_with("RESULT Not passed: an order was faulted.\n" + ready)
+
+    expect send("ann", "play\n") == messages.waiting
+  })
+}
+
+test "the fog lifting on a collision course isn't a pass" with scenarios {
+  with_exercises(week_3, "--turns 3", () => {
+    heard = practise("ann", "practise crossing")
+    expect heard.contains("\nOVER The fog lifts.\n")
+    expect heard.ends_with("RESULT Not passed: still heading for close quarters.\n" + ready)
+  })
+}
+
+test "a target that turns to port is limited, judged and replayed like a player" with scenarios {
+  with_exercises(week_3, "", () => {
+    held = practise("ann", "PRACTICE ROGUE")
+    fault = "Bravo FAULT under Rule 19(d)(i), target forward of the beam: turned to port"
+    expect held.lines().filter(line => line.starts_with("RADAR"))[2..5] == [
+      "RADAR range 5.7 nm, bearing 346 relative",
+      "RADAR range 4.5 nm, bearing 346 relative",
+      "RADAR range 3.4 nm, bearing 349 relative",
+    ]
+
+    tracks = held.lines().filter(line => line.starts_with("TRACK") and line.contains("Bravo"))
+    expect tracks[3].ends_with("course 150, speed 12")
+      and tracks[4].ends_with("course 130, speed 12")
+    expect_lines(held, [
+      "RULING 3 {fault}",
+      "ORDER 4 Bravo 130 at 12, on range 4.5 nm, bearing 016 relative",
+      "RULING 4 {fault}",
+      "RESULT Not passed: close quarters.",
+    ])
+    expect held.count("ORDERED") == 7
+
+    stopped = practise("ann", "again", ["000 12", "000 12", "000 12", "000 12", "000 0"])
+    expect_lines(stopped, ["TRACK 9 Bravo 4.04 N 1.44 E, course 130, speed 6", "RESULT Passed."])
+  })
+}
+
+test "passing exactly a mile off is a pass, on any pair of opposite courses" with scenarios {
+  lines =
+    List.filled_by(360, own => "m{own} own {own} 10 target 030 2.0 going {(own + 180) % 360} 10")
+  with_exercises(lines.join("\n"), "", () => {
+    for own in 0..360 {
+      heard = send("ann", "practise m{own}\n" + "hold\n".repeat(12))
+      expect_lines(heard, ["CLOSEST 2 1.00 nm", "RESULT Passed."])
+    }
+  })
+}
+
+test "a practice that's left or timed out isn't finished, and the connection ends" with scenarios {
+  with_exercises(week_3, "--order-time 2s", () => {
+    ann = connect_and_send("practise crossing\nhold\n")
+    way = each("quit", "close", "silence")
+    if way == "quit" { ann.add("quit\n".bytes) }
+    if way == "close" { Net.shutdown(ann) }
+
+    heard = read_to_end(ann)
+    ending = if way == "silence" { "gave no order in time" } else { "has left the bridge" }
+    expect heard.contains("\nOVER Alpha {ending}.\n")
+    expect heard.count("RULING 1") == 2 and heard.count("RULING") == 2
+    expect heard.ends_with("RESULT Not passed: not finished.\nBYE\n")
+  })
+}
+
+test "each turn of a practice has its own order time, and a refusal gains none" with scenarios {
+  with_exercises(week_3, "--order-time 30s", () => {
+    _ = send("ann", "practise crossing\n")
+    wait(25s)
+    expect send("ann", "hold\n").contains("TURN 2:")
+    wait(25s)
+    expect send("ann", "again\norder 0 13\n")
+      == already_asked + "ERROR Your full speed is 12 knots.\n"
+    wait(6s)
+    expect receive("ann").starts_with("OVER Alpha gave no order in time.\n")
+  })
+}
+
+test "two targets that look alike on the radar can't be told apart before the end" with scenarios {
+  // Neither moves, whatever her heading and her orders.
+  file = """
+    one own 000 12 target 045 6 going 270 0
+    two own 000 12 target 045 6 going 010 5 turn 1 100 0 turn 7 300 0
+    """
+
+  with_exercises(file, "", () => {
+    reach(:newcomer)
+    (one, two) = (practise("ann", "practise one"), practise("ann", "practise two"))
+    expect one != two and one.cut_text("OVER").0 == two.cut_text("OVER").0
+  })
+}
