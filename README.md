@@ -1,22 +1,23 @@
 # Fog Bridge Duel
 
-A TCP server on which two navigation students con ships through fog by radar alone. Each turn they read the other ship's range and bearing, and order a course and speed. The server judges every order against Rule 19(d) of the collision regulations, and at the end it replays both tracks with every ruling.
+A TCP server on which two navigation students con ships through fog by radar alone. Each turn they read the other ship's range and bearing, and order a course and speed. The server judges every order against Rule 19(d) of the collision regulations, and at the end it replays both tracks with every ruling. A student can also practise alone, on a drawn encounter or on exercises that an instructor sets.
 
 ## Running it
 
     stet build
-    tmp/main --listen 127.0.0.1:7400
+    tmp/main --listen 127.0.0.1:7400 --exercises exercises.txt
 
 Each player connects with a line client, such as `nc 127.0.0.1 7400`. There are no accounts, and nothing is saved. The server is for a trusted network: it has no limit for each machine, so one machine can take all of its connections.
 
 | Flag | Default | Sets |
 |-|-|-|
-| `--turns` | 12 | how many three-minute turns a duel lasts, up to 100 |
+| `--turns` | 12 | how many three-minute turns a duel or a practice lasts, up to 100 |
 | `--turn-rate` | 30 | the most degrees that a ship can turn in one of them |
 | `--range-step` | 1 | the radar's resolution in range, in tenths of a mile, up to 10 |
 | `--bearing-step` | 1 | its resolution in bearing, in degrees that divide 90 |
 | `--order-time` | 5m | how long a player has to give each order |
 | `--wait-time` | 10m | how long a player may wait for an opponent, at least 1s |
+| `--exercises` | none | the file of exercises that players may practise |
 
 ## Playing
 
@@ -24,14 +25,18 @@ Each player connects with a line client, such as `nc 127.0.0.1 7400`. There are 
 |-|-|
 | `play` | duel with the next player who asks |
 | `play desk7` | duel with the player who gives the same word |
+| `practise` | start at once, alone, on a drawn encounter (`practice` works too) |
+| `practise crossing` | start the exercise of that name |
+| `exercises` | list the exercises |
+| `again` | restart your last practice |
 | `order 045 6` | steer 045 true at 6 knots |
 | `hold` | keep your present course and speed for this turn |
 | `help` | list the commands and the rules |
-| `quit` | leave, and give up any duel |
+| `quit` | leave, and give up any duel or practice |
 
-A line over 256 bytes gets an error, and is ignored. If you close your sending side in a duel, that's like `quit`, and you still get the replay.
+A line over 256 bytes gets an error, and is ignored. If you close your sending side in a duel or a practice, that's like `quit`, and you still get the replay.
 
-The ships start head on, crossing or overtaking, and you aren't told which. If nobody acts, they come to close quarters, under 1 nautical mile, within nine turns, and that ends the duel. Bearings run clockwise from your bow, so 090 is the starboard beam.
+The ships start head on, crossing or overtaking, and you aren't told which. If nobody acts, they come to close quarters, under 1 nautical mile, within nine turns, and that ends the duel. Exactly a mile is clear. Bearings run clockwise from your bow, so 090 is the starboard beam.
 
     TURN 2: your course 273, speed 13
     RADAR range 9.8 nm, bearing 006 relative
@@ -51,6 +56,33 @@ You hear the rulings in the replay, which also has a chart of both tracks:
     RULING 2 Alpha no fault under Rule 19(d)(i), target forward of the beam: turned to starboard
 
 A player who leaves or runs out of time forfeits. Otherwise the one with fewer faults wins. With equal faults, close quarters are lost by both. After a safe passage, a ship whose own action would have kept her clear beats one that relied on the other, and then the ship that lost less ground along her first course wins.
+
+## Practising
+
+In a practice you con Alpha, and the server cons Bravo. On a drawn encounter she holds throughout, and in an exercise she does as the instructor has set. Each turn is played as soon as you order. The flags, reports, order time, rulings and replay are a duel's.
+
+Nobody wins, and Bravo's faults don't count. The result is the first of these that applies:
+1. `Not passed: not finished.` You left or ran out of time, and the connection ends.
+2. `Not passed: close quarters.`
+3. `Not passed: an order was faulted.`
+4. `Not passed: still heading for close quarters.` The ships' last courses and speeds would bring them within a mile.
+5. `Passed.`
+
+After any but the first you're told `READY`, and can type `again`, `practise`, `play` or `quit`. `again` has exactly the same start, even if that was drawn.
+
+## Setting exercises
+
+The file is read once, when the server starts. [exercises.txt](exercises.txt) is a sample. Each line is one exercise:
+
+    NAME own COURSE SPEED target BEARING RANGE going COURSE SPEED
+    rogue own 000 12 target 350 8 going 180 12 turn 3 130 12 turn 9 130 6
+
+- NAME is 1 to 32 ASCII letters, digits or hyphens. Case and extra spaces don't matter. Blank lines, and those that begin with `#`, are skipped.
+- `own` is Alpha's motion, and `going` is Bravo's. Courses, speeds and the bearing are written as in `order`. These speeds are the ships' full speeds.
+- `target` places Bravo. The bearing is relative to Alpha's bow, and the range is 1.1 to 50 nm, with one decimal at most.
+- Any number of `turn N COURSE SPEED` may follow, with N rising, from 1 to 100. Bravo gives that order in turn N and in every later turn, until the next one. Before the first, she holds. Her turn rate limits her, as it does a player.
+
+An unreadable file, a bad line, a repeated name or an order over Bravo's full speed stops the server with exit code 2. The message gives the first bad line's number and what's wrong.
 
 ## What's proved, and what's tested
 

@@ -30,6 +30,9 @@ test "a newcomer is welcomed, and a typing slip doesn't end the connection" with
     expect send("ann", "hold\n") == messages.not_started
     expect send("ann", "HELP\r\n") == messages.help
     expect messages.help.contains("Neither is a fault once you're clear of her")
+    for topic in ["practise NAME", "exercises", "again", "To pass a practice"] {
+      expect messages.help.contains("HELP {topic}")
+    }
 
     reply = write_bytes("ann", "quit\n", 1s)
     expect reply.bytes() == "BYE\n"
@@ -932,5 +935,23 @@ test "two targets that look alike on the radar can't be told apart before the en
     reach(:newcomer)
     (one, two) = (practise("ann", "practise one"), practise("ann", "practise two"))
     expect one != two and one.cut_text("OVER").0 == two.cut_text("OVER").0
+  })
+}
+
+const sample_file: [u8] = embed "../exercises.txt"
+
+test "each sample exercise needs action, and can be passed" with scenarios {
+  with_exercises(sample_file.utf8_lossy(), "", () => {
+    reach(:newcomer)
+    expect send("ann", "exercises\n") == "EXERCISES head-on crossing overtaking turns-to-port\n"
+    (name, order) = each(
+      ("head-on", "060 12"),
+      ("crossing", "060 12"),
+      ("overtaking", "075 18"),
+      ("turns-to-port", "000 0"),
+    )
+
+    expect practise("ann", "practise {name}").ends_with("close quarters.\n" + ready)
+    expect practise("ann", "again", [order, order]).ends_with("RESULT Passed.\n" + ready)
   })
 }

@@ -12,14 +12,20 @@ pub const welcome = "WELCOME to Fog Bridge Duel. Type play to begin, or help.\n"
 pub const help = """
   HELP play                 duel with the next player who asks
   HELP play CODE            duel with the player who gives the same word
+  HELP practise             start at once, alone, against a ship that holds her course and speed
+  HELP practise NAME        start one of the instructor's exercises, in which she may alter
+  HELP exercises            list their names
+  HELP again                restart your last practice from exactly the same start
   HELP order COURSE SPEED   set your true course and your knots, as in: order 045 12
   HELP hold                 keep your course and speed for this turn
-  HELP quit                 leave, and give up any duel
+  HELP quit                 leave, and give up any duel or practice
   HELP Bearings run clockwise from your bow: 090 is the starboard beam, 270 the port beam.
   HELP Rule 19(d)(i): don't turn to port for a ship forward of the beam, unless overtaking her.
   HELP Rule 19(d)(ii): don't turn toward a ship abeam or abaft the beam.
   HELP Neither is a fault once you're clear of her: your radar range is greater than the least it has
   HELP shown, and your new course and speed would keep you at least 1 nm from her if she held on.
+  HELP To pass a practice, finish it with no fault of yours and no close quarters, and don't end it
+  HELP still heading for them. Exactly 1 nm is clear.
 
   """
 
