@@ -101,6 +101,15 @@ pub type Lobby {
     }
   }
 
+  // Only an order changes a duel that goes on.
+  claim every method except [give_order] {
+    every game_id: GameId {
+      if (old @games).get(game_id) is some(was) and @games.get(game_id) is some(now) {
+        identical(now, was)
+      }
+    }
+  }
+
 spec fn status_of(players: Players, id: PlayerId) -> Status? { players.get(id)?.status }
 
 spec fn follows(duel: Duel, settings: Settings) -> Bool {
@@ -324,7 +333,12 @@ pub fn Lobby.give_order(edit self, edit tx: Tx, id: PlayerId, given: Order?) {
       == unsent(old @players, opponent) + new_report(was, now.duel, giver.other()).bytes
   }
 
-  // Nobody outside the duel is sent anything.
+  // No other duel is touched, and nobody outside this one is sent anything.
+  claim every other: GameId {
+    identical(@games.get(other), (old @games).get(other))
+      or (status_of(old @players, id) is some(:playing(game_id, _)) and game_id == other)
+  }
+
   claim every other: PlayerId {
     identical(@players.get(other), (old @players).get(other))
       or other == id
@@ -494,10 +508,11 @@ fn start_game(
     }
   }
 
-  for side in Side.all {
-    id = crew.of(side) else continue
-    players.at_to_edit(id).status = :playing(game_id, side)
-    tell(edit players, edit tx, id, messages.start(side, duel.view(side), settings))
+  players.at_to_edit(crew.alpha).status = :playing(game_id, :alpha)
+  tell(edit players, edit tx, crew.alpha, messages.start(:alpha, duel.view(:alpha), settings))
+  if crew.bravo is some(bravo) {
+    players.at_to_edit(bravo).status = :playing(game_id, :bravo)
+    tell(edit players, edit tx, bravo, messages.start(:bravo, duel.view(:bravo), settings))
   }
 
   prove every side: Side {
