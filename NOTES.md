@@ -1,10 +1,10 @@
 # Notes
 
 ## Open questions
-- **How should the radar round an exact half?** Exercises make that common, as with a target on 045 and `--bearing-step 10`, and the ticket only settles ties at a mile. A range is taken to round up, and a bearing away from the bow, so that a steady bearing reads steady and port is treated like starboard.
+- **Is a plot of the last two radar reports a fair enough estimate for `cpa`?** The ships' true motion would give away more than rule 1 allows, and older reports may be from before she altered. So there's no answer in turn 1, and the answer is only as good as the radar. With a coarse one, such as `--range-step 10`, two reports can read alike while she closes, and `cpa` then says `CPA not closing`.
 
 ## Rules that must always hold
-1. Until a duel or a practice ends, I learn nothing of the other ship but her range and bearing, rounded to the set resolution.
+1. Until a duel or a practice ends, I learn nothing of the other ship but her range and bearing, rounded to the set resolution. `cpa` tells me nothing that I couldn't work out from my own reports.
 2. I'm faulted for a turn to port for a ship forward of the beam that I'm not overtaking, for a turn toward a ship abeam or abaft the beam, and for nothing else. Neither is a fault once I'm clear of her, and that never excuses a course that leads within a mile of a ship that holds on.
 3. Every ruling names its clause and the bearing class that triggered it.
 4. A relative bearing is at least 0 and under 360 degrees.
@@ -15,6 +15,8 @@
 9. In a practice, the same start, flags and orders always give the same reports and replay, whoever else is on the server.
 10. I never pass a practice with a fault or after close quarters.
 11. Nobody who's practising is ever paired.
+12. `cpa` isn't an order. It moves no ship, gains me no time, and sends my opponent nothing.
+13. The reports, rulings, replay and result are the same whether or not anybody asks for `cpa`.
 
 ## Other rules
 - A turn is played once both players have ordered. An order can't be taken back.
@@ -24,6 +26,9 @@
 - A course of 360 means 000.
 - Rulings are shown only in the replay, since they depend on how the other ship is really moving.
 - What a player infers from their own speed, from how encounters start, from an exercise's name or from an earlier replay is fair.
+- On an exact half, the radar rounds a range up, and a bearing away from the bow.
+- `cpa` goes by how the plot runs at the latest report. It's `CPA not closing` if she's at or past her nearest by then, even if that report's range is less than the one before. If she'll be nearest in under half a minute, it's `in 0 min`.
+- The answer to `cpa` comes after the report that it's based on. If the game ends while the question is on its way, the replay comes instead.
 - The radar's bearing decides a ruling, however coarse it is. "Abeam" is a report of exactly 090 or 270.
 - Neither turn is toward a ship dead astern.
 - A ship becomes the overtaking ship when she comes up from more than 22.5 degrees abaft the other's beam. She's coming up if, just before the order, she's the faster, and is either closing the range or gaining along the other's course.
