@@ -28,7 +28,7 @@ pub fn observe(own: Ship, target: Vector, resolution: Resolution) -> Contact {
 }
 
 // The nearest multiple of `step`. An exact half rounds away from zero.
-fn round_to(value: F64, step: Int) -> Int {
+pub fn round_to(value: F64, step: Int) -> Int {
   nudged = if value < 0 { value - rounding_error } else { value + rounding_error }
   steps = (nudged / F64(step)).round().to_int() else panic("a range or bearing isn't finite")
   steps * step
