@@ -31,6 +31,7 @@ Each player connects with a line client, such as `nc 127.0.0.1 7400`. There are 
 | `again` | restart your last practice |
 | `order 045 6` | steer 045 true at 6 knots |
 | `hold` | keep your present course and speed for this turn |
+| `cpa` | estimate how close the other ship will pass, and when |
 | `help` | list the commands and the rules |
 | `quit` | leave, and give up any duel or practice |
 
@@ -56,6 +57,19 @@ You hear the rulings in the replay, which also has a chart of both tracks:
     RULING 2 Alpha no fault under Rule 19(d)(i), target forward of the beam: turned to starboard
 
 A player who leaves or runs out of time forfeits. Otherwise the one with fewer faults wins. With equal faults, close quarters are lost by both. After a safe passage, a ship whose own action would have kept her clear beats one that relied on the other, and then the ship that lost less ground along her first course wins.
+
+## How close she'll pass
+
+    TURN 3: your course 030, speed 12
+    RADAR range 5.7 nm, bearing 327 relative
+    cpa
+    CPA 1.8 nm in 14 min
+
+`cpa` gives the closest point of approach if both ships keep their course and speed, and how long after your latest radar report that will be, even if the game will be over by then. Your own course and speed are those on your latest `TURN` line, whatever you've ordered since. The figures are to the nearest tenth of a mile and the nearest minute, and a half rounds up. If the range is opening or steady, the answer is `CPA not closing`.
+
+It's an estimate, plotted from your last two radar reports as you would on paper, so in turn 1 you get an error. It's only as good as the radar: it's roughest when she's far off and closing slowly, and with a coarse radar two reports can read alike while she closes. Rulings and results go by the ships' true tracks, so leave a margin.
+
+Ask as often as you like, in a duel or a practice, before or after your order. It isn't an order, it gains you no time, and your opponent doesn't hear of it.
 
 ## Practising
 

@@ -10,6 +10,7 @@ pub type Command =
   | exercises
   | order(Order)
   | hold
+  | cpa
   | help
   | quit
 
@@ -28,6 +29,7 @@ pub fn parse(line: [u8]) -> Command fails Mistake {
     ["order", course, speed] => :order(parse_order(course, speed) else fail Mistake.bad_order)
     ["order", ..] => fail Mistake.bad_order
     ["hold"] => :hold
+    ["cpa"] => :cpa
     ["help"] => :help
     ["quit"] => :quit
     else => fail Mistake.not_a_command

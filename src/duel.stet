@@ -1,5 +1,5 @@
 // A duel from its start to its end. The truth about the ships is sealed in here, and has two ways
-// out: a player's `view`, and the `replay` once it's over. A practice is a duel in which the server
+// out: a player's views, and the `replay` once it's over. A practice is a duel in which the server
 // cons Bravo.
 import ./compass { Degrees }
 import ./lobby { SharedLobby }
@@ -173,6 +173,18 @@ pub fn Duel.view(self, side: Side) -> View {
     speed: own.speed,
     full_speed: @full_speed(side),
     contact: radar.observe(own, target, @resolution),
+  }
+}
+
+// The view that a player had in the turn before this one. It's none in the first.
+pub fn Duel.previous_view(self, side: Side) -> View? {
+  move = (try @last_turn()).moves.of(side)
+  View {
+    turn: @turn() - 1,
+    course: move.before.course,
+    speed: move.before.speed,
+    full_speed: @full_speed(side),
+    contact: move.seen,
   }
 }
 

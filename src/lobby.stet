@@ -419,6 +419,19 @@ fn Game.give_order(edit self, side: Side, given: Order?) -> Text {
   messages.ordered(order, reached)
 }
 
+// Tells a player how close the other ship will pass. The answer is queued, so that it can't get
+// ahead of the report that it's based on.
+pub fn Lobby.answer_cpa(edit self, edit tx: Tx, id: PlayerId) {
+  match @players.at(id).status {
+    :waiting(_) => tell(edit @players, edit tx, id, messages.not_started)
+    :playing(game_id, side) => {
+      duel = @games.at(game_id).duel
+      tell(edit @players, edit tx, id, messages.cpa(duel.previous_view(side), duel.view(side)))
+    }
+    :finished => {}  // The duel ended while this line was on its way.
+  }
+}
+
 // Ends each duel in which an order is overdue, so that nobody waits forever for a silent player.
 pub fn Lobby.end_overdue_games(edit self, edit tx: Tx) {
   now = Clock.monotonic()

@@ -30,7 +30,7 @@ test "a newcomer is welcomed, and a typing slip doesn't end the connection" with
     expect send("ann", "hold\n") == messages.not_started
     expect send("ann", "HELP\r\n") == messages.help
     expect messages.help.contains("Neither is a fault once you're clear of her")
-    for topic in ["practise NAME", "exercises", "again", "To pass a practice"] {
+    for topic in ["practise NAME", "exercises", "again", "To pass a practice", "cpa"] {
       expect messages.help.contains("HELP {topic}")
     }
 
@@ -953,5 +953,103 @@ test "each sample exercise needs action, and can be passed" with scenarios {
 
     expect practise("ann", "practise {name}").ends_with("close quarters.\n" + ready)
     expect practise("ann", "again", [order, order]).ends_with("RESULT Passed.\n" + ready)
+  })
+}
+
+// Starts a sample exercise for Ann.
+fn in_sample(name: Str, flags: Str, scenario: fn()) {
+  with_exercises(sample_file.utf8_lossy(), flags, () => {
+    _ = send("ann", "practise {name}\n")
+    scenario()
+  })
+}
+
+// Sends Ann's orders, and checks her last radar report and then the answer to `cpa`.
+fn expect_cpa(orders: Str, radar: Str, answer: Str) {
+  expect send("ann", orders).ends_with("RADAR range {radar} relative\n")
+  expect send("ann", "cpa\n") == "{answer}\n"
+}
+
+const too_soon = "ERROR A CPA takes two radar reports, and you have had only one.\n"
+
+test "cpa counts down to a collision, from the second report on" with scenarios {
+  in_sample("head-on", "", () => {
+    expect send("ann", "cpa\n") == too_soon
+    expect_cpa("hold\n", "6.8 nm, bearing 000", "CPA 0.0 nm in 17 min")
+    expect send("ann", "  CPA \n") == "CPA 0.0 nm in 17 min\n"
+    expect_cpa("hold\n", "5.6 nm, bearing 000", "CPA 0.0 nm in 14 min")
+  })
+}
+
+test "cpa shows what a turn has gained" with scenarios {
+  (name, order, radar, answer) = each(
+    ("head-on", "030 12", "5.7 nm, bearing 327", "CPA 1.8 nm in 14 min"),
+    ("crossing", "025 12", "4.2 nm, bearing 017", "CPA 1.1 nm in 12 min"),
+  )
+
+  in_sample(name, "", () => expect_cpa("hold\norder {order}\n", radar, answer))
+}
+
+test "cpa allows for a change of speed, and looks past the last turn" with scenarios {
+  in_sample("head-on", "--turns 3", () => {
+    expect_cpa("order 000 6\n", "7.1 nm, bearing 000", "CPA 0.0 nm in 24 min")
+  })
+}
+
+test "cpa says that a steady or an opening range isn't closing" with scenarios {
+  in_sample("overtaking", "", () => {
+    expect_cpa("hold\n", "2.5 nm, bearing 000", "CPA 0.0 nm in 15 min")
+    expect_cpa("order 045 8\n", "2.5 nm, bearing 000", "CPA not closing")
+    expect_cpa("order 045 4\n", "2.7 nm, bearing 000", "CPA not closing")
+  })
+}
+
+test "cpa is refused outside a game, and takes no argument" with scenarios {
+  with_flags("--turns 2", () => {
+    reach(each(Stage.newcomer, Stage.waiting))
+    expect practise("bob", "practise").ends_with(ready)
+    for name in ["ann", "bob"] {
+      expect send(name, "cpa\n") == "ERROR You aren't in a duel yet.\n"
+      expect send(name, "cpa 030\n") == "ERROR That isn't a command. Type help for the list.\n"
+    }
+
+    expect send("bob", "again\ncpa\n").ends_with(too_soon)
+  })
+}
+
+test "cpa gains no time, and the opponent hears nothing of it" with scenarios {
+  with_flags("--order-time 2s", () => {
+    _ = start_duel()
+    _ = send("ann", "hold\n")
+    since = checkpoint()
+    expect send("bob", "hold\nhold\n").count("ORDERED") == 2
+    expect receive("ann").starts_with("TURN 2:")
+
+    (bob, ann) = tasks.all(
+      () => write_bytes("bob", "", 10s).bytes().utf8_lossy(),
+      () => {
+        var replies = List<Text>()
+        while replies.size < 20 and not replies.any(reply => reply.contains("OVER")) {
+          replies.push(send("ann", "cpa\n"))
+          wait(500ms)
+        }
+
+        replies
+      },
+    )
+
+    expect bob.starts_with("OVER Alpha gave no order in time.\n")
+    expect 2000 <= checkpoint().at - since.at <= 4000
+    expect ann.size >= 4 and ann[ann.size - 1] == bob
+    for reply in ann[..ann.size - 1] { expect reply.starts_with("CPA ") and reply.count("\n") == 1 }
+  })
+}
+
+test "a practice is word for word the same whether or not its player asks for cpa" with scenarios {
+  with_exercises(sample_file.utf8_lossy(), "", () => {
+    reach(:newcomer)
+    asked = practise("ann", "practise crossing\nhold\ncpa\nhold\ncpa").lines()
+    expect asked.count(line => line.starts_with("CPA")) == 2
+    expect asked.filter(line => not line.starts_with("CPA")) == practise("ann", "again").lines()
   })
 }

@@ -2,6 +2,7 @@
 import ./command { Mistake }
 import ./compass { Degrees }
 import ./duel { Refusal, Settings, View }
+import ./plot
 import ./radar
 import ./ship { Order }
 import ./side { Side }
@@ -18,8 +19,11 @@ pub const help = """
   HELP again                restart your last practice from exactly the same start
   HELP order COURSE SPEED   set your true course and your knots, as in: order 045 12
   HELP hold                 keep your course and speed for this turn
+  HELP cpa                  estimate how close she'll pass, and when; this isn't an order
   HELP quit                 leave, and give up any duel or practice
   HELP Bearings run clockwise from your bow: 090 is the starboard beam, 270 the port beam.
+  HELP The closest point of approach (CPA) is plotted from your last two radar reports, so there's none
+  HELP in turn 1. It supposes that both ships hold on, and its minutes count from your latest report.
   HELP Rule 19(d)(i): don't turn to port for a ship forward of the beam, unless overtaking her.
   HELP Rule 19(d)(ii): don't turn toward a ship abeam or abaft the beam.
   HELP Neither is a fault once you're clear of her: your radar range is greater than the least it has
@@ -38,6 +42,7 @@ pub const not_practised = "ERROR You haven't practised yet.\n"
 pub const no_such_exercise = "ERROR There is no such exercise.\n"
 pub const too_long = "ERROR That line is too long.\n"
 pub const not_started = "ERROR You aren't in a duel yet.\n"
+pub const too_soon = "ERROR A CPA takes two radar reports, and you have had only one.\n"
 
 pub table mistake(kind: Mistake) -> Str {
   :not_a_command => "ERROR That isn't a command. Type help for the list.\n"
@@ -64,6 +69,12 @@ pub fn start(side: Side, view: View, settings: Settings) -> Text {
 pub fn report(view: View) -> Text {
   own = "course {compass.text(view.course)}, speed {view.speed}"
   "TURN {view.turn}: your {own}\nRADAR {view.contact.text()}\n"
+}
+
+pub fn cpa(previous: View?, latest: View) -> Text {
+  earlier = previous else return too_soon
+  approach = plot.closest_approach(earlier, latest) else return "CPA not closing\n"
+  "CPA {radar.miles(approach.range)} nm in {approach.minutes} min\n"
 }
 
 pub fn ordered(order: Order, reached: Degrees) -> Text {

@@ -51,7 +51,7 @@ pub fn handle_connection(edit connection: listener.Connection, exercises: Exerci
         connection.send(messages.not_practised)
       }
       :exercises => list_exercises(edit connection, exercises)
-      :order(_) | :hold => connection.send(messages.not_started)
+      :order(_) | :hold | :cpa => connection.send(messages.not_started)
       :help => connection.send(messages.help)
       :quit => return connection.send(messages.goodbye)
     }
@@ -136,6 +136,7 @@ fn serve(
       :exercises => list_exercises(edit connection, exercises)
       :order(order) => give_order(member.id, order)
       :hold => give_order(member.id, none)
+      :cpa => ask_cpa(member.id)
       :help => connection.send(messages.help)
       :quit => quit(member.id)
     }
@@ -186,6 +187,10 @@ fn quit(id: PlayerId) {
 
 fn give_order(id: PlayerId, order: Order?) {
   shared_state.change(SharedLobby, (state, tx) => state.give_order(edit tx, id, order))
+}
+
+fn ask_cpa(id: PlayerId) {
+  shared_state.change(SharedLobby, (state, tx) => state.answer_cpa(edit tx, id))
 }
 
 // People type these lines, so a mistake is explained, and doesn't end the connection.
