@@ -22,12 +22,23 @@ fn Trial.give_order(edit self, side: Side, given: Order?) {
   if @umpire.ending is none { @umpire.give_order(side, given) }
 }
 
+fn Trial.ask_cpa(edit self, side: Side) {
+  @lobby.answer_cpa(edit @tx, @ids.of(side))
+  if @umpire.ending is none { @umpire.answer_cpa(side) }
+}
+
 // `hold` is as likely as an order, so that many duels get to close quarters.
 type Choice = hold | order(course: Degrees, speed: u8)
 
 // One turn's orders. Before theirs, a player may ask for too much speed. After it, the first player
-// to order may try again.
-data Round { first: Side, choices: Both<Choice>, too_fast: Both<u8?>, second_try: Order? }
+// to order may try again. Either player may ask for the CPA after each order.
+data Round {
+  first: Side,
+  choices: Both<Choice>,
+  too_fast: Both<u8?>,
+  second_try: Order?,
+  asker_after: Both<Side?>,
+}
 
 fn Trial.order_in(edit self, round: Round, side: Side) {
   full_speed = @umpire.full_speed(side)
@@ -41,6 +52,7 @@ fn Trial.order_in(edit self, round: Round, side: Side) {
   })
 
   if side == round.first and round.second_try is some(order) { @give_order(side, order) }
+  if round.asker_after.of(side) is some(asker) { @ask_cpa(asker) }
 }
 
 fn Trial.play(edit self, rounds: [Round]) {
@@ -85,6 +97,7 @@ test "the longest duel is the model's" {
   for turn in 0..100 {
     trial.give_order(:alpha, Order { course: turn * 100 % 360, speed: turn % 4 })
     trial.give_order(:bravo, Order { course: turn * 250 % 360, speed: turn % 3 })
+    for side in Side.all { trial.ask_cpa(side) }
   }
 
   expect trial.umpire.ending == "OVER The fog lifts."
@@ -136,16 +149,22 @@ test "a duel that ends early has the model's replay" (
 }
 
 // Gives Alpha's orders in a practice that has just begun, ends it if they don't, and checks all
-// that she was sent.
+// that she was sent. She may ask for the CPA before each order.
 fn check_practice(
   edit lobby: Lobby,
   id: PlayerId,
   edit umpire: Umpire,
   choices: [Choice],
+  asks_cpa: Bool,
   is_silent: Bool,
 ) {
   var tx = Tx.for_test()
   for choice in choices {
+    if asks_cpa {
+      lobby.answer_cpa(edit tx, id)
+      if umpire.ending is none { umpire.answer_cpa(:alpha) }
+    }
+
     // One speed in the range is too fast.
     given: Order? = match choice {
       :hold => none
@@ -182,13 +201,14 @@ test "every word of a drawn practice is the model's, however it ends" (
   turn_rate: TurnRate,
   resolution: Resolution,
   choices: [Choice; 12],
+  asks_cpa: Bool,
   is_silent: Bool,
 ) {
   settings = Settings { turn_count, turn_rate, resolution, order_time: 1m, wait_time: 1m }
   var lobby = Lobby { settings, games: Table() }, tx = Tx.for_test(), rng = random.new(seed)
   var umpire = Umpire(encounter.draw(edit rng, turn_rate), settings, Map<Int, Order>())
   id = lobby.practise(edit tx, :drawn(seed))
-  check_practice(edit lobby, id, edit umpire, choices, is_silent)
+  check_practice(edit lobby, id, edit umpire, choices, asks_cpa, is_silent)
 }
 
 // Round figures, which often tie exactly.
@@ -211,6 +231,7 @@ test "every word of an exercise in round figures is the model's" (
   going: Motion,
   resolution: Resolution,
   plans: [Plan; 8],
+  asks_cpa: Bool,
 ) {
   miles = F64(range) / 2
   var line = "x own {own.words()} target {bearing * 15} {miles} going {going.words()}"
@@ -242,7 +263,7 @@ test "every word of an exercise in round figures is the model's" (
     none => :hold
   })
 
-  check_practice(edit lobby, id, edit umpire, choices, false)
+  check_practice(edit lobby, id, edit umpire, choices, asks_cpa, false)
 }
 
 type Seat = Int where 0 <= it < 5
@@ -251,6 +272,7 @@ type Step =
   | join(Seat, has_code: Bool)
   | practise(Seat)
   | hold(Seat)
+  | cpa(Seat)
   | quit(Seat)
   | hang_up(Seat)
   | half_the_time_passes
@@ -278,6 +300,7 @@ test "whatever players do, each duel ends once, and nothing is left when all hav
         practising.add(seated.get(seat) else panic("it was just set"))
       }
       :hold(seat) => if seated.get(seat) is some(id) { lobby.give_order(edit tx, id, none) }
+      :cpa(seat) => if seated.get(seat) is some(id) { lobby.answer_cpa(edit tx, id) }
       :quit(seat) => if seated.get(seat) is some(id) { lobby.quit(edit tx, id) }
       :hang_up(seat) => if seated.swap_remove(seat) is some(id) { lobby.leave(edit tx, id) }
       :half_the_time_passes => {

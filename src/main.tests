@@ -938,6 +938,22 @@ test "two targets that look alike on the radar can't be told apart before the en
   })
 }
 
+test "cpa can't tell apart two targets that the radar doesn't" with scenarios {
+  // One is on a collision course, and the other would pass clear.
+  file = """
+    one own 000 12 target 000 7 going 180 12
+    two own 000 12 target 010 7 going 170 13
+    """
+
+  with_exercises(file, "--turns 3 --range-step 10 --bearing-step 90", () => {
+    reach(:newcomer)
+    lines = "cpa\nhold\n".repeat(3)
+    (one, two) = (send("ann", "practise one\n" + lines), send("ann", "practise two\n" + lines))
+    expect one.count("\nCPA 0.0 nm") == 2 and one.cut_text("OVER").0 == two.cut_text("OVER").0
+    expect one.contains("RESULT Not passed") and two.contains("RESULT Passed.")
+  })
+}
+
 const sample_file: [u8] = embed "../exercises.txt"
 
 test "each sample exercise needs action, and can be passed" with scenarios {
@@ -1051,5 +1067,23 @@ test "a practice is word for word the same whether or not its player asks for cp
     asked = practise("ann", "practise crossing\nhold\ncpa\nhold\ncpa").lines()
     expect asked.count(line => line.starts_with("CPA")) == 2
     expect asked.filter(line => not line.starts_with("CPA")) == practise("ann", "again").lines()
+  })
+}
+
+test "a cpa that races with the other player's order is for the last report before it"
+    with scenarios {
+  with_server(() => {
+    _ = start_duel()
+    _ = send("ann", "hold\n")
+    (raced, bob) = simulate(
+      only: [],
+      () => tasks.all(() => send("ann", "cpa\ncpa\n"), () => send("bob", "hold\ncpa\n")),
+    )
+
+    (before, after) = (raced + receive("ann")).cut_text("TURN 2:")
+    answers = (after else panic("the turn wasn't played")).cut_text("relative\n").1 else ""
+    early = before.count("\n")
+    expect before == too_soon.repeat(early) and answers == send("ann", "cpa\n").repeat(2 - early)
+    expect bob.lines().map(line => line.cut(' ').0) == ["ORDERED", "TURN", "RADAR", "CPA"]
   })
 }

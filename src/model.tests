@@ -115,19 +115,57 @@ const hours_per_turn = 3.0 / 60
 // Exactly a mile is clear, even if it's worked out as a little less.
 const mile = 0.999_999_999
 
-// The least range in the coming hours. It has one dip at most, so this narrows in on that.
+// The least range in the coming hours.
 fn Model.least_range_to(self, other: Model, hours: F64 = hours_per_turn) -> F64 {
-  var low = 0.0, high = hours
+  least_between(0, hours, at => @after(at).range_to(other.after(at)))
+}
+
+// A range has one dip at most, so this narrows in on that.
+fn least_between(start: F64, end: F64, range_at: fn(F64) -> F64) -> F64 {
+  var low = start, high = end
   for _ in 0..90 {
     (early, late) = (low + (high - low) / 3, high - (high - low) / 3)
-    if @after(early).range_to(other.after(early)) < @after(late).range_to(other.after(late)) {
-      high = late
-    } else {
-      low = early
-    }
+    if range_at(early) < range_at(late) { high = late } else { low = early }
   }
 
-  @after(low).range_to(other.after(low))
+  range_at(low)
+}
+
+// Where the radar puts the other ship on the chart.
+fn Model.fix_of(self, other: Model, resolution: Resolution) -> Model {
+  miles = F64(rounded(@range_to(other) * 10, resolution.cables)) / 10
+  angle = F64(@course + @radar_bearing(other, resolution)).to_radians()
+  Model {
+    x: @x + miles * angle.sin(),
+    y: @y + miles * angle.cos(),
+    course: 0,
+    speed: 0,
+    full_speed: 0,
+  }
+}
+
+// Runs both ships on across the chart: this one as she's steering, and the other along the line
+// through her last two fixes.
+fn Model.cpa(self, earlier: Model, latest: Model) -> Text {
+  if @range_in(1, earlier, latest) > @range_in(-1, earlier, latest) - 1e-10 {
+    return "CPA not closing"
+  }
+
+  // The nearest whole minute is the one with the least range, and the later of two.
+  var minutes = 0
+  while @range_in(F64(minutes + 1), earlier, latest)
+      < @range_in(F64(minutes), earlier, latest) + 1e-10 {
+    minutes += 1
+  }
+
+  least = least_between(F64(minutes - 1), F64(minutes + 1), at => @range_in(at, earlier, latest))
+  "CPA {(F64(rounded(least * 10, 1)) / 10).to_fixed(1)} nm in {minutes} min"
+}
+
+fn Model.range_in(self, minutes: F64, earlier: Model, latest: Model) -> F64 {
+  x = latest.x + (latest.x - earlier.x) * minutes / 3
+  y = latest.y + (latest.y - earlier.y) * minutes / 3
+  @after(minutes / 60).range_to(Model { ..latest, x, y })
 }
 
 // `was_clear` and `will_be_clear` are of the other ship as she'd be if she had never acted.
@@ -151,6 +189,7 @@ pub type Umpire {
   orders: Both<Order?> = Both { alpha: none, bravo: none },
   turn: Int = 1,
   tallies: Both<Tally> = Both { alpha: Tally {}, bravo: Tally {} },
+  fixes: Both<List<Model>> = Both { alpha: [], bravo: [] },
   heard: Both<Text> = Both { alpha: "", bravo: "" },  // before the end
   log: List<Text> = [],                               // the replay's lines on each turn
   pub readonly ending: Text? = none,
@@ -215,6 +254,16 @@ pub fn Umpire.give_order(edit self, side: Side, given: Order?) {
     if script.get(@turn) is some(new_order) { @standing_order = new_order }
     @give_order(:bravo, @standing_order)
   }
+}
+
+pub fn Umpire.answer_cpa(edit self, side: Side) {
+  answer = if @fixes.of(side).last_items(2) is [earlier, latest] {
+    @ships.of(side).cpa(earlier, latest)
+  } else {
+    "ERROR A CPA takes two radar reports, and you have had only one."
+  }
+
+  @heard.of(side).add("{answer}\n")
 }
 
 const not_finished = "Not passed: not finished."
@@ -316,6 +365,7 @@ fn Umpire.send_reports(edit self) {
     radar = own.radar(@ships.of(side.other()), @settings.resolution)
     motion = "course {own.course.zero_pad(3)}, speed {own.speed}"
     @heard.of(side).add("TURN {@turn}: your {motion}\nRADAR {radar}\n")
+    @fixes.of(side).push(own.fix_of(@ships.of(side.other()), @settings.resolution))
   }
 }
 
