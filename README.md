@@ -101,19 +101,21 @@ An unreadable file, a bad line, a repeated name or an order over Bravo's full sp
 ## What's proved, and what's tested
 
 Proved, for every input on which the code doesn't panic:
-- **Secrets.** While a duel or a practice goes on, all that the lobby queues for a player is their briefing, the answers to their own orders, and their own radar reports. Those depend only on the settings, the turn's number, their own ship and orders, and the other's range and bearing, which are multiples of the set resolution. That includes refusals. Neither gives out a replay until it has ended. The proof stops at the queue: it doesn't cover the connection, timing, or what a player can infer from how encounters are set up.
+- **Secrets.** While a duel or a practice goes on, all that the lobby queues for a player is their briefing, the answers to their own orders and to their own `cpa`, and their own radar reports. Those depend only on the settings, the turn's number, their own ship and orders, and the other's range and bearing, which are multiples of the set resolution. That includes refusals. Neither gives out a replay until it has ended. The proof stops at the queue: it doesn't cover the connection, timing, or what a player can infer from how encounters are set up.
+- **CPA.** The answer to `cpa` is made from that player's reports of this turn and the last, and nothing else. Asking changes no ship, order, clock or wait in the lobby, and queues nothing for anyone else. The figures in the answer are only tested.
 - **Rulings.** Each turn judges each player's own order. It's a fault exactly in the two cases above, going by the radar's bearing, the turn that the ship really made, and whether she was found to be overtaking. It's excused exactly when the radar range is greater than the least so far and her new course was found to keep clear, and that changes no other ruling. A ship that was found to be overtaking stays so until she's found to be past and clear. Nothing in her earlier turns makes a fault of a turn that would otherwise be allowed. Each ruling has the right bearing class and clause, and its text names both. Holding course is never a fault, and nor is turning to starboard for a ship forward of the beam.
 - **Bearings and turns.** A reported bearing is in [0, 360). No order changes either ship's course by more than the set turn rate. A ship takes up the course that her player is told, which is as near to the ordered one as that allows.
 - **The replay.** Whether a duel ends by an order, by a player leaving or by time being called, the same replay is queued for each player who is still there. No played turn is ever changed or lost, the tracks are unbroken, and the replay's text has every ruling. That it also shows both tracks and names the winner is only tested.
 - **Endings.** A turn that's found to be at close quarters ends the duel, and so does the last turn. When time is called, it's against exactly those who owe an order. Nobody wins by leaving or stalling, or with a higher count of faults than a player who stayed. One who stayed wins if the other didn't, or has a higher count. Counting the faults is only tested.
 - **Pairing.** A player is paired with the one who is waiting with the same code, if there is one. Each duel has two different players, and nobody is in two. When a wait is ended, the player is told that nobody came and leaves the queue, and no duel is disturbed. Nobody who's practising is paired, and starting a practice sends nothing to anyone else and leaves the queue alone.
-- **Practices.** What's said above of rulings, turns and the replay holds in a practice too. Its start depends only on the flags and the exercise or the draw. While it goes on, nothing but its own player's orders changes it or queues anything for them, whoever else is on the server. Bravo always has her script's order in, so she's never late. The replay ends with the first result that applies, and is never a pass if any turn had a fault of Alpha's or was found to be at close quarters. `READY` follows it exactly when the player neither left nor ran out of time.
+- **Practices.** What's said above of rulings, turns and the replay holds in a practice too. Its start depends only on the flags and the exercise or the draw. While it goes on, nothing but its own player's orders changes it, and nothing but those and their `cpa` queues anything for them, whoever else is on the server. Bravo always has her script's order in, so she's never late. The replay ends with the first result that applies, and is never a pass if any turn had a fault of Alpha's or was found to be at close quarters. `READY` follows it exactly when the player neither left nor ran out of time.
 
 Checked at run time: that a duel which has ended takes no further order, that Bravo's script is within her full speed, that a range or a distance lost isn't negative, and that positions are finite. A failed check drops that change to the lobby, and doesn't stop the server.
 
 Only tested:
 - The geometry: ranges, bearings, when overtaking starts and ends, whether a course keeps a mile clear, finding close quarters between two reports, whether a practice ends still heading for them, and exact ties, such as a mile on any heading.
 - The wording and figures of the messages, the scores and the tie-breaks. Generated duels, drawn practices and exercises, with refused orders and early endings, are compared with a separate model from the briefing to the result. The comparison is word for word, except that positions and closest ranges need only be right to their two places. The chart has tests of its own.
+- The figures that `cpa` gives. They're compared word for word with the model's plot, and with the ships' true tracks to within what the radar's rounding allows.
 - That each connection is sent its own queue, that a dropped one counts as leaving, and that one who has only stopped sending still gets the replay. Short duels are compared with the model over simulated connections too.
 - Reading the exercises file, setting an exercise up as it's written, and that `again` asks for the same one.
 - When time is called or a wait is ended, reading commands, ignoring long lines, and shutting down.

@@ -178,6 +178,8 @@ pub fn Duel.view(self, side: Side) -> View {
 
 // The view that a player had in the turn before this one. It's none in the first.
 pub fn Duel.previous_view(self, side: Side) -> View? {
+  claim (result is none) == (@turn() == 1)
+
   move = (try @last_turn()).moves.of(side)
   View {
     turn: @turn() - 1,
@@ -277,6 +279,13 @@ pub fn Duel.give_order(edit self, side: Side, order: Order) -> Degrees fails Ref
       )
       and not @has_ordered(:alpha)
       and @has_ordered(:bravo) == (@is_practice() and @turns.size < @turn_count)
+  }
+
+  // A player's previous view is just the one that they had until the turn was played.
+  claim every each: Side {
+    was_played = @turn() != (old self).turn()
+    @previous_view(each)
+      == if was_played { some((old self).view(each)) } else { (old self).previous_view(each) }
   }
 
   // An order ends the duel only at close quarters, or in its last turn.

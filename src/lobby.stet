@@ -90,8 +90,8 @@ pub type Lobby {
     if @waiting.get(code) is some(id) { status_of(@players, id) == some(:waiting(code)) }
   }
 
-  // Only an order sends anything to a player whose duel goes on.
-  claim every method except [give_order, take_outbox] {
+  // Only an order or a `cpa` sends anything to a player whose duel goes on.
+  claim every method except [give_order, answer_cpa, take_outbox] {
     every id: PlayerId {
       if status_of(old @players, id) is some(:playing(_, _))
           and status_of(@players, id) is not some(:finished)
@@ -422,6 +422,21 @@ fn Game.give_order(edit self, side: Side, given: Order?) -> Text {
 // Tells a player how close the other ship will pass. The answer is queued, so that it can't get
 // ahead of the report that it's based on.
 pub fn Lobby.answer_cpa(edit self, edit tx: Tx, id: PlayerId) {
+  // The answer is made from the player's last two views, and nothing else.
+  claim if status_of(old @players, id) is some(:playing(game_id, side)) {
+    duel = (old @games).at(game_id).duel
+    unsent(@players, id)
+      == unsent(old @players, id) + messages.cpa(duel.previous_view(side), duel.view(side)).bytes
+  }
+
+  // No ship, order, clock or wait is touched, and nobody else is sent anything.
+  claim identical(self, Lobby { ..old self, players: @players })
+  spec asker = (old @players).at(id)
+  claim identical(@players.at(id), Player { ..asker, outbox: @players.at(id).outbox })
+  claim every other: PlayerId {
+    other == id or identical(@players.get(other), (old @players).get(other))
+  }
+
   match @players.at(id).status {
     :waiting(_) => tell(edit @players, edit tx, id, messages.not_started)
     :playing(game_id, side) => {
