@@ -1,7 +1,7 @@
 # Notes
 
 ## Open questions
-- **Is a plot of the last two radar reports a fair enough estimate for `cpa`?** The ships' true motion would give away more than rule 1 allows, and older reports may be from before she altered. So there's no answer in turn 1, and the answer is only as good as the radar. With a coarse one, such as `--range-step 10`, two reports can read alike while she closes, and `cpa` then says `CPA not closing`.
+- **Is a plot of the last two radar reports a fair enough estimate for `cpa`?** The ships' true motion would give away more than rule 1 allows, and older reports may be from before she altered. So there's no answer in turn 1, and the answer is only as good as the radar: at long range, even the default one can put it out by over a mile. With a coarse one, such as `--range-step 10`, two reports can read alike while she closes, and `cpa` then says `CPA not closing`.
 
 ## Rules that must always hold
 1. Until a duel or a practice ends, I learn nothing of the other ship but her range and bearing, rounded to the set resolution. `cpa` tells me nothing that I couldn't work out from my own reports.

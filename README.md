@@ -67,7 +67,7 @@ A player who leaves or runs out of time forfeits. Otherwise the one with fewer f
 
 `cpa` gives the closest point of approach if both ships keep their course and speed, and how long after your latest radar report that will be, even if the game will be over by then. Your own course and speed are those on your latest `TURN` line, whatever you've ordered since. The figures are to the nearest tenth of a mile and the nearest minute, and a half rounds up. If the range is opening or steady, the answer is `CPA not closing`.
 
-It's an estimate, plotted from your last two radar reports as you would on paper, so in turn 1 you get an error. It's only as good as the radar: it's roughest when she's far off and closing slowly, and with a coarse radar two reports can read alike while she closes. Rulings and results go by the ships' true tracks, so leave a margin.
+It's an estimate, plotted from your last two radar reports as you would on paper, so in turn 1 you get an error. It's only as good as the radar: while she's far off, one degree of rounding can put it out by over a mile, and with a coarse radar two reports can read alike while she closes. Rulings and results go by the ships' true tracks, so leave a margin.
 
 Ask as often as you like, in a duel or a practice, before or after your order. It isn't an order, it gains you no time, and your opponent doesn't hear of it.
 
@@ -115,7 +115,7 @@ Checked at run time: that a duel which has ended takes no further order, that Br
 Only tested:
 - The geometry: ranges, bearings, when overtaking starts and ends, whether a course keeps a mile clear, finding close quarters between two reports, whether a practice ends still heading for them, and exact ties, such as a mile on any heading.
 - The wording and figures of the messages, the scores and the tie-breaks. Generated duels, drawn practices and exercises, with refused orders and early endings, are compared with a separate model from the briefing to the result. The comparison is word for word, except that positions and closest ranges need only be right to their two places. The chart has tests of its own.
-- The figures that `cpa` gives. They're compared word for word with the model's plot, and with the ships' true tracks to within what the radar's rounding allows.
+- The figures that `cpa` gives. They're compared word for word with the model's plot, and with the ships' true tracks to within what the radar's rounding allows. A script floods the built server with `cpa`, to check that it gains no time.
 - That each connection is sent its own queue, that a dropped one counts as leaving, and that one who has only stopped sending still gets the replay. Short duels are compared with the model over simulated connections too.
 - Reading the exercises file, setting an exercise up as it's written, and that `again` asks for the same one.
 - When time is called or a wait is ended, reading commands, ignoring long lines, and shutting down.
