@@ -67,7 +67,7 @@ A player who leaves or runs out of time forfeits. Otherwise the one with fewer f
 
 `cpa` gives the closest point of approach if both ships keep their course and speed, and how long after your latest radar report that will be, even if the game will be over by then. Your own course and speed are those on your latest `TURN` line, whatever you've ordered since. The figures are to the nearest tenth of a mile and the nearest minute, and a half rounds up. If the range is opening or steady, the answer is `CPA not closing`.
 
-It's an estimate, plotted from your last two radar reports as you would on paper, so in turn 1 you get an error. It's only as good as the radar: while she's far off, one degree of rounding can put it out by over a mile, and with a coarse radar two reports can read alike while she closes. Rulings and results go by the ships' true tracks, so leave a margin.
+It's an estimate, plotted from your last two radar reports as you would on paper, so in turn 1 you get an error. It's only as good as the radar: while she's far off, one degree of rounding can put it out by two miles or more. Two reports can also read alike while she closes, and the answer is then `CPA not closing`. With the default radar that happens when she closes at under 2 knots, and with a coarser one at higher speeds too. Rulings and results go by the ships' true tracks, so leave a margin.
 
 Ask as often as you like, in a duel or a practice, before or after your order. It isn't an order, it gains you no time, and your opponent doesn't hear of it.
 
@@ -100,21 +100,23 @@ An unreadable file, a bad line, a repeated name or an order over Bravo's full sp
 
 ## What's proved, and what's tested
 
-Proved, for every input on which the code doesn't panic:
-- **Secrets.** While a duel or a practice goes on, all that the lobby queues for a player is their briefing, the answers to their own orders and to their own `cpa`, and their own radar reports. Those depend only on the settings, the turn's number, their own ship and orders, and the other's range and bearing, which are multiples of the set resolution. That includes refusals. Neither gives out a replay until it has ended. The proof stops at the queue: it doesn't cover the connection, timing, or what a player can infer from how encounters are set up.
-- **CPA.** The answer to `cpa` is made from that player's reports of this turn and the last, and nothing else. Asking changes no ship, order, clock or wait in the lobby, and queues nothing for anyone else. The figures in the answer are only tested.
-- **Rulings.** Each turn judges each player's own order. It's a fault exactly in the two cases above, going by the radar's bearing, the turn that the ship really made, and whether she was found to be overtaking. It's excused exactly when the radar range is greater than the least so far and her new course was found to keep clear, and that changes no other ruling. A ship that was found to be overtaking stays so until she's found to be past and clear. Nothing in her earlier turns makes a fault of a turn that would otherwise be allowed. Each ruling has the right bearing class and clause, and its text names both. Holding course is never a fault, and nor is turning to starboard for a ship forward of the beam.
-- **Bearings and turns.** A reported bearing is in [0, 360). No order changes either ship's course by more than the set turn rate. A ship takes up the course that her player is told, which is as near to the ordered one as that allows.
-- **The replay.** Whether a duel ends by an order, by a player leaving or by time being called, the same replay is queued for each player who is still there. No played turn is ever changed or lost, the tracks are unbroken, and the replay's text has every ruling. That it also shows both tracks and names the winner is only tested.
-- **Endings.** A turn that's found to be at close quarters ends the duel, and so does the last turn. When time is called, it's against exactly those who owe an order. Nobody wins by leaving or stalling, or with a higher count of faults than a player who stayed. One who stayed wins if the other didn't, or has a higher count. Counting the faults is only tested.
-- **Pairing.** A player is paired with the one who is waiting with the same code, if there is one. Each duel has two different players, and nobody is in two. When a wait is ended, the player is told that nobody came and leaves the queue, and no duel is disturbed. Nobody who's practising is paired, and starting a practice sends nothing to anyone else and leaves the queue alone.
-- **Practices.** What's said above of rulings, turns and the replay holds in a practice too. Its start depends only on the flags and the exercise or the draw. While it goes on, nothing but its own player's orders changes it, and nothing but those and their `cpa` queues anything for them, whoever else is on the server. Bravo always has her script's order in, so she's never late. The replay ends with the first result that applies, and is never a pass if any turn had a fault of Alpha's or was found to be at close quarters. `READY` follows it exactly when the player neither left nor ran out of time.
+These rules are proved for every input on which the code doesn't panic. A game is a duel or a practice. The proofs stop at the messages that the server queues for each player, so they don't cover connections or timing. They also take the geometry as given, such as whether a ship is overtaking or at close quarters. The last list says what's only tested.
+
+- **Secrets.** Until your game ends, you get only your briefing, your radar reports, and the answers to your own orders and `cpa`, refusals included. These depend only on the flags, the turn's number, your own ship and orders, and the other ship's range and bearing, in whole steps of the radar's resolution. The proof doesn't cover what you can infer from how encounters are set up.
+- **CPA.** The answer is made from your reports of this turn and the last, and nothing else. Asking changes no ship, order, clock or wait, and sends nothing to anyone else.
+- **Rulings.** Your order is a fault in the two cases under [Playing](#playing), unless you're clear of her as described there, and in no other case. It's judged by your radar's bearing and the turn that your ship really made. Holding course is never a fault, and nor is turning to starboard for a ship forward of the beam. Once you're overtaking, you stay so until you're past and clear. Each ruling names the right clause and bearing class.
+- **Bearings and turns.** A reported bearing is at least 0 and under 360. No order changes a ship's course by more than the turn rate. Your ship takes up the course that you're told, which is as near to the one that you ordered as she can turn.
+- **The replay.** When a game ends by an order, by a player leaving or by time running out, each player who is still there gets the same replay. It has every ruling. No played turn is changed or lost, and each begins where the last one ended.
+- **Endings.** Close quarters end a game, and so does its last turn. When time runs out, exactly those who owe an order are blamed. Nobody wins a duel by leaving or stalling, or with more faults than a player who stayed. If you stay, you win if the other player didn't stay or has more faults.
+- **Pairing.** You're paired with the player who is waiting with the same code, if there is one. Each duel has two different players, nobody is in two games, and nobody who's practising is paired. When your wait runs out, you're told that nobody came and can no longer be paired. That disturbs no game.
+- **Practices.** The start depends only on the flags and the exercise or the draw. Starting one sends nothing to anyone else, and changes nobody's wait. Until it ends, only your own orders change it, and Bravo is never late with hers. The result is the first in the list under [Practising](#practising) that applies, so you never pass with a fault or after close quarters. `READY` follows unless you left or ran out of time.
 
 Checked at run time: that a duel which has ended takes no further order, that Bravo's script is within her full speed, that a range or a distance lost isn't negative, and that positions are finite. A failed check drops that change to the lobby, and doesn't stop the server.
 
 Only tested:
+- That nobody outside your game can end it early, as by joining or quitting.
 - The geometry: ranges, bearings, when overtaking starts and ends, whether a course keeps a mile clear, finding close quarters between two reports, whether a practice ends still heading for them, and exact ties, such as a mile on any heading.
-- The wording and figures of the messages, the scores and the tie-breaks. Generated duels, drawn practices and exercises, with refused orders and early endings, are compared with a separate model from the briefing to the result. The comparison is word for word, except that positions and closest ranges need only be right to their two places. The chart has tests of its own.
+- The wording and figures of the messages, counting faults, the scores and the tie-breaks, and that the replay shows both tracks and names the winner. Generated duels, drawn practices and exercises, with refused orders and early endings, are compared with a separate model from the briefing to the result. The comparison is word for word, except that positions and closest ranges need only be right to their two places. The chart has tests of its own.
 - The figures that `cpa` gives. They're compared word for word with the model's plot, and with the ships' true tracks to within what the radar's rounding allows. A script floods the built server with `cpa`, to check that it gains no time.
 - That each connection is sent its own queue, that a dropped one counts as leaving, and that one who has only stopped sending still gets the replay. Short duels are compared with the model over simulated connections too.
 - Reading the exercises file, setting an exercise up as it's written, and that `again` asks for the same one.
