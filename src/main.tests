@@ -1012,10 +1012,34 @@ test "cpa allows for a change of speed, and looks past the last turn" with scena
   })
 }
 
-test "cpa says that a steady or an opening range isn't closing" with scenarios {
+const uncertain = "CPA uncertain: she may still be closing"
+
+test "cpa is uncertain if she closes too slowly for the radar to show it" with scenarios {
+  in_sample("overtaking", "", () => {
+    expect_cpa("hold\n".repeat(3) + "order 045 9\n", "1.5 nm, bearing 000", uncertain)
+    expect_cpa("hold\n", "1.4 nm, bearing 000", "CPA 0.0 nm in 42 min")
+  })
+}
+
+test "cpa is uncertain if a coarse range hides that she's closing" with scenarios {
+  in_sample("overtaking", "--range-step 10", () => {
+    expect_cpa("hold\n", "3.0 nm, bearing 000", uncertain)
+    expect_cpa("hold\n", "2.0 nm, bearing 000", "CPA 0.0 nm in 6 min")
+    expect_cpa("hold\n", "2.0 nm, bearing 000", uncertain)
+  })
+}
+
+test "cpa is uncertain if the range has fallen, though the plot has her past" with scenarios {
+  in_sample("crossing", "--bearing-step 90", () => {
+    expect_cpa("order 030 12\n", "5.0 nm, bearing 000", uncertain)
+  })
+}
+
+test "cpa is uncertain of a steady range, and says that an opening one isn't closing"
+    with scenarios {
   in_sample("overtaking", "", () => {
     expect_cpa("hold\n", "2.5 nm, bearing 000", "CPA 0.0 nm in 15 min")
-    expect_cpa("order 045 8\n", "2.5 nm, bearing 000", "CPA not closing")
+    expect_cpa("order 045 8\n", "2.5 nm, bearing 000", uncertain)
     expect_cpa("order 045 4\n", "2.7 nm, bearing 000", "CPA not closing")
   })
 }
