@@ -72,6 +72,10 @@ pub fn report(view: View) -> Text {
 }
 
 pub fn cpa(previous: View?, latest: View) -> Text {
+  // A player is told that she isn't closing just when their radar shows the range growing.
+  claim (result == "CPA not closing\n")
+    == (previous is some(before) and latest.contact.range > before.contact.range)
+
   earlier = previous else return too_soon
   approach = plot.closest_approach(earlier, latest) else return "CPA not closing\n"
   "CPA {radar.miles(approach.range)} nm in {approach.minutes} min\n"
