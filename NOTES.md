@@ -1,7 +1,7 @@
 # Notes
 
 ## Open questions
-- **Is a plot of the last two radar reports a fair enough estimate for `cpa`?** The ships' true motion would give away more than rule 1 allows, and older reports may be from before she altered. So there's no answer in turn 1, and the answer is only as good as the radar: at long range, even the default one can put it out by over a mile. With a coarse one, such as `--range-step 10`, two reports can read alike while she closes, and `cpa` then says `CPA not closing`.
+None.
 
 ## Rules that must always hold
 1. Until a duel or a practice ends, I learn nothing of the other ship but her range and bearing, rounded to the set resolution. `cpa` tells me nothing that I couldn't work out from my own reports.
@@ -17,6 +17,7 @@
 11. Nobody who's practising is ever paired.
 12. `cpa` isn't an order. It moves no ship, gains me no time, and sends my opponent nothing.
 13. The reports, rulings, replay and result are the same whether or not anybody asks for `cpa`.
+14. I'm never told `CPA not closing` if the true range was closing at my latest report.
 
 ## Other rules
 - A turn is played once both players have ordered. An order can't be taken back.
@@ -27,7 +28,7 @@
 - Rulings are shown only in the replay, since they depend on how the other ship is really moving.
 - What a player infers from their own speed, from how encounters start, from an exercise's name or from an earlier replay is fair.
 - On an exact half, the radar rounds a range up, and a bearing away from the bow.
-- `cpa` goes by how the plot runs at the latest report. It's `CPA not closing` if she's at or past her nearest by then, even if that report's range is less than the one before. If she'll be nearest in under half a minute, it's `in 0 min`.
+- If the plot has her nearest in under half a minute, `cpa` says `in 0 min`.
 - The answer to `cpa` comes after the report that it's based on. If the game ends while the question is on its way, the replay comes instead.
 - The radar's bearing decides a ruling, however coarse it is. "Abeam" is a report of exactly 090 or 270.
 - Neither turn is toward a ship dead astern.

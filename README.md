@@ -65,9 +65,11 @@ A player who leaves or runs out of time forfeits. Otherwise the one with fewer f
     cpa
     CPA 1.8 nm in 14 min
 
-`cpa` gives the closest point of approach if both ships keep their course and speed, and how long after your latest radar report that will be, even if the game will be over by then. Your own course and speed are those on your latest `TURN` line, whatever you've ordered since. The figures are to the nearest tenth of a mile and the nearest minute, and a half rounds up. If the range is opening or steady, the answer is `CPA not closing`.
+`cpa` gives the closest point of approach if both ships keep their course and speed, and how long after your latest radar report that will be, even if the game will be over by then. Your own course and speed are those on your latest `TURN` line, whatever you've ordered since. The figures are to the nearest tenth of a mile and the nearest minute, and a half rounds up.
 
-It's an estimate, plotted from your last two radar reports as you would on paper, so in turn 1 you get an error. It's only as good as the radar: while she's far off, one degree of rounding can put it out by two miles or more. Two reports can also read alike while she closes, and the answer is then `CPA not closing`. With the default radar that happens when she closes at under 2 knots, and with a coarser one at higher speeds too. Rulings and results go by the ships' true tracks, so leave a margin.
+The answer is `CPA not closing` only if your latest radar range is greater than the one before. Otherwise, if the plot doesn't show her closing, `cpa` can't tell, and answers `CPA uncertain: she may still be closing`. That happens when two ranges read alike on the same true bearing, or when the plot puts her at or past her nearest. With the default radar, two reports can read alike while she closes at under 2 knots, and with a coarser one at higher speeds too.
+
+It's an estimate, plotted from your last two radar reports as you would on paper, so in turn 1 you get an error. It's only as good as the radar: while she's far off, one degree of rounding can put it out by two miles or more. Rulings and results go by the ships' true tracks, so leave a margin.
 
 Ask as often as you like, in a duel or a practice, before or after your order. It isn't an order, it gains you no time, and your opponent doesn't hear of it.
 
@@ -103,7 +105,7 @@ An unreadable file, a bad line, a repeated name or an order over Bravo's full sp
 These rules are proved for every input on which the code doesn't panic. A game is a duel or a practice. The proofs stop at the messages that the server queues for each player, so they don't cover connections or timing. They also take the geometry as given, such as whether a ship is overtaking or at close quarters. The last list says what's only tested.
 
 - **Secrets.** Until your game ends, you get only your briefing, your radar reports, and the answers to your own orders and `cpa`, refusals included. These depend only on the flags, the turn's number, your own ship and orders, and the other ship's range and bearing, in whole steps of the radar's resolution. The proof doesn't cover what you can infer from how encounters are set up.
-- **CPA.** The answer is made from your reports of this turn and the last, and nothing else. Asking changes no ship, order, clock or wait, and sends nothing to anyone else.
+- **CPA.** The answer is made from your reports of this turn and the last, and nothing else. It's `CPA not closing` just when the later range is the greater. Asking changes no ship, order, clock or wait, and sends nothing to anyone else.
 - **Rulings.** Your order is a fault in the two cases under [Playing](#playing), unless you're clear of her as described there, and in no other case. It's judged by your radar's bearing and the turn that your ship really made. Holding course is never a fault, and nor is turning to starboard for a ship forward of the beam. Once you're overtaking, you stay so until you're past and clear. Each ruling names the right clause and bearing class.
 - **Bearings and turns.** A reported bearing is at least 0 and under 360. No order changes a ship's course by more than the turn rate. Your ship takes up the course that you're told, which is as near to the one that you ordered as she can turn.
 - **The replay.** When a game ends by an order, by a player leaving or by time running out, each player who is still there gets the same replay. It has every ruling. No played turn is changed or lost, and each begins where the last one ended.
@@ -117,7 +119,8 @@ Only tested:
 - That nobody outside your game can end it early, as by joining or quitting.
 - The geometry: ranges, bearings, when overtaking starts and ends, whether a course keeps a mile clear, finding close quarters between two reports, whether a practice ends still heading for them, and exact ties, such as a mile on any heading.
 - The wording and figures of the messages, counting faults, the scores and the tie-breaks, and that the replay shows both tracks and names the winner. Generated duels, drawn practices and exercises, with refused orders and early endings, are compared with a separate model from the briefing to the result. The comparison is word for word, except that positions and closest ranges need only be right to their two places. The chart has tests of its own.
-- The figures that `cpa` gives. They're compared word for word with the model's plot, and with the ships' true tracks to within what the radar's rounding allows. A script floods the built server with `cpa`, to check that it gains no time.
+- That the true range is never closing when `cpa` says `CPA not closing`.
+- The figures that `cpa` gives, and when it's uncertain instead. The answers are compared word for word with the model's plot, and the figures with the ships' true tracks to within what the radar's rounding allows. A script floods the built server with `cpa`, to check that it gains no time.
 - That each connection is sent its own queue, that a dropped one counts as leaving, and that one who has only stopped sending still gets the replay. Short duels are compared with the model over simulated connections too.
 - Reading the exercises file, setting an exercise up as it's written, and that `again` asks for the same one.
 - When time is called or a wait is ended, reading commands, ignoring long lines, and shutting down.

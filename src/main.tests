@@ -34,6 +34,7 @@ test "a newcomer is welcomed, and a typing slip doesn't end the connection" with
       expect messages.help.contains("HELP {topic}")
     }
 
+    expect messages.help.contains("it can't tell, and says uncertain")
     reply = write_bytes("ann", "quit\n", 1s)
     expect reply.bytes() == "BYE\n"
     expect reply.is_closed()

@@ -24,6 +24,8 @@ pub const help = """
   HELP Bearings run clockwise from your bow: 090 is the starboard beam, 270 the port beam.
   HELP The closest point of approach (CPA) is plotted from your last two radar reports, so there's none
   HELP in turn 1. It supposes that both ships hold on, and its minutes count from your latest report.
+  HELP It says not closing only if your latest radar range is greater than the one before. Otherwise, if
+  HELP the plot doesn't show her closing, as when two reports read alike, it can't tell, and says uncertain.
   HELP Rule 19(d)(i): don't turn to port for a ship forward of the beam, unless overtaking her.
   HELP Rule 19(d)(ii): don't turn toward a ship abeam or abaft the beam.
   HELP Neither is a fault once you're clear of her: your radar range is greater than the least it has
@@ -77,7 +79,11 @@ pub fn cpa(previous: View?, latest: View) -> Text {
     == (previous is some(before) and latest.contact.range > before.contact.range)
 
   earlier = previous else return too_soon
-  approach = plot.closest_approach(earlier, latest) else return "CPA not closing\n"
+
+  // Rounding can hide that she's closing, but can't make a falling range read greater.
+  if latest.contact.range > earlier.contact.range { return "CPA not closing\n" }
+  approach =
+    plot.closest_approach(earlier, latest) else return "CPA uncertain: she may still be closing\n"
   "CPA {radar.miles(approach.range)} nm in {approach.minutes} min\n"
 }
 

@@ -146,9 +146,13 @@ fn Model.fix_of(self, other: Model, resolution: Resolution) -> Model {
 
 // Runs both ships on across the chart: this one as she's steering, and the other along the line
 // through her last two fixes.
-fn Model.cpa(self, earlier: Model, latest: Model) -> Text {
+fn Model.cpa(self, earlier: Model, latest: Model, has_range_grown: Bool) -> Text {
   if @range_in(1, earlier, latest) > @range_in(-1, earlier, latest) - 1e-10 {
-    return "CPA not closing"
+    return if has_range_grown {
+      "CPA not closing"
+    } else {
+      "CPA uncertain: she may still be closing"
+    }
   }
 
   // The nearest whole minute is the one with the least range, and the later of two.
@@ -258,7 +262,9 @@ pub fn Umpire.give_order(edit self, side: Side, given: Order?) {
 
 pub fn Umpire.answer_cpa(edit self, side: Side) {
   answer = if @fixes.of(side).last_items(2) is [earlier, latest] {
-    @ships.of(side).cpa(earlier, latest)
+    own = @ships.of(side)
+    range = rounded(own.range_to(@ships.of(side.other())) * 10, @settings.resolution.cables)
+    own.cpa(earlier, latest, @tallies.of(side).ranges_shown.last() is some(last) and range > last)
   } else {
     "ERROR A CPA takes two radar reports, and you have had only one."
   }

@@ -10,7 +10,7 @@ pub data Approach { range: Cables, minutes: Int }
 
 // From the reports of two turns in a row. Both ships ran straight between them, at their present
 // courses and speeds, so the line through the two contacts is the one that she'll follow.
-// Returns none if the range is opening or steady at the latest.
+// Returns none if that line isn't closing at the latest, though rounding may hide that she is.
 pub fn closest_approach(previous: View, latest: View) -> Approach? {
   // The plot is in cables, and is turned so that the latest contact lies due north.
   drift = compass.normalize(true_bearing(previous) - true_bearing(latest))

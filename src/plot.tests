@@ -23,11 +23,11 @@ test "a turn of one's own isn't taken for a change in her bearing" {
     == Approach { range: 18, minutes: 14 }
 }
 
-test "she isn't closing if the range is opening or steady" {
+test "a plot has no approach if the range is opening or steady" {
   expect plotted((25, 0), (each(25, 27), each(0, 1, 90, 180))) is none
 }
 
-test "she isn't closing at or past her nearest, though the range has fallen" {
+test "a plot has no approach at or past her nearest, though the range has fallen" {
   for bearing in 0..360 {
     for drift in [60, -60, 61, 180] {
       expect plotted((40, bearing), (20, compass.normalize(bearing + drift))) is none
