@@ -1,5 +1,7 @@
-import ./samples { conned, head_on, played_out, rotated, ship_at }
-import ./ship { Order, TurnRate }
+import ./compass { Degrees }
+import ./duel { Duel, TurnCount }
+import ./samples { conned, finest, head_on, played_out, rotated, ship_at }
+import ./ship { Knots, Order, TurnRate }
 
 test "the replay has both tracks and every ruling" {
   replay =
@@ -134,5 +136,54 @@ test "ships that pass exactly a mile apart are clear on any heading, and nearer 
     // After one turn they have yet to pass, so her part is judged by looking ahead.
     score = "SCORE Alpha 0 faults, {part} enough by herself to keep clear, lost 0.0 nm"
     expect lines.has(score) and text(conned(rotated(ships, heading), 1, [])).lines().has(score)
+  }
+}
+
+// Plays a duel to its end. Each order is a course and a speed, and a ship holds once hers run out.
+fn fought(
+  ships: Both<Ship>,
+  turn_count: TurnCount,
+  orders: Both<List<(Degrees, Knots)>>,
+) -> Replay {
+  var duel = Duel(ships, turn_count, finest)
+  loop {
+    if duel.replay() is some(replay) { return replay }
+    for side in Side.all {
+      view = duel.view(side)
+      (course, speed) = orders.of(side).get(view.turn - 1) else (view.course, view.speed)
+      _ = duel.give_order(side, Order { course, speed })
+    }
+  }
+}
+
+const still_in_danger = "RESULT Nobody wins: still heading for close quarters.\n"
+
+test "a ship that holds on at a stopped one doesn't win on ground lost" {
+  heard = text(fought(head_on(9), 12, Both { alpha: [(0, 0)], bravo: [] }))
+  expect heard.starts_with("OVER The fog lifts.\n") and heard.contains("CLOSEST 12 1.80 nm\n")
+  expect heard.ends_with(still_in_danger)
+}
+
+test "ships on a collision course don't draw, though one may win with fewer faults" {
+  expect text(conned(head_on(9), 3, [])).ends_with(still_in_danger)
+  expect text(conned(head_on(9), 3, [(1, 359)]))
+    .ends_with("RESULT Bravo wins, with fewer faults.\n")
+}
+
+test "the only ship that did enough wins even in danger, and neither does if both did" {
+  var ships = Both { alpha: ship_at(0, 0, 0, 12), bravo: ship_at(0, 0, 90, 12) }
+  ships.bravo.position = vector.toward(315) * 6
+  expect text(fought(ships, 2, Both { alpha: [(0, 8)], bravo: [(90, 10)] }))
+    .ends_with("RESULT Alpha wins, since only she did enough to keep clear.\n")
+
+  heard = text(fought(ships, 2, Both { alpha: [(0, 0)], bravo: [(120, 12), (135, 12)] }))
+  expect heard.count("0 faults, did enough") == 2 and heard.ends_with(still_in_danger)
+}
+
+test "ships that will pass exactly a mile apart draw, on any heading" {
+  var ships = Both { alpha: ship_at(0, 0, 0, 10), bravo: ship_at(0, 0, 180, 10) }
+  ships.bravo.position = vector.toward(30) * 2
+  for heading in 0..360 {
+    expect text(conned(rotated(ships, heading), 1, [])).ends_with("RESULT A draw.\n")
   }
 }
