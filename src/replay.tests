@@ -1,5 +1,7 @@
+import random
 import ./compass { Degrees }
 import ./duel { Duel, TurnCount }
+import ./encounter
 import ./samples { conned, finest, head_on, played_out, rotated, ship_at }
 import ./ship { Knots, Order, TurnRate }
 
@@ -185,5 +187,35 @@ test "ships that will pass exactly a mile apart draw, on any heading" {
   ships.bravo.position = vector.toward(30) * 2
   for heading in 0..360 {
     expect text(conned(rotated(ships, heading), 1, [])).ends_with("RESULT A draw.\n")
+  }
+}
+
+// Whether the ships came to close quarters, or do if they then hold on for five hours.
+fn ever_meet(replay: Replay) -> Bool {
+  ships = replay.turns.last()?.ships_after() else replay.start
+  replay.ending is :close_quarters or conned(ships, 100, []).ending is :close_quarters
+}
+
+type ShortGame = Int where 1 <= it <= 12
+type Veer = Int where 0 <= it <= 30
+
+// A turn to starboard, which is seldom a fault, and some of her speed.
+data Action { veer: Veer, speed: u8 }
+
+fn Action.by(self, ship: Ship) -> (Degrees, Knots) {
+  (compass.normalize(ship.course + @veer), Int(@speed) % (ship.speed + 1))
+}
+
+test "ships that draw, or are parted by the ground that they lost, would never have met" (
+  seed: u32,
+  turn_count: ShortGame,
+  actions: Both<Action?>,
+) {
+  var rng = random.new(seed)
+  ships = encounter.draw(edit rng, 30)
+  orders = both(side => [actions.of(side)].filter_map(action => action?.by(ships.of(side))))
+  replay = fought(ships, turn_count, orders)
+  if ["A draw.\n", "with less ground lost.\n"].any(result => text(replay).ends_with(result)) {
+    expect not ever_meet(replay)
   }
 }

@@ -131,6 +131,19 @@ pub proof fn a_pass_is_clean(duel: Duel) {
   }
 }
 
+// Whatever the scores, a duel is drawn or won on ground lost only after a safe passage.
+pub proof fn ground_lost_counts_only_when_safe(duel: Duel, scores: Both<Score>) {
+  claim if duel.replay() is some(replay)
+      and decide(replay.ending, scores) is :drawn | :won(_, :less_ground_lost) {
+    is_safe_passage(replay)
+  }
+}
+
+// The ships kept a mile apart, and would go on doing so.
+spec fn is_safe_passage(replay: Replay) -> Bool {
+  not ends_in_danger(replay) and every played in replay.turns { not played.is_close_quarters() }
+}
+
 spec fn gave_up(ending: Ending, side: Side) -> Bool {
   ending == :left(side) or ending == :out_of_time(side) or ending is :both_out_of_time
 }
