@@ -18,6 +18,7 @@ None.
 12. `cpa` isn't an order. It moves no ship, gains me no time, and sends my opponent nothing.
 13. The reports, rulings, replay and result are the same whether or not anybody asks for `cpa`.
 14. I'm never told `CPA not closing` if the true range was closing at my latest report.
+15. No duel is drawn or won on ground lost, unless the ships kept a mile apart and would go on doing so.
 
 ## Other rules
 - A turn is played once both players have ordered. An order can't be taken back.
@@ -38,7 +39,7 @@ None.
 - A ship "did enough by herself" if her track stays a mile from where the other would have been by never acting. That includes holding her last course and speed after the duel ends, so putting off close quarters isn't enough.
 - Ground lost is counted to the nearest tenth of a mile, and a half rounds up.
 - An order in a turn that was never played, because somebody left or ran out of time, has no ruling.
-- If neither player orders in time, nobody wins. A dropped connection counts as leaving, and can't be resumed.
+- If neither player orders in time, the result is just `Nobody wins.`, wherever the ships are heading. A dropped connection counts as leaving, and can't be resumed.
 - In a duel or a practice, closing the sending side is just like typing `quit` after the whole lines that were sent. An unfinished line is dropped. At any other time, it ends the connection with no message.
 - The first of two players to ask cons Alpha, which gives no advantage. The connection closes after a duel's replay. A slow reader has a minute: a client that is still receiving it after that, and then sends more, may lose the rest.
 - Commands and codes ignore case. A mistyped line is explained.

@@ -56,7 +56,7 @@ You hear the rulings in the replay, which also has a chart of both tracks:
 
     RULING 2 Alpha no fault under Rule 19(d)(i), target forward of the beam: turned to starboard
 
-A player who leaves or runs out of time forfeits. Otherwise the one with fewer faults wins. With equal faults, close quarters are lost by both. After a safe passage, a ship whose own action would have kept her clear beats one that relied on the other, and then the ship that lost less ground along her first course wins.
+A player who leaves or runs out of time forfeits. Otherwise the one with fewer faults wins. With equal faults, close quarters are lost by both. If there were none, a ship whose own action would have kept her clear beats one that relied on the other. Failing that, if the ships' last courses and speeds would bring them within a mile, the result is `Nobody wins: still heading for close quarters.` Only after a safe passage does the ship that lost less ground along her first course win, and it's a draw if they lost the same.
 
 ## How close she'll pass
 
@@ -109,7 +109,7 @@ These rules are proved for every input on which the code doesn't panic. A game i
 - **Rulings.** Your order is a fault in the two cases under [Playing](#playing), unless you're clear of her as described there, and in no other case. It's judged by your radar's bearing and the turn that your ship really made. Holding course is never a fault, and nor is turning to starboard for a ship forward of the beam. Once you're overtaking, you stay so until you're past and clear. Each ruling names the right clause and bearing class.
 - **Bearings and turns.** A reported bearing is at least 0 and under 360. No order changes a ship's course by more than the turn rate. Your ship takes up the course that you're told, which is as near to the one that you ordered as she can turn.
 - **The replay.** When a game ends by an order, by a player leaving or by time running out, each player who is still there gets the same replay. It has every ruling. No played turn is changed or lost, and each begins where the last one ended.
-- **Endings.** Close quarters end a game, and so does its last turn. When time runs out, exactly those who owe an order are blamed. Nobody wins a duel by leaving or stalling, or with more faults than a player who stayed. If you stay, you win if the other player didn't stay or has more faults.
+- **Endings.** Close quarters end a game, and so does its last turn. When time runs out, exactly those who owe an order are blamed. Nobody wins a duel by leaving or stalling, or with more faults than a player who stayed. If you stay, you win if the other player didn't stay or has more faults. A duel is drawn or won on ground lost only if it had no close quarters, and didn't end heading for them.
 - **Pairing.** You're paired with the player who is waiting with the same code, if there is one. Each duel has two different players, nobody is in two games, and nobody who's practising is paired. When your wait runs out, you're told that nobody came and can no longer be paired. That disturbs no game.
 - **Practices.** The start depends only on the flags and the exercise or the draw. Starting one sends nothing to anyone else, and changes nobody's wait. Until it ends, only your own orders change it, and Bravo is never late with hers. The result is the first in the list under [Practising](#practising) that applies, so you never pass with a fault or after close quarters. `READY` follows unless you left or ran out of time.
 
@@ -117,7 +117,7 @@ Checked at run time: that a duel which has ended takes no further order, that Br
 
 Only tested:
 - That nobody outside your game can end it early, as by joining or quitting.
-- The geometry: ranges, bearings, when overtaking starts and ends, whether a course keeps a mile clear, finding close quarters between two reports, whether a practice ends still heading for them, and exact ties, such as a mile on any heading.
+- The geometry: ranges, bearings, when overtaking starts and ends, whether a course keeps a mile clear, finding close quarters between two reports, whether a game ends still heading for them, and exact ties, such as a mile on any heading.
 - The wording and figures of the messages, counting faults, the scores and the tie-breaks, and that the replay shows both tracks and names the winner. Generated duels, drawn practices and exercises, with refused orders and early endings, are compared with a separate model from the briefing to the result. The comparison is word for word, except that positions and closest ranges need only be right to their two places. The chart has tests of its own.
 - That the true range is never closing when `cpa` says `CPA not closing`.
 - The figures that `cpa` gives, and when it's uncertain instead. The answers are compared word for word with the model's plot, and the figures with the ships' true tracks to within what the radar's rounding allows. A script floods the built server with `cpa`, to check that it gains no time.

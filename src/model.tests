@@ -309,7 +309,7 @@ fn Umpire.play(edit self, orders: Both<Order>) {
   if closest < mile or @turn == @settings.turn_count {
     @ending = if closest < mile { "OVER Close quarters!" } else { "OVER The fog lifts." }
     @result = if @script is none {
-      result_of(@tallies, closest < mile)
+      result_of(@tallies, closest < mile, @will_stay_apart())
     } else {
       @practice_result(closest < mile)
     }
@@ -378,14 +378,18 @@ fn Umpire.send_reports(edit self) {
 // A half rounds up.
 fn Tally.whole_cables_lost(self) -> Int { rounded(@cables_lost + 1e-7, 1) }
 
+fn Umpire.will_stay_apart(self) -> Bool {
+  @ships.alpha.least_range_to(@ships.bravo, 1_000_000) >= mile
+}
+
 fn Umpire.practice_result(self, is_close_quarters: Bool) -> Text {
   if is_close_quarters { return "Not passed: close quarters." }
   if @tallies.alpha.faults > 0 { return "Not passed: an order was faulted." }
-  if @ships.alpha.least_range_to(@ships.bravo, 1_000_000) >= mile { return "Passed." }
+  if @will_stay_apart() { return "Passed." }
   "Not passed: still heading for close quarters."
 }
 
-fn result_of(tallies: Both<Tally>, is_close_quarters: Bool) -> Text {
+fn result_of(tallies: Both<Tally>, is_close_quarters: Bool, will_stay_apart: Bool) -> Text {
   for side in Side.all {
     (own, other) = (tallies.of(side), tallies.of(side.other()))
     if own.faults < other.faults { return "{name(side)} wins, with fewer faults." }
@@ -394,12 +398,13 @@ fn result_of(tallies: Both<Tally>, is_close_quarters: Bool) -> Text {
       if own.kept_clear_alone() {
         return "{name(side)} wins, since only she did enough to keep clear."
       }
-    } else if own.whole_cables_lost() < other.whole_cables_lost() {
+    } else if will_stay_apart and own.whole_cables_lost() < other.whole_cables_lost() {
       return "{name(side)} wins, with less ground lost."
     }
   }
 
-  if is_close_quarters { "Nobody wins." } else { "A draw." }
+  if is_close_quarters { return "Nobody wins." }
+  if will_stay_apart { "A draw." } else { "Nobody wins: still heading for close quarters." }
 }
 
 // The lines of the replay, apart from its chart. A word such as ~1.234 stands for that number to

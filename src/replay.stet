@@ -39,7 +39,7 @@ pub fn text(replay: Replay) -> Text {
   if replay.is_practice {
     out.add("RESULT {verdict.assess(replay).words}\n")
   } else {
-    out.add("RESULT {verdict_text(verdict.decide(replay.ending, scores))}\n")
+    out.add("RESULT {verdict_text(verdict.decide(replay, scores))}\n")
   }
 
   out
@@ -93,6 +93,7 @@ fn verdict_text(verdict: Verdict) -> Text {
     :won(side, :less_ground_lost) => "{side.title} wins, with less ground lost."
     :drawn => "A draw."
     :both_lost => "Nobody wins."
+    :still_in_danger => "Nobody wins: still heading for close quarters."
   }
 }
 

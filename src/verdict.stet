@@ -12,7 +12,7 @@ pub data Score {
 }
 
 pub type Reason = forfeit | fewer_faults | did_her_part | less_ground_lost
-pub type Verdict = won(Side, Reason) | drawn | both_lost
+pub type Verdict = won(Side, Reason) | drawn | both_lost | still_in_danger
 
 pub table Assessment | words: Str {
   not_finished       | "Not passed: not finished."
@@ -59,7 +59,9 @@ fn cables_lost(replay: Replay, side: Side) -> Cables {
   (cables + 1e-6).round().to_int() else panic("a track isn't finite")
 }
 
-pub fn decide(ending: Ending, scores: Both<Score>) -> Verdict {
+pub fn decide(replay: Replay, scores: Both<Score>) -> Verdict {
+  spec ending = replay.ending
+
   // Nobody wins by leaving or stalling, or with more faults than a player who stayed to the end.
   claim if result is :won(winner, _) {
     not gave_up(ending, winner)
@@ -76,18 +78,26 @@ pub fn decide(ending: Ending, scores: Both<Score>) -> Verdict {
     }
   }
 
+  // Nobody wins a duel that ends heading for close quarters, if nothing but ground lost parts them.
+  claim (result is :still_in_danger)
+    == (ending is :all_turns_played
+      and scores.alpha.faults == scores.bravo.faults
+      and scores.alpha.did_her_part == scores.bravo.did_her_part
+      and ends_in_danger(replay))
+
   Both { alpha, bravo } = scores
-  if ending is :left(side) | :out_of_time(side) { return :won(side.other(), :forfeit) }
-  if ending is :both_out_of_time { return :both_lost }
+  if replay.ending is :left(side) | :out_of_time(side) { return :won(side.other(), :forfeit) }
+  if replay.ending is :both_out_of_time { return :both_lost }
   if alpha.faults != bravo.faults {
     return :won(alpha_if(alpha.faults < bravo.faults), :fewer_faults)
   }
 
-  if ending is :close_quarters { return :both_lost }
+  if replay.ending is :close_quarters { return :both_lost }
   if alpha.did_her_part != bravo.did_her_part {
     return :won(alpha_if(alpha.did_her_part), :did_her_part)
   }
 
+  if ends_in_danger(replay) { return :still_in_danger }
   if alpha.cables_lost == bravo.cables_lost { return :drawn }
   :won(alpha_if(alpha.cables_lost < bravo.cables_lost), :less_ground_lost)
 }
@@ -134,7 +144,7 @@ pub proof fn a_pass_is_clean(duel: Duel) {
 // Whatever the scores, a duel is drawn or won on ground lost only after a safe passage.
 pub proof fn ground_lost_counts_only_when_safe(duel: Duel, scores: Both<Score>) {
   claim if duel.replay() is some(replay)
-      and decide(replay.ending, scores) is :drawn | :won(_, :less_ground_lost) {
+      and decide(replay, scores) is :drawn | :won(_, :less_ground_lost) {
     is_safe_passage(replay)
   }
 }

@@ -13,9 +13,7 @@ fn steering(alpha: Degrees, bravo: Degrees) -> Replay {
   played_out(head_on(6), Order { course: alpha, speed: 12 }, Order { course: bravo, speed: 12 })
 }
 
-fn verdict_of(replay: Replay) -> Verdict {
-  decide(replay.ending, both(side => score(replay, side)))
-}
+fn verdict_of(replay: Replay) -> Verdict { decide(replay, both(side => score(replay, side))) }
 
 test "a score counts faults, avoiding action and the ground lost" {
   replay = steering(300, 180)
@@ -36,10 +34,11 @@ test "close quarters with equal faults are lost by both" {
 }
 
 test "a player who leaves loses, whatever the scores" (side: Side, scores: Both<Score>) {
-  expect decide(:left(side), scores) == :won(side.other(), :forfeit)
+  replay = Replay { start: head_on(6), turns: [], ending: :left(side) }
+  expect decide(replay, scores) == :won(side.other(), :forfeit)
 }
 
-test "ships that lose the same ground draw, on any courses" {
+test "ships that lose the same ground draw, on any courses that keep them clear" {
   course = each(0..180)
   ships = Both { alpha: ship_at(0, 0, course, 12), bravo: ship_at(7, 3, course + 180, 12) }
   var duel = Duel(ships, 1, finest)
@@ -48,8 +47,10 @@ test "ships that lose the same ground draw, on any courses" {
   }
 
   replay = duel.replay() else panic("it had one turn")
-  expect score(replay, :alpha).cables_lost == 1
-  expect verdict_of(replay) == :drawn
+  for side in Side.all { expect score(replay, side).cables_lost == 1 }
+
+  // Bravo starts 7.6 miles off on 067, so within 7.5 degrees of that they'd pass inside a mile.
+  expect verdict_of(replay) == if 60 <= course <= 74 { :still_in_danger } else { :drawn }
 }
 
 test "a ship that holds on and runs the other down didn't do her part" {
