@@ -981,6 +981,30 @@ fn in_sample(name: Str, flags: Str, scenario: fn()) {
   })
 }
 
+test "a student who holds on into danger isn't told that they did enough" with scenarios {
+  (flags, lines, result) = each(
+    ("", "hold\n".repeat(7), "close quarters"),
+    ("--turns 4", "hold\n".repeat(4), "still heading for close quarters"),
+    ("", "hold\n".repeat(4) + "quit\n", "not finished"),
+  )
+
+  in_sample("turns-to-port", flags, () => {
+    expect_lines(send("ann", lines), [
+      "SCORE Alpha 0 faults, didn't do enough by herself to keep clear, lost 0.0 nm",
+      "RESULT Not passed: {result}.",
+    ])
+  })
+}
+
+test "a student who stops for a ship that turns across them did enough" with scenarios {
+  in_sample("turns-to-port", "", () => {
+    expect_lines(send("ann", "hold\n".repeat(4) + "order 000 0\n" + "hold\n".repeat(7)), [
+      "SCORE Alpha 0 faults, did enough by herself to keep clear, lost 4.8 nm",
+      "RESULT Passed.",
+    ])
+  })
+}
+
 // Sends Ann's orders, and checks her last radar report and then the answer to `cpa`.
 fn expect_cpa(orders: Str, radar: Str, answer: Str) {
   expect send("ann", orders).ends_with("RADAR range {radar} relative\n")
