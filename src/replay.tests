@@ -3,6 +3,7 @@ import ./compass { Degrees }
 import ./duel { Duel, TurnCount }
 import ./encounter
 import ./samples { conned, finest, head_on, played_out, rotated, ship_at }
+import ./script { Leg, Script }
 import ./ship { Knots, Order, TurnRate }
 
 test "the replay has both tracks and every ruling" {
@@ -217,5 +218,39 @@ test "ships that draw, or are parted by the ground that they lost, would never h
   replay = fought(ships, turn_count, orders)
   if ["A draw.\n", "with less ground lost.\n"].any(result => text(replay).ends_with(result)) {
     expect not ever_meet(replay)
+  }
+}
+
+type Offing = Int where 11 <= it <= 30
+
+test "whatever Bravo does, a student who is told that they did enough would never have met her" (
+  cables_to_port: Offing,
+  action: Action?,
+  bravo_turn: ShortGame,
+  last_turn: ShortGame,
+  is_silent: Bool,
+) {
+  // They'd pass clear if neither acted.
+  ships = Both {
+    alpha: ship_at(0, 0, 0, 12),
+    bravo: ship_at(F64(-cables_to_port) / 10, 8, 180, 12),
+  }
+
+  (course, speed) = action?.by(ships.alpha) else (0, 12)
+  for bravo_course in 0..360 by 30 {
+    leg = Leg { first_turn: bravo_turn, order: Order { course: bravo_course, speed: 12 } }
+    var duel = Duel(ships, 10, finest, Script { legs: [leg] })
+    while duel.ending is none {
+      if duel.turn() <= last_turn {
+        _ = duel.give_order(:alpha, Order { course, speed })
+      } else if is_silent {
+        duel.call_time()
+      } else {
+        duel.leave(:alpha)
+      }
+    }
+
+    replay = duel.replay() else panic("the loop ended without it")
+    if text(replay).contains("SCORE Alpha 0 faults, did enough") { expect not ever_meet(replay) }
   }
 }

@@ -149,6 +149,13 @@ pub proof fn ground_lost_counts_only_when_safe(duel: Duel, scores: Both<Score>) 
   }
 }
 
+// However a practice ended, it says that Alpha did enough only after a safe passage.
+pub proof fn a_student_did_enough_only_when_safe(duel: Duel) {
+  claim if duel.is_practice() and duel.replay() is some(replay) and score(replay, :alpha).did_her_part {
+    is_safe_passage(replay)
+  }
+}
+
 // The ships kept a mile apart, and would go on doing so.
 spec fn is_safe_passage(replay: Replay) -> Bool {
   not ends_in_danger(replay) and every played in replay.turns { not played.is_close_quarters() }
