@@ -18,7 +18,7 @@ None.
 12. `cpa` isn't an order. It moves no ship, gains me no time, and sends my opponent nothing.
 13. The reports, rulings, replay and result are the same whether or not anybody asks for `cpa`.
 14. I'm never told `CPA not closing` if the true range was closing at my latest report.
-15. No duel is drawn or won on ground lost, unless the ships kept a mile apart and would go on doing so.
+15. No duel is drawn or won on ground lost, and no practice says that I did enough, unless the ships kept a mile apart and would go on doing so.
 
 ## Other rules
 - A turn is played once both players have ordered. An order can't be taken back.
@@ -36,7 +36,7 @@ None.
 - A ship becomes the overtaking ship when she comes up from more than 22.5 degrees abaft the other's beam. She's coming up if, just before the order, she's the faster, and is either closing the range or gaining along the other's course.
 - She stays the overtaking ship, whatever she orders, until the first order before which she's forward of the other's beam with the range opening. Both go by true positions and motion, and exactly abeam isn't forward. She may then become the overtaking ship afresh.
 - Close quarters are measured by the true distance. The turn in which they happen is played to its end.
-- A ship "did enough by herself" if her track stays a mile from where the other would have been by never acting. That includes holding her last course and speed after the duel ends, so putting off close quarters isn't enough.
+- A ship "did enough by herself" if her track stays a mile from where the other would have been by never acting. That includes holding her last course and speed after the duel ends, so putting off close quarters isn't enough. In a practice, Alpha has to meet rule 15 as well.
 - Ground lost is counted to the nearest tenth of a mile, and a half rounds up.
 - An order in a turn that was never played, because somebody left or ran out of time, has no ruling.
 - If neither player orders in time, the result is just `Nobody wins.`, wherever the ships are heading. A dropped connection counts as leaving, and can't be resumed.

@@ -84,7 +84,9 @@ Nobody wins, and Bravo's faults don't count. The result is the first of these th
 4. `Not passed: still heading for close quarters.` The ships' last courses and speeds would bring them within a mile.
 5. `Passed.`
 
-After any but the first you're told `READY`, and can type `again`, `practise`, `play` or `quit`. `again` has exactly the same start, even if that was drawn.
+However it ends, your score says that you didn't do enough if there were close quarters, or if the ships' last courses and speeds would bring them within a mile. Otherwise you're scored as in a duel, and Bravo always is.
+
+After any result but the first you're told `READY`, and can type `again`, `practise`, `play` or `quit`. `again` has exactly the same start, even if that was drawn.
 
 ## Setting exercises
 
@@ -111,14 +113,14 @@ These rules are proved for every input on which the code doesn't panic. A game i
 - **The replay.** When a game ends by an order, by a player leaving or by time running out, each player who is still there gets the same replay. It has every ruling. No played turn is changed or lost, and each begins where the last one ended.
 - **Endings.** Close quarters end a game, and so does its last turn. When time runs out, exactly those who owe an order are blamed. Nobody wins a duel by leaving or stalling, or with more faults than a player who stayed. If you stay, you win if the other player didn't stay or has more faults. A duel is drawn or won on ground lost only if it had no close quarters, and didn't end heading for them.
 - **Pairing.** You're paired with the player who is waiting with the same code, if there is one. Each duel has two different players, nobody is in two games, and nobody who's practising is paired. When your wait runs out, you're told that nobody came and can no longer be paired. That disturbs no game.
-- **Practices.** The start depends only on the flags and the exercise or the draw. Starting one sends nothing to anyone else, and changes nobody's wait. Until it ends, only your own orders change it, and Bravo is never late with hers. The result is the first in the list under [Practising](#practising) that applies, so you never pass with a fault or after close quarters. `READY` follows unless you left or ran out of time.
+- **Practices.** The start depends only on the flags and the exercise or the draw. Starting one sends nothing to anyone else, and changes nobody's wait. Until it ends, only your own orders change it, and Bravo is never late with hers. The result is the first in the list under [Practising](#practising) that applies, so you never pass with a fault or after close quarters. Your score is that you did enough only if there were no close quarters, and the practice didn't end heading for them. `READY` follows unless you left or ran out of time.
 
 Checked at run time: that a duel which has ended takes no further order, that Bravo's script is within her full speed, that a range or a distance lost isn't negative, and that positions are finite. A failed check drops that change to the lobby, and doesn't stop the server.
 
 Only tested:
 - That nobody outside your game can end it early, as by joining or quitting.
 - The geometry: ranges, bearings, when overtaking starts and ends, whether a course keeps a mile clear, finding close quarters between two reports, whether a game ends still heading for them, and exact ties, such as a mile on any heading.
-- The wording and figures of the messages, counting faults, the scores and the tie-breaks, and that the replay shows both tracks and names the winner. Generated duels, drawn practices and exercises, with refused orders and early endings, are compared with a separate model from the briefing to the result. The comparison is word for word, except that positions and closest ranges need only be right to their two places. The chart has tests of its own.
+- The wording and figures of the messages, counting faults, the rest of the scores and tie-breaks, and that the replay shows both tracks and names the winner. Generated duels, drawn practices and exercises, with refused orders and early endings, are compared with a separate model from the briefing to the result. The comparison is word for word, except that positions and closest ranges need only be right to their two places. The chart has tests of its own.
 - That the true range is never closing when `cpa` says `CPA not closing`.
 - The figures that `cpa` gives, and when it's uncertain instead. The answers are compared word for word with the model's plot, and the figures with the ships' true tracks to within what the radar's rounding allows. A script floods the built server with `cpa`, to check that it gains no time.
 - That each connection is sent its own queue, that a dropped one counts as leaving, and that one who has only stopped sending still gets the replay. Short duels are compared with the model over simulated connections too.

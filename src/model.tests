@@ -415,7 +415,9 @@ fn Umpire.replay(self) -> List<Text> {
   lines.extend(@log)
   for side in Side.all {
     tally = @tallies.of(side)
-    part = if tally.kept_clear_alone() { "did" } else { "didn't do" }
+    was_safe = @ending != "OVER Close quarters!" and @will_stay_apart()
+    did_enough = tally.kept_clear_alone() and (@script is none or side is :bravo or was_safe)
+    part = if did_enough { "did" } else { "didn't do" }
     miles = (F64(tally.whole_cables_lost()) / 10).to_fixed(1)
     faults = plural(tally.faults, "fault")
     lines.push(

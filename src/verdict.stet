@@ -7,7 +7,7 @@ import ./vector
 
 pub data Score {
   faults: Int,
-  did_her_part: Bool,   // Her own orders would have kept clear, had the other ship done nothing.
+  did_her_part: Bool,   // She did enough by herself to keep clear.
   cables_lost: Cables,  // how far she fell behind her passage along her first course
 }
 
@@ -23,13 +23,33 @@ pub table Assessment | words: Str {
 }
 
 pub fn score(replay: Replay, side: Side) -> Score {
+  // However a practice ended, it says that Alpha did enough only after a safe passage.
+  spec is_student = replay.is_practice and side is :alpha
+  claim if is_student and result.did_her_part { is_safe_passage(replay) }
+
+  // Otherwise, what the other ship did makes no difference.
+  claim if not is_student or is_safe_passage(replay) {
+    result.did_her_part == would_have_cleared_alone(replay, side)
+  }
+
   Score {
     faults: replay.turns.count(played => played.moves.of(side).ruling.is_fault()),
-    did_her_part: would_have_cleared_alone(replay, side),
+    did_her_part: did_her_part(replay, side),
     cables_lost: cables_lost(replay, side),
   }
 }
 
+fn did_her_part(replay: Replay, side: Side) -> Bool {
+  // A student has to keep clear of what the other ship really does, too.
+  if replay.is_practice and side is :alpha {
+    if replay.turns.any(played => played.is_close_quarters()) { return false }
+    if ends_in_danger(replay) { return false }
+  }
+
+  would_have_cleared_alone(replay, side)
+}
+
+// Whether her own orders would have kept clear, had the other ship done nothing.
 fn would_have_cleared_alone(replay: Replay, side: Side) -> Bool {
   other = replay.start.of(side.other())
   for index, played in replay.turns {
@@ -145,13 +165,6 @@ pub proof fn a_pass_is_clean(duel: Duel) {
 pub proof fn ground_lost_counts_only_when_safe(duel: Duel, scores: Both<Score>) {
   claim if duel.replay() is some(replay)
       and decide(replay, scores) is :drawn | :won(_, :less_ground_lost) {
-    is_safe_passage(replay)
-  }
-}
-
-// However a practice ended, it says that Alpha did enough only after a safe passage.
-pub proof fn a_student_did_enough_only_when_safe(duel: Duel) {
-  claim if duel.is_practice() and duel.replay() is some(replay) and score(replay, :alpha).did_her_part {
     is_safe_passage(replay)
   }
 }
