@@ -803,6 +803,26 @@ test "a bad exercise stops the server before it listens" with scenarios {
   })
 }
 
+const line_a = "a own 000 12 target 000 8.0 going 180 12"
+const line_b = "b own 000 12 target 045 6.0 going 270 12"
+
+test "a file whose lines end in a bare CR has all of its exercises" with scenarios {
+  with_exercises("# two\r{line_a}\r{line_b}\r", "", () => {
+    expect send("ann", "exercises\n") == messages.welcome + "EXERCISES a b\n"
+
+    // It doesn't end a player's line.
+    expect send("ann", "exercises\rhelp\n") == messages.mistake(:not_a_command)
+  })
+}
+
+test "a bad line's number counts LF, CR LF and a bare CR alike" with scenarios {
+  file = "# one\r\r\n{line_a}\nbad"
+  scenarios.run(main, autostart: false, files: [("set.txt", file.bytes)], () => {
+    server = start_command("--listen 127.0.0.1:8090 --exercises set.txt")
+    expect server.wait_for_exit(1s) == 2 and server.stderr().contains("line 4: expected NAME")
+  })
+}
+
 test "an unreadable exercises file stops the server before it listens" with scenarios {
   scenarios.run(main, autostart: false, files: [("sets/one.txt", week_3.bytes)], () => {
     server = start_command("--listen 127.0.0.1:8090 --exercises {each("missing.txt", "sets")}")
