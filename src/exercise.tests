@@ -96,3 +96,46 @@ test "an exercise may have an order for every turn" {
     expect script.order_in(i + 1) == Order { course: i, speed: 10 }
   }
 }
+
+table LineEnd | text: Str {
+  lf          | "\n"
+  cr_lf       | "\r\n"
+  cr          | "\r"
+}
+
+type Content = exercise | comment(List<u8>) | empty | spaces
+data Line { content: Content, end: LineEnd }
+
+// Each exercise is named for its line's number.
+fn written(lines: [Line]) -> List<u8> {
+  var file = List<u8>()
+  for index, line in lines {
+    match line.content {
+      :exercise => file.extend("{index + 1} {good}")
+      :comment(bytes) => file.extend(concat(["#", bytes.filter(b => b != '\r' and b != '\n')]))
+      :empty => {}
+      :spaces => file.extend(" \t")
+    }
+
+    // An LF straight after a bare CR would make one CR LF of the two.
+    if line.end is :lf and file.ends_with("\r") { file.push(' ') }
+    file.extend(line.end.text)
+  }
+
+  file
+}
+
+test "however its lines end, a file has every exercise, and a bad line has its own number" (
+  lines: List<Line>,
+) {
+  var names = List<Text>()
+  for index, line in lines {
+    if line.content is :exercise { names.push("{index + 1}") }
+  }
+
+  file = written(lines)
+  expect parse(file).keys() == names
+  expect parse(concat([file, "last {good}"])).keys() == names + ["last"]
+  expect parse(concat([file, "bad"])) fails bad
+    and bad == BadLine { number: lines.size + 1, problem: :bad_shape }
+}
