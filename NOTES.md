@@ -19,6 +19,7 @@ None.
 13. The reports, rulings, replay and result are the same whether or not anybody asks for `cpa`.
 14. I'm never told `CPA not closing` if the true range was closing at my latest report.
 15. No duel is drawn or won on ground lost, and no practice says that I did enough, unless the ships kept a mile apart and would go on doing so.
+16. No exercise in a file is silently dropped because of how its lines end.
 
 ## Other rules
 - A turn is played once both players have ordered. An order can't be taken back.

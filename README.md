@@ -96,6 +96,7 @@ The file is read once, when the server starts. [exercises.txt](exercises.txt) is
     rogue own 000 12 target 350 8 going 180 12 turn 3 130 12 turn 9 130 6
 
 - NAME is 1 to 32 ASCII letters, digits or hyphens. Case and extra spaces don't matter. Blank lines, and those that begin with `#`, are skipped.
+- LF, CR LF and a bare CR each end one line, in any mixture.
 - `own` is Alpha's motion, and `going` is Bravo's. Courses, speeds and the bearing are written as in `order`. These speeds are the ships' full speeds.
 - `target` places Bravo. The bearing is relative to Alpha's bow, and the range is 1.1 to 50 nm, with one decimal at most.
 - Any number of `turn N COURSE SPEED` may follow, with N rising, from 1 to 100. Bravo gives that order in turn N and in every later turn, until the next one. Before the first, she holds. Her turn rate limits her, as it does a player.

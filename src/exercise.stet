@@ -49,9 +49,11 @@ pub table Problem | words: Literal {
 pub data BadLine { number: Int, problem: Problem }
 
 // Reads a whole file. Case and extra spaces don't matter, and a comment needn't be UTF-8.
+// LF, CR LF and a bare CR each end one line.
 pub fn parse(file: [u8]) -> Exercises fails BadLine {
   var exercises = Exercises()
-  for index, line in file.utf8_lossy().lower_ascii().lines() {
+  text = file.utf8_lossy().lower_ascii().replace("\r\n", "\n").replace("\r", "\n")
+  for index, line in text.lines() {
     if line.is_blank() or line.trim_start().starts_with("#") { continue }
     (name, exercise) = parse_line(line) catch problem {
       fail BadLine { number: index + 1, problem }
