@@ -823,6 +823,12 @@ test "a bad line's number counts LF, CR LF and a bare CR alike" with scenarios {
   })
 }
 
+test "two files that begin with a byte order mark load once they're joined" with scenarios {
+  with_exercises("\u{feff}{line_a}\n\u{feff}{each("# more\n", "")}{line_b}\n", "", () => {
+    expect send("ann", "exercises\n") == messages.welcome + "EXERCISES a b\n"
+  })
+}
+
 test "an unreadable exercises file stops the server before it listens" with scenarios {
   scenarios.run(main, autostart: false, files: [("sets/one.txt", week_3.bytes)], () => {
     server = start_command("--listen 127.0.0.1:8090 --exercises {each("missing.txt", "sets")}")
