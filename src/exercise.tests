@@ -104,12 +104,16 @@ table LineEnd | text: Str {
 }
 
 type Content = exercise | comment(List<u8>) | empty | spaces
-data Line { content: Content, end: LineEnd }
+
+// Any line may be the first of a file that was joined on. An empty file leaves just its mark.
+type MarkCount = Int where 0 <= it <= 3
+data Line { byte_order_marks: MarkCount, content: Content, end: LineEnd }
 
 // Each exercise is named for its line's number.
 fn written(lines: [Line]) -> List<u8> {
   var file = List<u8>()
   for index, line in lines {
+    file.extend("\u{feff}".repeat(line.byte_order_marks))
     match line.content {
       :exercise => file.extend("{index + 1} {good}")
       :comment(bytes) => file.extend(concat(["#", bytes.filter(b => b != '\r' and b != '\n')]))
@@ -125,7 +129,7 @@ fn written(lines: [Line]) -> List<u8> {
   file
 }
 
-test "however its lines end, a file has every exercise, and a bad line has its own number" (
+test "however its lines begin and end, a file has every exercise, and a bad line its own number" (
   lines: List<Line>,
 ) {
   var names = List<Text>()
