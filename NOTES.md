@@ -49,5 +49,5 @@ None.
 - `practise` or `again` while waiting or in a game gets `ERROR You have already asked to play.`, whatever else is wrong with it. Otherwise an unknown name gets `ERROR There is no such exercise.`, and `again` before any practice on this connection gets `ERROR You haven't practised yet.` None of them changes what `again` restarts.
 - In a practice Bravo is never late, so only Alpha can run out of time.
 - An exercise's order for a turn after the last is never given, and has no part in "still heading for close quarters".
-- In the exercises file, spaces may come before a `#`, a comment may be in any encoding, and a range needs a digit on each side of its point. Line numbers count blank lines and comments. A file with no exercises is allowed.
+- In the exercises file, spaces may come before a `#`, several byte order marks may begin a line, a comment may be in any encoding, and a range needs a digit on each side of its point. Line numbers count blank lines and comments. A file with no exercises is allowed.
 - When the server stops, duels and practices in progress end with no replay and no result, unless a player's own order, `quit` or close ends one in those last seconds.

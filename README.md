@@ -96,7 +96,7 @@ The file is read once, when the server starts. [exercises.txt](exercises.txt) is
     rogue own 000 12 target 350 8 going 180 12 turn 3 130 12 turn 9 130 6
 
 - NAME is 1 to 32 ASCII letters, digits or hyphens. Case and extra spaces don't matter. Blank lines, and those that begin with `#`, are skipped.
-- LF, CR LF and a bare CR each end one line, in any mixture.
+- LF, CR LF and a bare CR each end one line, in any mixture. A UTF-8 byte order mark at the start of any line is ignored, so you can join files, as long as each one's last line is ended.
 - `own` is Alpha's motion, and `going` is Bravo's. Courses, speeds and the bearing are written as in `order`. These speeds are the ships' full speeds.
 - `target` places Bravo. The bearing is relative to Alpha's bow, and the range is 1.1 to 50 nm, with one decimal at most.
 - Any number of `turn N COURSE SPEED` may follow, with N rising, from 1 to 100. Bravo gives that order in turn N and in every later turn, until the next one. Before the first, she holds. Her turn rate limits her, as it does a player.
@@ -125,5 +125,5 @@ Only tested:
 - That the true range is never closing when `cpa` says `CPA not closing`.
 - The figures that `cpa` gives, and when it's uncertain instead. The answers are compared word for word with the model's plot, and the figures with the ships' true tracks to within what the radar's rounding allows. A script floods the built server with `cpa`, to check that it gains no time.
 - That each connection is sent its own queue, that a dropped one counts as leaving, and that one who has only stopped sending still gets the replay. Short duels are compared with the model over simulated connections too.
-- Reading the exercises file, setting an exercise up as it's written, and that `again` asks for the same one.
+- Reading the exercises file, whatever its line endings and byte order marks, setting an exercise up as it's written, and that `again` asks for the same one.
 - When time is called or a wait is ended, reading commands, ignoring long lines, and shutting down.

@@ -53,7 +53,8 @@ pub data BadLine { number: Int, problem: Problem }
 pub fn parse(file: [u8]) -> Exercises fails BadLine {
   var exercises = Exercises()
   text = file.utf8_lossy().lower_ascii().replace("\r\n", "\n").replace("\r", "\n")
-  for index, line in text.lines() {
+  for index, marked in text.lines() {
+    line = without_byte_order_marks(marked)
     if line.is_blank() or line.trim_start().starts_with("#") { continue }
     (name, exercise) = parse_line(line) catch problem {
       fail BadLine { number: index + 1, problem }
@@ -64,6 +65,13 @@ pub fn parse(file: [u8]) -> Exercises fails BadLine {
   }
 
   exercises
+}
+
+// Files that have been joined leave their marks at the start of a line.
+fn without_byte_order_marks(line: Str) -> Str {
+  var rest = line
+  while rest.strip_prefix("\u{feff}") is some(after) { rest = after }
+  rest
 }
 
 const name_characters = ascii_set_where(c => c is 'a'..='z' | '0'..='9' | '-')
