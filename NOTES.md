@@ -22,7 +22,7 @@ None.
 16. No exercise in a file is silently dropped because of how its lines end.
 
 ## Other rules
-- A turn is played once both players have ordered. An order can't be taken back.
+- A turn is played once both players have ordered.
 - A ship takes up her new course and speed at the start of the turn, and then runs straight.
 - She turns the shorter way round, and to starboard for an exact reversal. If the ordered course is beyond her turn rate, she turns as far as she can, and doesn't go on turning in the next turn.
 - Her speed at the start is her full speed. An order may be for any whole number of knots from 0 to that.
@@ -32,7 +32,7 @@ None.
 - On an exact half, the radar rounds a range up, and a bearing away from the bow.
 - If the plot has her nearest in under half a minute, `cpa` says `in 0 min`.
 - The answer to `cpa` comes after the report that it's based on. If the game ends while the question is on its way, the replay comes instead.
-- The radar's bearing decides a ruling, however coarse it is. "Abeam" is a report of exactly 090 or 270.
+- "Abeam" is a report of exactly 090 or 270.
 - Neither turn is toward a ship dead astern.
 - A ship becomes the overtaking ship when she comes up from more than 22.5 degrees abaft the other's beam. She's coming up if, just before the order, she's the faster, and is either closing the range or gaining along the other's course.
 - She stays the overtaking ship, whatever she orders, until the first order before which she's forward of the other's beam with the range opening. Both go by true positions and motion, and exactly abeam isn't forward. She may then become the overtaking ship afresh.

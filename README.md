@@ -103,6 +103,14 @@ The file is read once, when the server starts. [exercises.txt](exercises.txt) is
 
 An unreadable file, a bad line, a repeated name or an order over Bravo's full speed stops the server with exit code 2. The message gives the first bad line's number and what's wrong.
 
+## Limits
+
+- `cpa` plots just two reports. That's a fair estimate, though rounding can show a safe pass that isn't one.
+- The radar's bearing decides a ruling, so a very coarse radar can fault a turn that the true bearing allows.
+- An order can't be corrected. A second one is refused until the turn is played, and one that arrives after that is the next turn's order.
+- Time may be called up to a second late.
+- An exercises file that's cut short is read as it stands, so `going 180 12` may load as `going 180 1`.
+
 ## What's proved, and what's tested
 
 These rules are proved for every input on which the code doesn't panic. A game is a duel or a practice. The proofs stop at the messages that the server queues for each player, so they don't cover connections or timing. They also take the geometry as given, such as whether a ship is overtaking or at close quarters. The last list says what's only tested.

@@ -1,5 +1,7 @@
 # Reviews
 
+The owner has settled all nine cases below. These have been mended: `cpa` saying `not closing` on a collision course, a win or a draw while heading for close quarters, a student being told that they did enough, lines that end in a bare CR, and byte order marks in joined files. The rest stay as built, and are under [Limits](README.md#limits) in README.md.
+
 ## 2027-01-07, at f640dd8
 **No bug found.** I read the code and its claims, and tried these on the built server:
 - 6,000 random exercises under 40 sets of flags, many in round figures so that they tie. Every radar report, `cpa` answer, fault and result matched a separate model written for this review.
@@ -28,7 +30,7 @@ Each of these follows the ticket or NOTES.md, or is left open by them, but could
 - Codes in other alphabets, first lines that resemble HTTP or telnet, and odd numbers and durations. Exercises from a pipe, from odd paths, with comments that end mid-character, and from two files joined.
 
 ### For the owner to decide
-The six cases above are still open. These follow README.md or NOTES.md too. Worst first, with the default flags.
+The six cases above were still open. These follow README.md or NOTES.md too. Worst first, with the default flags.
 
 1. **A ship that does nothing can win while she's still heading for close quarters.** Alpha orders speed 0 in turn 1, and Bravo holds throughout. Of 1,000 drawn duels, 199 ended `RESULT Bravo wins, with less ground lost.`, with neither ship having done enough to keep clear. In one, the fog lifted with Bravo 1.01 nm off and closing at 10 knots, to pass about 0.4 nm from Alpha. README.md gives that tie-break "after a safe passage", and a practice that ends so isn't passed. The scoring is settled as built, but should such a duel be lost by both, as close quarters are?
 2. **A correction can become the next turn's order.** On course 090, Alpha sends `order 060 7`, and then `order 120 7` to correct it. If Bravo's order arrives between the two, the second isn't refused with `ERROR You have already given this turn's order.` It's taken for turn 2 and can't be taken back, so it's judged on a report that Alpha may not have read.
