@@ -1162,3 +1162,92 @@ test "a cpa that races with the other player's order is for the last report befo
     expect bob.lines().map(line => line.cut(' ').0) == ["ORDERED", "TURN", "RADAR", "CPA"]
   })
 }
+
+test "an exercise's order for a turn after the last counts for nothing" with scenarios {
+  in_sample("turns-to-port", "--turns 2", () => {
+    expect_lines(send("ann", "hold\nhold\n"), [
+      "SCORE Alpha 0 faults, did enough by herself to keep clear, lost 0.0 nm",
+      "RESULT Passed.",
+    ])
+  })
+}
+
+test "a very coarse radar faults a turn that the default one allows" with scenarios {
+  with_exercises(sample_file.utf8_lossy(), "--bearing-step 90", () => {
+    heard = practise("ann", "practise crossing", ["030 12"])
+    expect heard.cut_text("ORDERED").0.ends_with("RADAR range 6.0 nm, bearing 090 relative\n")
+    expect_lines(heard, [
+      "RULING 1 Alpha FAULT under Rule 19(d)(ii), target abeam: turned toward her",
+      "RESULT Not passed: an order was faulted.",
+    ])
+  })
+}
+
+test "one turn to starboard passes the crossing on the default radar" with scenarios {
+  with_exercises(sample_file.utf8_lossy(), "", () => {
+    expect_lines(practise("ann", "practise crossing", ["030 12"]), ["RESULT Passed."])
+  })
+}
+
+test "a ship that couldn't reach her ordered course doesn't go on turning" with scenarios {
+  in_sample("head-on", "", () => {
+    expect send("ann", "order 180 12\n")
+      .starts_with("ORDERED course 030, speed 12 (she can't turn further in one turn)\n")
+    expect send("ann", "hold\n")
+      .starts_with("ORDERED course 030, speed 12\nTURN 3: your course 030, speed 12\n")
+    expect_lines(send("ann", "hold\n".repeat(10)), [
+      "ORDER 1 Alpha 180 at 12, on range 8.0 nm, bearing 000 relative",
+      "RULING 1 Alpha no fault under Rule 19(d)(i), target forward of the beam: turned to starboard",
+    ])
+  })
+}
+
+test "a ship that starts stopped can't get under way, and can still be faulted" with scenarios {
+  with_exercises("turn own 000 0 target 000 5 going 090 10", "", () => {
+    _ = send("ann", "practise turn\n")
+    expect send("ann", "order 000 1\n") == "ERROR Your full speed is 0 knots.\n"
+    expect_lines(send("ann", "order 350 0\n" + "hold\n".repeat(11)), [
+      "RULING 1 Alpha FAULT under Rule 19(d)(i), target forward of the beam: turned to port",
+      "SCORE Alpha 1 fault, did enough by herself to keep clear, lost 0.0 nm",
+      "RESULT Not passed: an order was faulted.",
+    ])
+  })
+}
+
+test "cpa says 0 min as she passes, and then that she isn't closing" with scenarios {
+  with_exercises("near own 000 12 target 057 2.4 going 180 12", "", () => {
+    expect_cpa("practise near\nhold\n", "2.0 nm, bearing 087", "CPA 2.0 nm in 0 min")
+    expect_cpa("hold\n", "2.3 nm, bearing 119", "CPA not closing")
+  })
+}
+
+test "a file that's cut short in its last number is read as it stands" with scenarios {
+  with_exercises("a own 000 12 target 000 8.0 going 180 1", "", () => {
+    expect_lines(practise("ann", "practise a"), [
+      "TRACK 0 Bravo 8.00 N 0.00 E, course 180, speed 1",
+    ])
+  })
+}
+
+test "a file that's cut short before its last number stops the server" with scenarios {
+  file = "a own 000 12 target 000 8.0 going 180"
+  scenarios.run(main, autostart: false, files: [("set.txt", file.bytes)], () => {
+    server = start_command("--listen 127.0.0.1:8090 --exercises set.txt")
+    expect server.wait_for_exit(1s) == 2 and server.stderr().contains("line 1: expected NAME")
+  })
+}
+
+test "a byte order mark isn't ignored in a player's line" with scenarios {
+  with_server(() => {
+    reach(:newcomer)
+    expect send("ann", "\u{feff}help\n") == "ERROR That isn't a command. Type help for the list.\n"
+  })
+}
+
+test "a second server on the same address stops, and the first goes on" with scenarios {
+  with_server(() => {
+    second = start_command("--listen 127.0.0.1:8090")
+    expect second.wait_for_exit(10s) == 1 and second.stdout() == ""
+    expect receive("ann") == messages.welcome
+  })
+}
