@@ -2,25 +2,18 @@
 // what each player has yet to be sent.
 part lobby_proofs
 
-import random
 import shared_state { SharedState, Table, Tx, Visitor }
 import tasks
-import server/listener
 import ./duel { Duel, Known, Settings, View }
-import ./encounter
-import ./exercise { Exercise }
 import ./messages
 import ./replay
-import ./script { Script }
+import ./setup { Practice, follows }
 import ./ship { Order }
 import ./side { Side }
 import ./verdict
 
 pub type PlayerId = distinct Int
 type GameId = distinct Int
-
-// All that decides how a practice starts, and what Bravo does in it.
-pub type Practice = drawn(seed: Int) | set(Exercise)
 
 // What becomes of a player who has finished: their connection ends, or they're a newcomer again.
 pub type Parting = hang_up | stay
@@ -112,13 +105,6 @@ pub type Lobby {
 
 spec fn status_of(players: Players, id: PlayerId) -> Status? { players.get(id)?.status }
 
-spec fn follows(duel: Duel, settings: Settings) -> Bool {
-  duel.turn_count == settings.turn_count
-    and duel.resolution == settings.resolution
-    and duel.known_to(:alpha).ship.turn_rate == settings.turn_rate
-    and duel.known_to(:bravo).ship.turn_rate == settings.turn_rate
-}
-
 spec fn are_opponents(players: Players, a: PlayerId, b: PlayerId) -> Bool {
   status_of(players, a) is some(:playing(game_id, side))
     and status_of(players, b) == some(:playing(game_id, side.other()))
@@ -136,31 +122,6 @@ fn Lobby.visit_tables(edit self, edit visitor: Visitor) {
 
 pub fn new(settings: Settings) -> SharedState<Lobby> {
   shared_state.new(Lobby { settings, games: Table() }, Lobby.visit_tables)
-}
-
-// Runs until the server begins to stop. After that, a silent player may have been cut off.
-pub fn keep_time() { _ = tasks.all(keep_order_time, keep_wait_time) }
-
-fn keep_order_time() {
-  while tasks.sleep(1s) is :woke and not listener.is_draining() {
-    tasks.isolated(
-      () => shared_state.change(SharedLobby, (state, tx) => state.end_overdue_games(edit tx))
-    ) catch why {
-      Log.line("couldn't end the overdue duels: {why}")
-    }
-  }
-}
-
-fn keep_wait_time() {
-  var pause = 0s
-  while tasks.sleep(pause) is :woke and not listener.is_draining() {
-    pause = tasks.isolated(
-      () => shared_state.change(SharedLobby, (state, tx) => state.end_overdue_waits(edit tx))
-    ) catch why {
-      Log.line("couldn't end the overdue waits: {why}")
-      1s
-    }
-  }
 }
 
 const output_added = tasks.Notify.new()
@@ -193,7 +154,7 @@ pub fn Lobby.join(edit self, edit tx: Tx, code: Str, seed: Int) -> PlayerId {
   if @waiting.get(code) is some(opponent) {
     @waiting.remove(code)
     crew = Crew { alpha: opponent, bravo: id }
-    duel = draw_duel(@settings, seed, none)
+    duel = setup.new_duel(@settings, seed)
     start_game(edit @players, edit @games, edit tx, GameId(@next_id), crew, @settings, duel)
   } else {
     @waiting.put(code, id)
@@ -209,7 +170,7 @@ pub fn Lobby.practise(edit self, edit tx: Tx, practice: Practice) -> PlayerId {
   claim status_of(@players, result) is some(:playing(game_id, :alpha))
     and @games.get(game_id) is some(game)
     and game.players == Crew { alpha: result, bravo: none }
-    and identical(game.duel, set_up(@settings, practice))
+    and identical(game.duel, setup.new_practice(@settings, practice))
     and unsent(@players, result) == opening(game.duel.view(:alpha), :alpha, @settings).bytes
 
   // Nobody else hears of it, or leaves the queue.
@@ -222,30 +183,9 @@ pub fn Lobby.practise(edit self, edit tx: Tx, practice: Practice) -> PlayerId {
   (id, game_id) = (PlayerId(@next_id), GameId(@next_id))
   @players.put(id, Player { status: :playing(game_id, :alpha), joined: Clock.monotonic() })
   crew = Crew { alpha: id, bravo: none }
-  duel = set_up(@settings, practice)
+  duel = setup.new_practice(@settings, practice)
   start_game(edit @players, edit @games, edit tx, game_id, crew, @settings, duel)
   id
-}
-
-fn set_up(settings: Settings, practice: Practice) -> Duel {
-  claim result.ending is none and follows(result, settings) and result.is_practice()
-
-  match practice {
-    :drawn(seed) => draw_duel(settings, seed, Script {})
-    :set(exercise) => {
-      ships = exercise.ships(settings.turn_rate)
-      Duel(ships, settings.turn_count, settings.resolution, exercise.script)
-    }
-  }
-}
-
-fn draw_duel(settings: Settings, seed: Int, script: Script?) -> Duel {
-  claim result.ending is none and follows(result, settings)
-  claim result.is_practice() == (script is not none)
-
-  var rng = random.new(seed)
-  ships = encounter.draw(edit rng, settings.turn_rate)
-  Duel(ships, settings.turn_count, settings.resolution, script)
 }
 
 // Takes a player out of the queue, or ends their duel. They still get their last messages.

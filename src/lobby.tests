@@ -1,5 +1,8 @@
+import random
 import tasks
 import ./compass { Degrees }
+import ./encounter
+import ./exercise
 import ./model { Umpire }
 import ./radar { Resolution }
 import ./samples

@@ -11,6 +11,7 @@ import ./lobby { SharedLobby }
 import ./radar { BearingStep, RangeStep, Resolution }
 import ./ship { TurnRate }
 import ./talk
+import ./timekeeper
 
 type TimeLimit = Duration where it >= 1s, "has to be at least 1s"
 
@@ -55,7 +56,7 @@ fn main() {
       port => Console.line("listening on {address.line_with_port(port)}"),
       connection => talk.handle_connection(edit connection, exercises),
       talk.send_goodbye,
-      background: lobby.keep_time,
+      background: timekeeper.keep_time,
     )
     if not has_listened { tasks.quit(1) }
   }

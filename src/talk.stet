@@ -5,8 +5,9 @@ import tasks
 import server/listener
 import ./command { Command }
 import ./exercise { Exercises }
-import ./lobby { Parting, PlayerId, Practice, SharedLobby }
+import ./lobby { Parting, PlayerId, SharedLobby }
 import ./messages
+import ./setup { Practice }
 import ./ship { Order }
 
 const max_line_size = 256

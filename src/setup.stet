@@ -1,0 +1,40 @@
+// Sets up the ships for a duel or a practice. Nothing here depends on who else is in the lobby.
+import random
+import ./duel { Duel, Settings }
+import ./encounter
+import ./exercise { Exercise }
+import ./script { Script }
+import ./ship { Ship }
+import ./side { Both }
+
+// All that decides how a practice starts, and what Bravo does in it.
+pub type Practice = drawn(seed: Int) | set(Exercise)
+
+pub fn new_duel(settings: Settings, seed: Int) -> Duel {
+  claim result.ending is none and follows(result, settings) and not result.is_practice()
+
+  Duel(draw_ships(settings, seed), settings.turn_count, settings.resolution)
+}
+
+pub fn new_practice(settings: Settings, practice: Practice) -> Duel {
+  claim result.ending is none and follows(result, settings) and result.is_practice()
+
+  (ships, script) = match practice {
+    :drawn(seed) => (draw_ships(settings, seed), Script {})
+    :set(exercise) => (exercise.ships(settings.turn_rate), exercise.script)
+  }
+
+  Duel(ships, settings.turn_count, settings.resolution, script)
+}
+
+fn draw_ships(settings: Settings, seed: Int) -> Both<Ship> {
+  var rng = random.new(seed)
+  encounter.draw(edit rng, settings.turn_rate)
+}
+
+pub spec fn follows(duel: Duel, settings: Settings) -> Bool {
+  duel.turn_count == settings.turn_count
+    and duel.resolution == settings.resolution
+    and duel.known_to(:alpha).ship.turn_rate == settings.turn_rate
+    and duel.known_to(:bravo).ship.turn_rate == settings.turn_rate
+}
