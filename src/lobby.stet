@@ -33,8 +33,10 @@ fn Crew.of(self, side: Side) -> PlayerId? {
   if side is :alpha { @alpha } else { @bravo }
 }
 
+spec fn Crew.has(self, id: PlayerId) -> Bool { @alpha == id or @bravo == id }
+
 // `turn_began` is when the players were sent their latest radar reports.
-data Game { players: Crew, duel: Duel, turn_began: MonotonicTime }
+data Game { crew: Crew, duel: Duel, turn_began: MonotonicTime }
 
 type Players = Table<PlayerId, Player>
 type Games = Table<GameId, Game>
@@ -54,9 +56,9 @@ pub type Lobby {
     if @games.get(game_id) is some(game) {
       Int(game_id) <= @next_id
         and game.duel.ending is none
-        and status_of(@players, game.players.alpha) == some(:playing(game_id, :alpha))
-        and game.duel.is_practice() == (game.players.bravo is none)
-        and if game.players.bravo is some(bravo) {
+        and status_of(@players, game.crew.alpha) == some(:playing(game_id, :alpha))
+        and game.duel.is_practice() == (game.crew.bravo is none)
+        and if game.crew.bravo is some(bravo) {
           status_of(@players, bravo) == some(:playing(game_id, :bravo))
         }
     }
@@ -73,7 +75,7 @@ pub type Lobby {
       Int(id) <= @next_id and match player.status {
         :waiting(code) => @waiting.get(code) == id and player.outbox.parting is none
         :playing(game_id, side) => @games.get(game_id) is some(game)
-          and game.players.of(side) == id
+          and game.crew.of(side) == id
           and player.outbox.parting is none
         :finished => true
       }
@@ -136,8 +138,8 @@ pub fn Lobby.join(edit self, edit tx: Tx, code: Str, seed: Int) -> PlayerId {
   claim if (old @waiting).get(code) is some(opponent) {
     status_of(@players, result) is some(:playing(game_id, :bravo))
       and @games.get(game_id) is some(game)
-      and game.players.alpha == opponent
-      and game.players.bravo == result
+      and game.crew.alpha == opponent
+      and game.crew.bravo == result
       and every side: Side {
         id = if side is :alpha { opponent } else { result }
         unsent(@players, id)
@@ -169,7 +171,7 @@ pub fn Lobby.practise(edit self, edit tx: Tx, practice: Practice) -> PlayerId {
   // They're alone in a game that depends on nothing else in the lobby, and are sent its opening.
   claim status_of(@players, result) is some(:playing(game_id, :alpha))
     and @games.get(game_id) is some(game)
-    and game.players == Crew { alpha: result, bravo: none }
+    and game.crew == Crew { alpha: result, bravo: none }
     and identical(game.duel, setup.new_practice(@settings, practice))
     and unsent(@players, result) == opening(game.duel.view(:alpha), :alpha, @settings).bytes
 
@@ -196,9 +198,9 @@ pub fn Lobby.quit(edit self, edit tx: Tx, id: PlayerId) {
   claim if status_of(old @players, id) is some(:playing(game_id, leaver)) {
     game = (old @games).at(game_id)
     every side: Side {
-      if game.players.of(side) is some(player) {
+      if game.crew.of(side) is some(player) {
         unsent(@players, player)
-          == unsent(old @players, player) + news(after_leaving(game.duel, leaver), side).bytes
+          == unsent(old @players, player) + last_words(after_leaving(game.duel, leaver)).bytes
       }
     }
   }
@@ -210,7 +212,7 @@ pub fn Lobby.quit(edit self, edit tx: Tx, id: PlayerId) {
     }
     :playing(game_id, side) => {
       @games.at_to_edit(game_id).duel.leave(side)
-      announce(edit @players, edit @games, edit tx, game_id)
+      close_game(edit @players, edit @games, edit tx, game_id)
     }
     :finished => {}
   }
@@ -223,10 +225,9 @@ pub fn Lobby.leave(edit self, edit tx: Tx, id: PlayerId) {
   // Their opponent is sent the replay.
   claim if status_of(old @players, id) is some(:playing(game_id, leaver)) {
     game = (old @games).at(game_id)
-    if game.players.of(leaver.other()) is some(opponent) {
+    if game.crew.of(leaver.other()) is some(opponent) {
       unsent(@players, opponent)
-        == unsent(old @players, opponent)
-          + news(after_leaving(game.duel, leaver), leaver.other()).bytes
+        == unsent(old @players, opponent) + last_words(after_leaving(game.duel, leaver)).bytes
     }
   }
 
@@ -267,7 +268,7 @@ pub fn Lobby.give_order(edit self, edit tx: Tx, id: PlayerId, given: Order?) {
 
   claim if status_of(old @players, id) is some(:playing(game_id, giver))
       and @games.get(game_id) is some(now)
-      and now.players.of(giver.other()) is some(opponent) {
+      and now.crew.of(giver.other()) is some(opponent) {
     was = (old @games).at(game_id).duel
     unsent(@players, opponent)
       == unsent(old @players, opponent) + new_report(was, now.duel, giver.other()).bytes
@@ -291,8 +292,8 @@ pub fn Lobby.give_order(edit self, edit tx: Tx, id: PlayerId, given: Order?) {
     game = (old @games).at(game_id)
     ended = after_order(game.duel, giver, given)
     ended.ending is not none and every side: Side {
-      if game.players.of(side) is some(player) {
-        unsent(@players, player).ends_with(news(ended, side).bytes)
+      if game.crew.of(side) is some(player) {
+        unsent(@players, player).ends_with(last_words(ended).bytes)
       }
     }
   }
@@ -304,59 +305,57 @@ pub fn Lobby.give_order(edit self, edit tx: Tx, id: PlayerId, given: Order?) {
   }
 
   edit game = @games.at_to_edit(game_id)
-  turn = game.duel.turn()
-  reply = game.give_order(side, given)
-  was_played = game.duel.turn() != turn
-  tell(edit @players, edit tx, id, reply)
+  take_order(edit @players, edit tx, edit game, side, given)
+  if game.duel.ending is not none { close_game(edit @players, edit @games, edit tx, game_id) }
+}
 
-  // The steps show that only this duel and its players change.
-  spec crew = (old @games).at(game_id).players
-  prove crew.of(side) == id and crew.bravo != crew.alpha
-  prove every other: PlayerId { status_of(@players, other) == status_of(old @players, other) }
-  prove @games.get(game_id) is some(now) and now.players == crew
-  prove every other: GameId {
-    other == game_id or identical(@games.get(other), (old @games).get(other))
+// Replies to an order. If it begins another turn, that turn's clock starts and its reports go out.
+fn take_order(edit players: Players, edit tx: Tx, edit game: Game, giver: Side, given: Order?) {
+  proved require game.duel.ending is none and game.crew.bravo != game.crew.alpha
+
+  spec was = (old game).duel
+  claim identical(game.duel, after_order(was, giver, given)) and game.crew == (old game).crew
+  claim game.duel.is_practice() == was.is_practice()
+  claim every settings: Settings {
+    if follows(was, settings) { follows(game.duel, settings) }
   }
 
-  if was_played { announce(edit @players, edit @games, edit tx, game_id) }
-  prove every other: GameId {
-    other == game_id or identical(@games.get(other), (old @games).get(other))
+  claim if game.crew.of(giver) is some(id) {
+    unsent(players, id)
+      == unsent(old players, id)
+        + answer(was.known_to(giver), given).bytes
+        + new_report(was, game.duel, giver).bytes
   }
 
-  prove every other: PlayerId {
-    other == crew.alpha
-      or crew.bravo == other
-      or identical(@players.get(other), (old @players).get(other))
+  claim if game.crew.of(giver.other()) is some(id) {
+    unsent(players, id) == unsent(old players, id) + new_report(was, game.duel, giver.other()).bytes
   }
 
-  prove if @games.get(game_id) is some(now) {
-    now.players == crew
-      and now.duel.ending is none
-      and status_of(@players, crew.alpha) == some(:playing(game_id, :alpha))
-      and if crew.bravo is some(bravo) {
-        status_of(@players, bravo) == some(:playing(game_id, :bravo))
-      }
+  claim changes_only_text_for(game.crew, old players, players)
+
+  id = game.crew.of(giver) else panic("no player cons this ship")
+  View { turn, course, speed, .. } = game.duel.view(giver)
+  order = given else Order { course, speed }
+  reached = game.duel.give_order(giver, order) catch refusal {
+    return tell(edit players, edit tx, id, messages.refusal(refusal))
+  }
+
+  tell(edit players, edit tx, id, messages.ordered(order, reached))
+  if game.duel.ending is none and game.duel.turn() != turn {
+    game.turn_began = Clock.monotonic()
+    send_reports(edit players, edit tx, game)
   }
 }
 
-// Returns the reply to the player. If the order plays the turn, the next turn's clock starts.
-fn Game.give_order(edit self, side: Side, given: Order?) -> Text {
-  require @duel.ending is none
-
-  claim result == answer((old @duel).known_to(side), given)
-  claim identical(@duel, after_order(old @duel, side, given)) and @players == old @players
-  claim every settings: Settings {
-    if follows(old @duel, settings) { follows(@duel, settings) }
+spec fn changes_only_text_for(crew: Crew, before: Players, after: Players) -> Bool {
+  every id: PlayerId {
+    if not crew.has(id) {
+      identical(after.get(id), before.get(id))
+    } else {
+      after.get(id)?.status == before.get(id)?.status
+        and after.get(id)?.outbox.parting == before.get(id)?.outbox.parting
+    }
   }
-
-  claim @duel.is_practice() == (old @duel).is_practice()
-  claim @duel.ending is none or @duel.turn() != (old @duel).turn()
-
-  view = @duel.view(side)
-  order = given else Order { course: view.course, speed: view.speed }
-  reached = @duel.give_order(side, order) catch refusal { return messages.refusal(refusal) }
-  if not @duel.has_ordered(side) { @turn_began = Clock.monotonic() }
-  messages.ordered(order, reached)
 }
 
 // Tells a player how close the other ship will pass. The answer is queued, so that it can't get
@@ -399,14 +398,14 @@ fn Lobby.call_time(edit self, edit tx: Tx, game_id: GameId) {
   // Both players are sent the replay.
   spec game = (old @games).at(game_id)
   claim every side: Side {
-    if game.players.of(side) is some(player) {
+    if game.crew.of(side) is some(player) {
       unsent(@players, player)
-        == unsent(old @players, player) + news(after_calling_time(game.duel), side).bytes
+        == unsent(old @players, player) + last_words(after_calling_time(game.duel)).bytes
     }
   }
 
   @games.at_to_edit(game_id).duel.call_time()
-  announce(edit @players, edit @games, edit tx, game_id)
+  close_game(edit @players, edit @games, edit tx, game_id)
 }
 
 // Sends away each player who has waited for the whole wait time. Returns how long it is until the
@@ -453,7 +452,7 @@ fn start_game(
 ) {
   proved require crew.bravo != crew.alpha and duel.ending is none
 
-  claim games.get(game_id) is some(game) and game.players == crew and identical(game.duel, duel)
+  claim games.get(game_id) is some(game) and game.crew == crew and identical(game.duel, duel)
   claim every side: Side {
     if crew.of(side) is some(id) {
       unsent(players, id)
@@ -466,7 +465,7 @@ fn start_game(
   }
 
   claim every id: PlayerId {
-    if id != crew.alpha and crew.bravo != id {
+    if not crew.has(id) {
       identical(players.get(id), (old players).get(id))
     } else {
       (old players).get(id) is some(was)
@@ -476,41 +475,69 @@ fn start_game(
     }
   }
 
-  players.at_to_edit(crew.alpha).status = :playing(game_id, :alpha)
-  tell(edit players, edit tx, crew.alpha, messages.start(:alpha, duel.view(:alpha), settings))
-  if crew.bravo is some(bravo) {
-    players.at_to_edit(bravo).status = :playing(game_id, :bravo)
-    tell(edit players, edit tx, bravo, messages.start(:bravo, duel.view(:bravo), settings))
+  seat(edit players, edit tx, crew.alpha, game_id, :alpha, settings, duel)
+  if crew.bravo is some(id) {
+    seat(edit players, edit tx, id, game_id, :bravo, settings, duel)
   }
 
-  prove every side: Side {
-    if crew.of(side) is some(id) {
-      unsent(players, id)
-        == unsent(old players, id) + messages.start(side, duel.view(side), settings).bytes
-    }
-  }
-
-  games.put(game_id, Game { players: crew, duel, turn_began: Clock.monotonic() })
-  announce(edit players, edit games, edit tx, game_id)
+  games.put(game_id, Game { crew, duel, turn_began: Clock.monotonic() })
 }
 
-// Sends each player their next radar report, or if the duel is over, the replay.
-fn announce(edit players: Players, edit games: Games, edit tx: Tx, game_id: GameId) {
-  spec game = (old games).at(game_id)
-  spec is_over = game.duel.ending is not none
-  claim (old games).has(game_id)
-  claim if game.players.bravo != game.players.alpha {
-    every side: Side {
-      if game.players.of(side) is some(id) {
-        unsent(players, id) == unsent(old players, id) + news(game.duel, side).bytes
-      }
+// Gives a player their ship, and sends their briefing and their first radar report.
+fn seat(
+  edit players: Players,
+  edit tx: Tx,
+  id: PlayerId,
+  game_id: GameId,
+  side: Side,
+  settings: Settings,
+  duel: Duel,
+) {
+  claim unsent(players, id)
+    == unsent(old players, id) + opening(duel.view(side), side, settings).bytes
+  claim (old players).get(id) is some(was)
+    and players.get(id) is some(now)
+    and now.status == :playing(game_id, side)
+    and now.outbox.parting == was.outbox.parting
+  claim every other: PlayerId {
+    other == id or identical(players.get(other), (old players).get(other))
+  }
+
+  view = duel.view(side)
+  players.at_to_edit(id).status = :playing(game_id, side)
+  tell(edit players, edit tx, id, messages.start(side, view, settings) + messages.report(view))
+}
+
+// Sends each player their radar report for the turn in progress.
+fn send_reports(edit players: Players, edit tx: Tx, game: Game) {
+  proved require game.crew.bravo != game.crew.alpha
+
+  claim every side: Side {
+    if game.crew.of(side) is some(id) {
+      unsent(players, id) == unsent(old players, id) + messages.report(game.duel.view(side)).bytes
     }
   }
 
-  claim if is_over {
-    games.get(game_id) is none
-  } else {
-    identical(games.get(game_id), (old games).get(game_id))
+  claim changes_only_text_for(game.crew, old players, players)
+
+  for side in Side.all {
+    id = game.crew.of(side) else continue
+    tell(edit players, edit tx, id, messages.report(game.duel.view(side)))
+  }
+}
+
+// Removes a game that has ended, and dismisses its players with the replay.
+fn close_game(edit players: Players, edit games: Games, edit tx: Tx, game_id: GameId) {
+  proved require games.get(game_id)?.duel.ending is not none
+
+  spec game = (old games).at(game_id)
+  claim (old games).has(game_id) and not games.has(game_id)
+  claim if game.crew.bravo != game.crew.alpha {
+    every side: Side {
+      if game.crew.of(side) is some(id) {
+        unsent(players, id) == unsent(old players, id) + last_words(game.duel).bytes
+      }
+    }
   }
 
   claim every other: GameId {
@@ -519,36 +546,30 @@ fn announce(edit players: Players, edit games: Games, edit tx: Tx, game_id: Game
 
   spec parting = if may_try_again(game.duel) { Parting.stay } else { Parting.hang_up }
   claim every id: PlayerId {
-    if id != game.players.alpha and game.players.bravo != id {
+    if not game.crew.has(id) {
       identical(players.get(id), (old players).get(id))
     } else {
-      (old players).get(id) is some(was)
+      (old players).has(id)
         and players.get(id) is some(now)
-        and now.status == (if is_over { :finished } else { was.status })
-        and now.outbox.parting == (if is_over { some(parting) } else { was.outbox.parting })
+        and now.status is :finished
+        and now.outbox.parting == parting
     }
   }
 
-  Game { players: crew, duel, .. } = games.at(game_id)
-  if duel.replay() is some(whole) {
-    may_stay = whole.is_practice and verdict.assess(whole) is not :not_finished
-    text = replay.text(whole) + if may_stay { messages.ready } else { messages.goodbye }
-    for side in Side.all {
-      id = crew.of(side) else continue
-      dismiss(edit players, edit tx, id, text, if may_stay { :stay } else { :hang_up })
-    }
-
-    games.remove(game_id)
-  } else {
-    for side in Side.all {
-      id = crew.of(side) else continue
-      tell(edit players, edit tx, id, messages.report(duel.view(side)))
-    }
+  Game { crew, duel, .. } = games.at(game_id)
+  whole = duel.replay() else panic("the game hasn't ended")
+  may_stay = whole.is_practice and verdict.assess(whole) is not :not_finished
+  text = replay.text(whole) + if may_stay { messages.ready } else { messages.goodbye }
+  for side in Side.all {
+    id = crew.of(side) else continue
+    dismiss(edit players, edit tx, id, text, if may_stay { :stay } else { :hang_up })
   }
+
+  games.remove(game_id)
 }
 
-fn dismiss(edit players: Players, edit tx: Tx, id: PlayerId, last_words: Str, parting: Parting) {
-  claim unsent(players, id) == unsent(old players, id) + last_words.bytes
+fn dismiss(edit players: Players, edit tx: Tx, id: PlayerId, text: Str, parting: Parting) {
+  claim unsent(players, id) == unsent(old players, id) + text.bytes
   claim players.get(id) is some(now)
     and now.status is :finished
     and now.outbox.parting == parting
@@ -557,7 +578,7 @@ fn dismiss(edit players: Players, edit tx: Tx, id: PlayerId, last_words: Str, pa
     other == id or identical(players.get(other), (old players).get(other))
   }
 
-  tell(edit players, edit tx, id, last_words)
+  tell(edit players, edit tx, id, text)
   edit player = players.at_to_edit(id)
   player.status = :finished
   player.outbox.parting = parting

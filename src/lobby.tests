@@ -326,11 +326,11 @@ test "whatever players do, each duel ends once, and nothing is left when all hav
     lobby.quit(edit tx, id)
     heard = lobby.take_outbox(id).text
     expect heard.count("RESULT") == heard.count("START You con")
-    last_words = if halves_waited.get(id) == 2 { messages.nobody_came } else { "BYE\n" }
+    farewell = if halves_waited.get(id) == 2 { messages.nobody_came } else { "BYE\n" }
     if practising.has(id) and not heard.contains("not finished") {
       expect not heard.contains("BYE") and heard.ends_with(messages.ready)
     } else {
-      expect heard.count("BYE") == 1 and heard.ends_with(last_words)
+      expect heard.count("BYE") == 1 and heard.ends_with(farewell)
     }
 
     lobby.leave(edit tx, id)

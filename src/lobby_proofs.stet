@@ -1,13 +1,10 @@
 // What the lobby's claims compare its messages with. The server calls none of this code.
 part of lobby
 
-// What a player is due when a duel starts, moves on a turn or ends.
-fn news(duel: Duel, side: Side) -> Text {
-  if duel.replay() is some(whole) {
-    replay.text(whole) + if may_try_again(duel) { messages.ready } else { messages.goodbye }
-  } else {
-    messages.report(duel.view(side))
-  }
+// What a player is due when a duel ends.
+fn last_words(duel: Duel) -> Text {
+  whole = duel.replay() else return ""
+  replay.text(whole) + if may_try_again(duel) { messages.ready } else { messages.goodbye }
 }
 
 // Whether this was a practice, and its player neither left nor ran out of time.
@@ -44,7 +41,7 @@ fn answer(known: Known, given: Order?) -> Text {
 }
 
 fn new_report(was: Duel, now: Duel, side: Side) -> Text {
-  if now.turn() != was.turn() { messages.report(now.view(side)) } else { "" }
+  if now.ending is none and now.turn() != was.turn() { messages.report(now.view(side)) } else { "" }
 }
 
 fn opening(view: View, side: Side, settings: Settings) -> Text {
