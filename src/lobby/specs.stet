@@ -1,5 +1,31 @@
-// What the lobby's claims compare its messages with. The server calls none of this code.
+// The terms that the lobby's claims are written in. The server calls none of this code. Where it
+// restates what the server does, keep the two apart, or one slip would change both.
 part of lobby
+
+spec fn status_of(players: Players, id: PlayerId) -> Status? { players.get(id)?.status }
+
+spec fn are_opponents(players: Players, a: PlayerId, b: PlayerId) -> Bool {
+  status_of(players, a) is some(:playing(game_id, side))
+    and status_of(players, b) == some(:playing(game_id, side.other()))
+}
+
+spec fn unsent(players: Players, id: PlayerId) -> [u8] {
+  if players.get(id) is some(player) { player.outbox.text.bytes } else { [] }
+}
+
+spec fn Crew.has(self, id: PlayerId) -> Bool { @alpha == id or @bravo == id }
+
+// Nothing changes but the text that this crew has yet to be sent.
+spec fn changes_only_text_for(crew: Crew, before: Players, after: Players) -> Bool {
+  every id: PlayerId {
+    if not crew.has(id) {
+      identical(after.get(id), before.get(id))
+    } else {
+      after.get(id)?.status == before.get(id)?.status
+        and after.get(id)?.outbox.parting == before.get(id)?.outbox.parting
+    }
+  }
+}
 
 // What a player is due when a duel ends.
 fn last_words(duel: Duel) -> Text {
