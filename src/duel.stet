@@ -5,7 +5,7 @@ import ./compass { Degrees }
 import ./lobby { SharedLobby }
 import ./radar { Contact, Resolution }
 import ./script { Script }
-import ./ship { Knots, Order, Ship, TurnRate }
+import ./ship { Knots, Order, Ship }
 import ./side { Both, Side }
 import ./turn { Turn }
 
@@ -13,14 +13,6 @@ import ./turn { Turn }
 sealed Hidden from host to SharedLobby.stage
 
 pub type TurnCount = Int where 1 <= it <= 100
-
-pub data Settings {
-  turn_count: TurnCount,
-  turn_rate: TurnRate,
-  resolution: Resolution,
-  order_time: Duration,
-  wait_time: Duration,
-}
 
 pub type Ending =
   | all_turns_played

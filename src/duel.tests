@@ -1,7 +1,7 @@
 import random
 import ./encounter
-import ./script { Leg }
 import ./samples { conned, finest, head_on, ship_at }
+import ./script { Leg }
 
 fn Duel.steer(edit self, alpha: Degrees, bravo: Degrees) {
   _ = @give_order(:alpha, Order { course: alpha, speed: 12 })

@@ -8,7 +8,8 @@ part lobby/starting, lobby/playing, lobby/ending, lobby/outboxes, lobby/specs
 
 import shared_state { SharedState, Table, Tx, Visitor }
 import tasks
-import ./duel { Duel, Known, Settings, View }
+import ./duel { Duel, Known, View }
+import ./flags { Settings }
 import ./messages
 import ./replay
 import ./setup { Practice, follows }

@@ -5,8 +5,9 @@ import net
 import settings
 import tasks
 import server/listener
-import ./duel { Settings, TurnCount }
+import ./duel { TurnCount }
 import ./exercise { Exercises }
+import ./flags { Settings }
 import ./lobby { SharedLobby }
 import ./radar { BearingStep, RangeStep, Resolution }
 import ./ship { TurnRate }

@@ -1,6 +1,6 @@
 // A model of a duel, written from SPEC.md, NOTES.md and README.md. It calls none of the game's
 // arithmetic, and takes none of its text.
-import ./duel { Settings }
+import ./flags { Settings }
 import ./radar { Resolution }
 import ./ship { Order, Ship }
 import ./side { Both, Side, both }

@@ -1,8 +1,9 @@
 // Sets up the ships for a duel or a practice. Nothing here depends on who else is in the lobby.
 import random
-import ./duel { Duel, Settings }
+import ./duel { Duel }
 import ./encounter
 import ./exercise { Exercise }
+import ./flags { Settings }
 import ./script { Script }
 import ./ship { Ship }
 import ./side { Both }
