@@ -1,7 +1,7 @@
 // The encounters that an instructor sets, and the file that they're written in.
 import ./command
 import ./compass { Degrees }
-import ./duel { TurnCount }
+import ./game { TurnCount }
 import ./script { Leg, Script }
 import ./ship { Order, Ship, TurnRate }
 import ./side { Both }

@@ -1,5 +1,5 @@
 // What the command line sets for every wait and every game.
-import ./duel { TurnCount }
+import ./game { TurnCount }
 import ./radar { Resolution }
 import ./ship { TurnRate }
 

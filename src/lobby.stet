@@ -1,5 +1,5 @@
-// The state that all connections share: who is waiting, the duels and practices in progress, and
-// what each player has yet to be sent.
+// The state that all connections share: who is waiting, the games in progress, and what each player
+// has yet to be sent.
 //
 // This file has that state, and the claims that hold between any two changes to it. The changes are
 // in the parts. A helper there takes the Lobby's tables and not the Lobby, since these claims don't
@@ -8,8 +8,8 @@ part lobby/starting, lobby/playing, lobby/ending, lobby/outboxes, lobby/specs
 
 import shared_state { SharedState, Table, Tx, Visitor }
 import tasks
-import ./duel { Duel, Known, View }
 import ./flags { Settings }
+import ./game { Game, Known, View }
 import ./messages
 import ./replay
 import ./setup { Practice, follows }
@@ -33,10 +33,10 @@ fn Crew.of(self, side: Side) -> PlayerId? {
 }
 
 // `turn_began` is when the players were sent their latest radar reports.
-data Game { crew: Crew, duel: Duel, turn_began: MonotonicTime }
+data LiveGame { crew: Crew, game: Game, turn_began: MonotonicTime }
 
 type Players = Table<PlayerId, Player>
-type Games = Table<GameId, Game>
+type Games = Table<GameId, LiveGame>
 
 pub shared port SharedLobby = SharedState<Lobby>
 
@@ -47,32 +47,32 @@ pub type Lobby {
   games: Games,
   next_id: Int = 0,
 }
-  // A duel is in progress between two different players, and each of them cons one ship in it. A
-  // practice has one player.
+  // Every game here is in progress. A duel has two different players and a practice has one, and
+  // each of them cons one ship in it.
   claim every game_id: GameId {
-    if @games.get(game_id) is some(game) {
+    if @games.get(game_id) is some(live) {
       Int(game_id) <= @next_id
-        and game.duel.ending is none
-        and status_of(@players, game.crew.alpha) == some(:playing(game_id, :alpha))
-        and game.duel.is_practice() == (game.crew.bravo is none)
-        and if game.crew.bravo is some(bravo) {
+        and live.game.ending is none
+        and status_of(@players, live.crew.alpha) == some(:playing(game_id, :alpha))
+        and live.game.is_practice() == (live.crew.bravo is none)
+        and if live.crew.bravo is some(bravo) {
           status_of(@players, bravo) == some(:playing(game_id, :bravo))
         }
     }
   }
 
-  // Each duel is played by the server's settings.
+  // Each game is played by the server's settings.
   claim every game_id: GameId {
-    if @games.get(game_id) is some(game) { follows(game.duel, @settings) }
+    if @games.get(game_id) is some(live) { follows(live.game, @settings) }
   }
 
-  // Nobody is left out of the queue or of their duel, or is cut off before they've finished.
+  // Nobody is left out of the queue or of their game, or is cut off before they've finished.
   claim every id: PlayerId {
     if @players.get(id) is some(player) {
       Int(id) <= @next_id and match player.status {
         :waiting(code) => @waiting.get(code) == id and player.outbox.parting is none
-        :playing(game_id, side) => @games.get(game_id) is some(game)
-          and game.crew.of(side) == id
+        :playing(game_id, side) => @games.get(game_id) is some(live)
+          and live.crew.of(side) == id
           and player.outbox.parting is none
         :finished => true
       }
@@ -82,7 +82,7 @@ pub type Lobby {
     if @waiting.get(code) is some(id) { status_of(@players, id) == some(:waiting(code)) }
   }
 
-  // Only an order or a `cpa` sends anything to a player whose duel goes on.
+  // Only an order or a `cpa` sends anything to a player whose game goes on.
   claim every method except [give_order, answer_cpa, take_outbox] {
     every id: PlayerId {
       if status_of(old @players, id) is some(:playing(_, _))
@@ -93,7 +93,7 @@ pub type Lobby {
     }
   }
 
-  // Only an order changes a duel that goes on.
+  // Only an order changes a game that goes on.
   claim every method except [give_order] {
     every game_id: GameId {
       if (old @games).get(game_id) is some(was) and @games.get(game_id) is some(now) {

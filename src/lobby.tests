@@ -280,7 +280,7 @@ type Step =
   | hang_up(Seat)
   | half_the_time_passes
 
-test "whatever players do, each duel ends once, and nothing is left when all have gone" (
+test "whatever players do, each game ends once, and nothing is left when all have gone" (
   steps: List<Step>,
 ) {
   settings = Settings {

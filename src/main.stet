@@ -5,9 +5,9 @@ import net
 import settings
 import tasks
 import server/listener
-import ./duel { TurnCount }
 import ./exercise { Exercises }
 import ./flags { Settings }
+import ./game { TurnCount }
 import ./lobby { SharedLobby }
 import ./radar { BearingStep, RangeStep, Resolution }
 import ./ship { TurnRate }

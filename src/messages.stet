@@ -1,8 +1,8 @@
 // What the server says to a player before the replay. Each line begins with a word for its kind.
 import ./command { Mistake }
 import ./compass { Degrees }
-import ./duel { Refusal, View }
 import ./flags { Settings }
+import ./game { Refusal, View }
 import ./plot
 import ./radar
 import ./ship { Order }

@@ -1,4 +1,4 @@
-import ./duel { Duel }
+import ./game { Game }
 import ./radar { Resolution }
 import ./samples { ship_at }
 import ./side { Both }
@@ -18,13 +18,13 @@ test "on any radar and any courses, cpa never says that a ship that's closing is
       bravo: ship_at(0, F64(cables) / 10, course, speeds.bravo),
     }
 
-    var duel = Duel(ships, 1, resolution)
-    _ = duel.give_order(:alpha, Order { course, speed: speeds.alpha })
-    _ = duel.give_order(:bravo, Order { course, speed: speeds.bravo })
-    Both { alpha, bravo } = (duel.replay() else panic("it had one turn")).turns[0].ships_after()
+    var game = Game(ships, 1, resolution)
+    _ = game.give_order(:alpha, Order { course, speed: speeds.alpha })
+    _ = game.give_order(:bravo, Order { course, speed: speeds.bravo })
+    Both { alpha, bravo } = (game.replay() else panic("it had one turn")).turns[0].ships_after()
     is_closing = (bravo.position - alpha.position).dot(bravo.velocity() - alpha.velocity()) < 0
     for side in Side.all {
-      if cpa(duel.previous_view(side), duel.view(side)) == "CPA not closing\n" {
+      if cpa(game.previous_view(side), game.view(side)) == "CPA not closing\n" {
         expect not is_closing
       }
     }

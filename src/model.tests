@@ -1,4 +1,4 @@
-// A model of a duel, written from SPEC.md, NOTES.md and README.md. It calls none of the game's
+// A model of a game, written from SPEC.md, NOTES.md and README.md. It calls none of the game's
 // arithmetic, and takes none of its text.
 import ./flags { Settings }
 import ./radar { Resolution }
@@ -410,7 +410,7 @@ fn result_of(tallies: Both<Tally>, is_close_quarters: Bool, will_stay_apart: Boo
 // The lines of the replay, apart from its chart. A word such as ~1.234 stands for that number to
 // two places, since either way of rounding an exact half is right.
 fn Umpire.replay(self) -> List<Text> {
-  var lines: List<Text> = [@ending else panic("the duel hasn't ended")]
+  var lines: List<Text> = [@ending else panic("the game hasn't ended")]
   lines.push("REPLAY Positions are in nautical miles from where Alpha began.")
   lines.extend(@log)
   for side in Side.all {

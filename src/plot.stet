@@ -1,6 +1,6 @@
 // A radar plot, as a student would work it on paper. It's given only what they've been told.
 import ./compass
-import ./duel { View }
+import ./game { View }
 import ./radar { Cables }
 import ./ship
 import ./vector { Vector, rounding_error }

@@ -1,7 +1,7 @@
-// What both players are sent once a duel is over: both tracks, with every ruling.
+// What each player is sent once a game is over: both tracks, with every ruling.
 import ./chart
 import ./compass
-import ./duel { Ending, Replay }
+import ./game { Ending, Replay }
 import ./radar
 import ./ship { Ship }
 import ./side { Both, Side, both }

@@ -1,7 +1,7 @@
 import random
 import ./compass { Degrees }
-import ./duel { Duel, TurnCount }
 import ./encounter
+import ./game { Game, TurnCount }
 import ./samples { conned, finest, head_on, played_out, rotated, ship_at }
 import ./script { Leg, Script }
 import ./ship { Knots, Order, TurnRate }
@@ -148,13 +148,13 @@ fn fought(
   turn_count: TurnCount,
   orders: Both<List<(Degrees, Knots)>>,
 ) -> Replay {
-  var duel = Duel(ships, turn_count, finest)
+  var game = Game(ships, turn_count, finest)
   loop {
-    if duel.replay() is some(replay) { return replay }
+    if game.replay() is some(replay) { return replay }
     for side in Side.all {
-      view = duel.view(side)
+      view = game.view(side)
       (course, speed) = orders.of(side).get(view.turn - 1) else (view.course, view.speed)
-      _ = duel.give_order(side, Order { course, speed })
+      _ = game.give_order(side, Order { course, speed })
     }
   }
 }
@@ -239,18 +239,18 @@ test "whatever Bravo does, a student who is told that they did enough would neve
   (course, speed) = action?.by(ships.alpha) else (0, 12)
   for bravo_course in 0..360 by 30 {
     leg = Leg { first_turn: bravo_turn, order: Order { course: bravo_course, speed: 12 } }
-    var duel = Duel(ships, 10, finest, Script { legs: [leg] })
-    while duel.ending is none {
-      if duel.turn() <= last_turn {
-        _ = duel.give_order(:alpha, Order { course, speed })
+    var game = Game(ships, 10, finest, Script { legs: [leg] })
+    while game.ending is none {
+      if game.turn() <= last_turn {
+        _ = game.give_order(:alpha, Order { course, speed })
       } else if is_silent {
-        duel.call_time()
+        game.call_time()
       } else {
-        duel.leave(:alpha)
+        game.leave(:alpha)
       }
     }
 
-    replay = duel.replay() else panic("the loop ended without it")
+    replay = game.replay() else panic("the loop ended without it")
     if text(replay).contains("SCORE Alpha 0 faults, did enough") { expect not ever_meet(replay) }
   }
 }

@@ -1,6 +1,6 @@
 // Ships and encounters that several modules' tests use.
 import ./compass { Degrees }
-import ./duel { Duel, Replay, TurnCount }
+import ./game { Game, Replay, TurnCount }
 import ./radar { Resolution }
 import ./ship { Knots, Order, Ship }
 import ./side { Both, both }
@@ -29,23 +29,23 @@ pub fn rotated(ships: Both<Ship>, degrees: Degrees) -> Both<Ship> {
 
 // Plays a duel of 12 turns to its end, with the same two orders in every turn.
 pub fn played_out(ships: Both<Ship>, alpha: Order, bravo: Order) -> Replay {
-  var duel = Duel(ships, 12, finest)
+  var game = Game(ships, 12, finest)
   loop {
-    if duel.replay() is some(replay) { return replay }
-    _ = duel.give_order(:alpha, alpha)
-    _ = duel.give_order(:bravo, bravo)
+    if game.replay() is some(replay) { return replay }
+    _ = game.give_order(:alpha, alpha)
+    _ = game.give_order(:bravo, bravo)
   }
 }
 
 // Plays a duel to its end. Bravo always holds, and so does Alpha in any turn that has no entry in
 // `alterations`. Each entry is a turn's number and the course that she orders in it.
 pub fn conned(ships: Both<Ship>, turn_count: TurnCount, alterations: [(Int, Degrees)]) -> Replay {
-  var duel = Duel(ships, turn_count, finest)
+  var game = Game(ships, turn_count, finest)
   loop {
-    if duel.replay() is some(replay) { return replay }
-    alteration = alterations.first_where(((turn, _)) => turn == duel.turn())
-    course = alteration?.1 else duel.view(:alpha).course
-    _ = duel.give_order(:alpha, Order { course, speed: ships.alpha.speed })
-    _ = duel.give_order(:bravo, Order { course: ships.bravo.course, speed: ships.bravo.speed })
+    if game.replay() is some(replay) { return replay }
+    alteration = alterations.first_where(((turn, _)) => turn == game.turn())
+    course = alteration?.1 else game.view(:alpha).course
+    _ = game.give_order(:alpha, Order { course, speed: ships.alpha.speed })
+    _ = game.give_order(:bravo, Order { course: ships.bravo.course, speed: ships.bravo.speed })
   }
 }

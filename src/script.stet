@@ -1,5 +1,5 @@
 // The orders that the server gives for Bravo in a practice.
-import ./duel { TurnCount }
+import ./game { TurnCount }
 import ./ship { Order }
 
 // An order that she gives in every turn from this one until the next leg begins.

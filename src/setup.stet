@@ -1,9 +1,9 @@
 // Sets up the ships for a duel or a practice. Nothing here depends on who else is in the lobby.
 import random
-import ./duel { Duel }
 import ./encounter
 import ./exercise { Exercise }
 import ./flags { Settings }
+import ./game { Game }
 import ./script { Script }
 import ./ship { Ship }
 import ./side { Both }
@@ -11,13 +11,13 @@ import ./side { Both }
 // All that decides how a practice starts, and what Bravo does in it.
 pub type Practice = drawn(seed: Int) | set(Exercise)
 
-pub fn new_duel(settings: Settings, seed: Int) -> Duel {
+pub fn new_duel(settings: Settings, seed: Int) -> Game {
   claim result.ending is none and follows(result, settings) and not result.is_practice()
 
-  Duel(draw_ships(settings, seed), settings.turn_count, settings.resolution)
+  Game(draw_ships(settings, seed), settings.turn_count, settings.resolution)
 }
 
-pub fn new_practice(settings: Settings, practice: Practice) -> Duel {
+pub fn new_practice(settings: Settings, practice: Practice) -> Game {
   claim result.ending is none and follows(result, settings) and result.is_practice()
 
   (ships, script) = match practice {
@@ -25,7 +25,7 @@ pub fn new_practice(settings: Settings, practice: Practice) -> Duel {
     :set(exercise) => (exercise.ships(settings.turn_rate), exercise.script)
   }
 
-  Duel(ships, settings.turn_count, settings.resolution, script)
+  Game(ships, settings.turn_count, settings.resolution, script)
 }
 
 fn draw_ships(settings: Settings, seed: Int) -> Both<Ship> {
@@ -33,9 +33,9 @@ fn draw_ships(settings: Settings, seed: Int) -> Both<Ship> {
   encounter.draw(edit rng, settings.turn_rate)
 }
 
-pub spec fn follows(duel: Duel, settings: Settings) -> Bool {
-  duel.turn_count == settings.turn_count
-    and duel.resolution == settings.resolution
-    and duel.known_to(:alpha).ship.turn_rate == settings.turn_rate
-    and duel.known_to(:bravo).ship.turn_rate == settings.turn_rate
+pub spec fn follows(game: Game, settings: Settings) -> Bool {
+  game.turn_count == settings.turn_count
+    and game.resolution == settings.resolution
+    and game.known_to(:alpha).ship.turn_rate == settings.turn_rate
+    and game.known_to(:bravo).ship.turn_rate == settings.turn_rate
 }

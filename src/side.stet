@@ -1,4 +1,4 @@
-// The two ships of a duel, by name.
+// The two ships of a game, by name.
 
 pub table Side | title: Str {
   alpha        | "Alpha"

@@ -1,4 +1,4 @@
-// One turn of a duel, as the umpire sees it: both orders are judged, and both ships move.
+// One turn of a game, as the umpire sees it: both orders are judged, and both ships move.
 import ./compass
 import ./radar { Cables, Contact, Resolution }
 import ./rules { Ruling }
@@ -35,7 +35,7 @@ pub fn Turn.ships_after(self) -> Both<Ship> {
 
 pub fn Turn.is_close_quarters(self) -> Bool { is_too_close(@closest) }
 
-// `previous` is the turn before this one, or none at the start of a duel.
+// `previous` is the turn before this one, or none at the start of a game.
 pub fn play(
   ships: Both<Ship>,
   previous: Turn?,

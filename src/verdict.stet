@@ -1,5 +1,5 @@
 // Who won a duel, or whether a practice was passed, and why.
-import ./duel { Duel, Ending, Replay }
+import ./game { Game, Ending, Replay }
 import ./radar { Cables }
 import ./side { Both, Side }
 import ./turn
@@ -61,7 +61,7 @@ fn would_have_cleared_alone(replay: Replay, side: Side) -> Bool {
     if turn.is_too_close(closest) { return false }
   }
 
-  // The duel may have ended before they were due to meet, so she holds on as she was last going.
+  // The game may have ended before they were due to meet, so she holds on as she was last going.
   own = replay.turns.last()?.moves.of(side).after else replay.start.of(side)
   offset = other.position_after(replay.turns.size) - own.position
   not turn.is_too_close(vector.closest_ever(offset, other.velocity() - own.velocity()))
@@ -153,8 +153,8 @@ fn ends_in_danger(replay: Replay) -> Bool {
 }
 
 // However a practice went, a pass means that no turn of it had a fault or close quarters.
-pub proof fn a_pass_is_clean(duel: Duel) {
-  claim if duel.replay() is some(replay) and assess(replay) is :passed {
+pub proof fn a_pass_is_clean(game: Game) {
+  claim if game.replay() is some(replay) and assess(replay) is :passed {
     every played in replay.turns {
       not played.moves.alpha.ruling.is_fault() and not played.is_close_quarters()
     }
@@ -162,8 +162,8 @@ pub proof fn a_pass_is_clean(duel: Duel) {
 }
 
 // Whatever the scores, a duel is drawn or won on ground lost only after a safe passage.
-pub proof fn ground_lost_counts_only_when_safe(duel: Duel, scores: Both<Score>) {
-  claim if duel.replay() is some(replay)
+pub proof fn ground_lost_counts_only_when_safe(game: Game, scores: Both<Score>) {
+  claim if game.replay() is some(replay)
       and decide(replay, scores) is :drawn | :won(_, :less_ground_lost) {
     is_safe_passage(replay)
   }

@@ -1,7 +1,7 @@
 import random
 import ./compass { Degrees }
-import ./duel { TurnCount }
 import ./encounter
+import ./game { TurnCount }
 import ./samples { finest, head_on, played_out, rotated, ship_at }
 import ./script { Leg, Script }
 import ./ship { Order, Ship }
@@ -41,12 +41,12 @@ test "a player who leaves loses, whatever the scores" (side: Side, scores: Both<
 test "ships that lose the same ground draw, on any courses that keep them clear" {
   course = each(0..180)
   ships = Both { alpha: ship_at(0, 0, course, 12), bravo: ship_at(7, 3, course + 180, 12) }
-  var duel = Duel(ships, 1, finest)
+  var game = Game(ships, 1, finest)
   for side in Side.all {
-    _ = duel.give_order(side, Order { course: ships.of(side).course, speed: 11 })
+    _ = game.give_order(side, Order { course: ships.of(side).course, speed: 11 })
   }
 
-  replay = duel.replay() else panic("it had one turn")
+  replay = game.replay() else panic("it had one turn")
   for side in Side.all { expect score(replay, side).cables_lost == 1 }
 
   // Bravo starts 7.6 miles off on 067, so within 7.5 degrees of that they'd pass inside a mile.
@@ -61,13 +61,13 @@ test "a ship that holds on and runs the other down didn't do her part" {
 }
 
 test "in a short duel, a ship that acts beats one that stays on a collision course" {
-  var duel = Duel(head_on(9), 3, finest)
+  var game = Game(head_on(9), 3, finest)
   for _ in 0..3 {
-    _ = duel.give_order(:alpha, Order { course: 0, speed: 12 })
-    _ = duel.give_order(:bravo, Order { course: 210, speed: 12 })
+    _ = game.give_order(:alpha, Order { course: 0, speed: 12 })
+    _ = game.give_order(:bravo, Order { course: 210, speed: 12 })
   }
 
-  expect verdict_of(duel.replay() else panic("it had three turns")) == :won(:bravo, :did_her_part)
+  expect verdict_of(game.replay() else panic("it had three turns")) == :won(:bravo, :did_her_part)
 }
 
 type TurnsPlayed = Int where 0 <= it <= 12
@@ -111,10 +111,10 @@ test "whether a ship did her part doesn't depend on how long she then holds on" 
 // A practice in which each ship steers one course throughout.
 fn practising(ships: Both<Ship>, turn_count: TurnCount, alpha: Degrees, bravo: Degrees) -> Replay {
   leg = Leg { first_turn: 1, order: Order { course: bravo, speed: ships.bravo.speed } }
-  var duel = Duel(ships, turn_count, finest, Script { legs: [leg] })
+  var game = Game(ships, turn_count, finest, Script { legs: [leg] })
   loop {
-    if duel.replay() is some(replay) { return replay }
-    _ = duel.give_order(:alpha, Order { course: alpha, speed: ships.alpha.speed })
+    if game.replay() is some(replay) { return replay }
+    _ = game.give_order(:alpha, Order { course: alpha, speed: ships.alpha.speed })
   }
 }
 

@@ -1,17 +1,17 @@
 // How a game or a wait is cut short, by leaving or by the clock, and how any game is closed.
 part of lobby
 
-// Takes a player out of the queue, or ends their duel. They still get their last messages.
+// Takes a player out of the queue, or ends their game. They still get their last messages.
 pub fn Lobby.quit(edit self, edit tx: Tx, id: PlayerId) {
   claim status_of(@players, id) == some(:finished)
 
-  // Both players are sent the replay of a duel that this player left.
+  // If they left a game, each of its players is sent the replay.
   claim if status_of(old @players, id) is some(:playing(game_id, leaver)) {
-    game = (old @games).at(game_id)
+    live = (old @games).at(game_id)
     every side: Side {
-      if game.crew.of(side) is some(player) {
+      if live.crew.of(side) is some(player) {
         unsent(@players, player)
-          == unsent(old @players, player) + last_words(after_leaving(game.duel, leaver)).bytes
+          == unsent(old @players, player) + last_words(after_leaving(live.game, leaver)).bytes
       }
     }
   }
@@ -22,7 +22,7 @@ pub fn Lobby.quit(edit self, edit tx: Tx, id: PlayerId) {
       dismiss(edit @players, edit tx, id, messages.goodbye, :hang_up)
     }
     :playing(game_id, side) => {
-      @games.at_to_edit(game_id).duel.leave(side)
+      @games.at_to_edit(game_id).game.leave(side)
       close_game(edit @players, edit @games, edit tx, game_id)
     }
     :finished => {}
@@ -33,12 +33,12 @@ pub fn Lobby.quit(edit self, edit tx: Tx, id: PlayerId) {
 pub fn Lobby.leave(edit self, edit tx: Tx, id: PlayerId) {
   claim not @players.has(id)
 
-  // Their opponent is sent the replay.
+  // If they left a duel, their opponent is sent the replay.
   claim if status_of(old @players, id) is some(:playing(game_id, leaver)) {
-    game = (old @games).at(game_id)
-    if game.crew.of(leaver.other()) is some(opponent) {
+    live = (old @games).at(game_id)
+    if live.crew.of(leaver.other()) is some(opponent) {
       unsent(@players, opponent)
-        == unsent(old @players, opponent) + last_words(after_leaving(game.duel, leaver)).bytes
+        == unsent(old @players, opponent) + last_words(after_leaving(live.game, leaver)).bytes
     }
   }
 
@@ -46,38 +46,38 @@ pub fn Lobby.leave(edit self, edit tx: Tx, id: PlayerId) {
   @players.remove(id)
 }
 
-// Ends each duel in which an order is overdue, so that nobody waits forever for a silent player.
+// Ends each game in which an order is overdue, so that nobody waits forever for a silent player.
 pub fn Lobby.end_overdue_games(edit self, edit tx: Tx) {
   now = Clock.monotonic()
-  for game_id in @games.keys_where((_, game) => now - game.turn_began >= @settings.order_time) {
+  for game_id in @games.keys_where((_, live) => now - live.turn_began >= @settings.order_time) {
     @call_time(edit tx, game_id)
   }
 }
 
 fn Lobby.call_time(edit self, edit tx: Tx, game_id: GameId) {
-  // Both players are sent the replay.
-  spec game = (old @games).at(game_id)
+  // Each of its players is sent the replay.
+  spec live = (old @games).at(game_id)
   claim every side: Side {
-    if game.crew.of(side) is some(player) {
+    if live.crew.of(side) is some(player) {
       unsent(@players, player)
-        == unsent(old @players, player) + last_words(after_calling_time(game.duel)).bytes
+        == unsent(old @players, player) + last_words(after_calling_time(live.game)).bytes
     }
   }
 
-  @games.at_to_edit(game_id).duel.call_time()
+  @games.at_to_edit(game_id).game.call_time()
   close_game(edit @players, edit @games, edit tx, game_id)
 }
 
 // Removes a game that has ended, and dismisses its players with the replay.
 fn close_game(edit players: Players, edit games: Games, edit tx: Tx, game_id: GameId) {
-  proved require games.get(game_id)?.duel.ending is not none
+  proved require games.get(game_id)?.game.ending is not none
 
-  spec game = (old games).at(game_id)
+  spec live = (old games).at(game_id)
   claim (old games).has(game_id) and not games.has(game_id)
-  claim if game.crew.bravo != game.crew.alpha {
+  claim if live.crew.bravo != live.crew.alpha {
     every side: Side {
-      if game.crew.of(side) is some(id) {
-        unsent(players, id) == unsent(old players, id) + last_words(game.duel).bytes
+      if live.crew.of(side) is some(id) {
+        unsent(players, id) == unsent(old players, id) + last_words(live.game).bytes
       }
     }
   }
@@ -86,9 +86,9 @@ fn close_game(edit players: Players, edit games: Games, edit tx: Tx, game_id: Ga
     other == game_id or identical(games.get(other), (old games).get(other))
   }
 
-  spec parting = if may_try_again(game.duel) { Parting.stay } else { Parting.hang_up }
+  spec parting = if may_try_again(live.game) { Parting.stay } else { Parting.hang_up }
   claim every id: PlayerId {
-    if not game.crew.has(id) {
+    if not live.crew.has(id) {
       identical(players.get(id), (old players).get(id))
     } else {
       (old players).has(id)
@@ -98,8 +98,8 @@ fn close_game(edit players: Players, edit games: Games, edit tx: Tx, game_id: Ga
     }
   }
 
-  Game { crew, duel, .. } = games.at(game_id)
-  whole = duel.replay() else panic("the game hasn't ended")
+  LiveGame { crew, game, .. } = games.at(game_id)
+  whole = game.replay() else panic("the game hasn't ended")
   may_stay = whole.is_practice and verdict.assess(whole) is not :not_finished
   text = replay.text(whole) + if may_stay { messages.ready } else { messages.goodbye }
   for side in Side.all {
@@ -113,7 +113,7 @@ fn close_game(edit players: Players, edit games: Games, edit tx: Tx, game_id: Ga
 // Sends away each player who has waited for the whole wait time. Returns how long it is until the
 // next could be due, which nobody who joins meanwhile can shorten.
 pub fn Lobby.end_overdue_waits(edit self, edit tx: Tx) -> Duration {
-  // No duel is disturbed.
+  // No game is disturbed.
   claim identical(@games, old @games)
 
   now = Clock.monotonic()

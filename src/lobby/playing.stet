@@ -3,31 +3,31 @@ part of lobby
 
 // Gives a player's order for this turn. With none, their ship keeps her course and speed.
 pub fn Lobby.give_order(edit self, edit tx: Tx, id: PlayerId, given: Order?) {
-  // While the duel goes on, the player is sent the answer to their order. Once the turn is played
-  // each is sent their own radar report, and neither is sent anything else.
+  // While the game goes on, the player is sent the answer to their order. Once the turn is
+  // played, they and any opponent are each sent their own radar report, and nothing else.
   claim if status_of(old @players, id) is some(:playing(game_id, giver))
       and @games.get(game_id) is some(now) {
-    identical(now.duel, after_order((old @games).at(game_id).duel, giver, given))
+    identical(now.game, after_order((old @games).at(game_id).game, giver, given))
   }
 
   claim if status_of(old @players, id) is some(:playing(game_id, giver))
       and @games.get(game_id) is some(now) {
-    was = (old @games).at(game_id).duel
+    was = (old @games).at(game_id).game
     unsent(@players, id)
       == unsent(old @players, id)
         + answer(was.known_to(giver), given).bytes
-        + new_report(was, now.duel, giver).bytes
+        + new_report(was, now.game, giver).bytes
   }
 
   claim if status_of(old @players, id) is some(:playing(game_id, giver))
       and @games.get(game_id) is some(now)
       and now.crew.of(giver.other()) is some(opponent) {
-    was = (old @games).at(game_id).duel
+    was = (old @games).at(game_id).game
     unsent(@players, opponent)
-      == unsent(old @players, opponent) + new_report(was, now.duel, giver.other()).bytes
+      == unsent(old @players, opponent) + new_report(was, now.game, giver.other()).bytes
   }
 
-  // No other duel is touched, and nobody outside this one is sent anything.
+  // No other game is touched, and nobody outside this one is sent anything.
   claim every other: GameId {
     identical(@games.get(other), (old @games).get(other))
       or (status_of(old @players, id) is some(:playing(game_id, _)) and game_id == other)
@@ -39,13 +39,13 @@ pub fn Lobby.give_order(edit self, edit tx: Tx, id: PlayerId, given: Order?) {
       or are_opponents(old @players, id, other)
   }
 
-  // If the order ends the duel, the last that each player is sent is the replay.
+  // If the order ends the game, the last that each player is sent is the replay.
   claim if status_of(old @players, id) is some(:playing(game_id, giver))
       and not @games.has(game_id) {
-    game = (old @games).at(game_id)
-    ended = after_order(game.duel, giver, given)
+    live = (old @games).at(game_id)
+    ended = after_order(live.game, giver, given)
     ended.ending is not none and every side: Side {
-      if game.crew.of(side) is some(player) {
+      if live.crew.of(side) is some(player) {
         unsent(@players, player).ends_with(last_words(ended).bytes)
       }
     }
@@ -54,67 +54,67 @@ pub fn Lobby.give_order(edit self, edit tx: Tx, id: PlayerId, given: Order?) {
   (game_id, side) = match @players.at(id).status {
     :waiting(_) => return tell(edit @players, edit tx, id, messages.not_started)
     :playing(game_id, side) => (game_id, side)
-    :finished => return  // The duel ended while this line was on its way.
+    :finished => return  // The game ended while this line was on its way.
   }
 
-  edit game = @games.at_to_edit(game_id)
-  take_order(edit @players, edit tx, edit game, side, given)
-  if game.duel.ending is not none { close_game(edit @players, edit @games, edit tx, game_id) }
+  edit live = @games.at_to_edit(game_id)
+  take_order(edit @players, edit tx, edit live, side, given)
+  if live.game.ending is not none { close_game(edit @players, edit @games, edit tx, game_id) }
 }
 
 // Replies to an order. If it begins another turn, that turn's clock starts and its reports go out.
-fn take_order(edit players: Players, edit tx: Tx, edit game: Game, giver: Side, given: Order?) {
-  proved require game.duel.ending is none and game.crew.bravo != game.crew.alpha
+fn take_order(edit players: Players, edit tx: Tx, edit live: LiveGame, giver: Side, given: Order?) {
+  proved require live.game.ending is none and live.crew.bravo != live.crew.alpha
 
-  spec was = (old game).duel
-  claim identical(game.duel, after_order(was, giver, given)) and game.crew == (old game).crew
-  claim game.duel.is_practice() == was.is_practice()
+  spec was = (old live).game
+  claim identical(live.game, after_order(was, giver, given)) and live.crew == (old live).crew
+  claim live.game.is_practice() == was.is_practice()
   claim every settings: Settings {
-    if follows(was, settings) { follows(game.duel, settings) }
+    if follows(was, settings) { follows(live.game, settings) }
   }
 
-  claim if game.crew.of(giver) is some(id) {
+  claim if live.crew.of(giver) is some(id) {
     unsent(players, id)
       == unsent(old players, id)
         + answer(was.known_to(giver), given).bytes
-        + new_report(was, game.duel, giver).bytes
+        + new_report(was, live.game, giver).bytes
   }
 
-  claim if game.crew.of(giver.other()) is some(id) {
-    unsent(players, id) == unsent(old players, id) + new_report(was, game.duel, giver.other()).bytes
+  claim if live.crew.of(giver.other()) is some(id) {
+    unsent(players, id) == unsent(old players, id) + new_report(was, live.game, giver.other()).bytes
   }
 
-  claim changes_only_text_for(game.crew, old players, players)
+  claim changes_only_text_for(live.crew, old players, players)
 
-  id = game.crew.of(giver) else panic("no player cons this ship")
-  View { turn, course, speed, .. } = game.duel.view(giver)
+  id = live.crew.of(giver) else panic("no player cons this ship")
+  View { turn, course, speed, .. } = live.game.view(giver)
   order = given else Order { course, speed }
-  reached = game.duel.give_order(giver, order) catch refusal {
+  reached = live.game.give_order(giver, order) catch refusal {
     return tell(edit players, edit tx, id, messages.refusal(refusal))
   }
 
   tell(edit players, edit tx, id, messages.ordered(order, reached))
-  if game.duel.ending is none and game.duel.turn() != turn {
-    game.turn_began = Clock.monotonic()
-    send_reports(edit players, edit tx, game)
+  if live.game.ending is none and live.game.turn() != turn {
+    live.turn_began = Clock.monotonic()
+    send_reports(edit players, edit tx, live)
   }
 }
 
 // Sends each player their radar report for the turn in progress.
-fn send_reports(edit players: Players, edit tx: Tx, game: Game) {
-  proved require game.crew.bravo != game.crew.alpha
+fn send_reports(edit players: Players, edit tx: Tx, live: LiveGame) {
+  proved require live.crew.bravo != live.crew.alpha
 
   claim every side: Side {
-    if game.crew.of(side) is some(id) {
-      unsent(players, id) == unsent(old players, id) + messages.report(game.duel.view(side)).bytes
+    if live.crew.of(side) is some(id) {
+      unsent(players, id) == unsent(old players, id) + messages.report(live.game.view(side)).bytes
     }
   }
 
-  claim changes_only_text_for(game.crew, old players, players)
+  claim changes_only_text_for(live.crew, old players, players)
 
   for side in Side.all {
-    id = game.crew.of(side) else continue
-    tell(edit players, edit tx, id, messages.report(game.duel.view(side)))
+    id = live.crew.of(side) else continue
+    tell(edit players, edit tx, id, messages.report(live.game.view(side)))
   }
 }
 
@@ -123,9 +123,9 @@ fn send_reports(edit players: Players, edit tx: Tx, game: Game) {
 pub fn Lobby.answer_cpa(edit self, edit tx: Tx, id: PlayerId) {
   // The answer is made from the player's last two views, and nothing else.
   claim if status_of(old @players, id) is some(:playing(game_id, side)) {
-    duel = (old @games).at(game_id).duel
+    game = (old @games).at(game_id).game
     unsent(@players, id)
-      == unsent(old @players, id) + messages.cpa(duel.previous_view(side), duel.view(side)).bytes
+      == unsent(old @players, id) + messages.cpa(game.previous_view(side), game.view(side)).bytes
   }
 
   // No ship, order, clock or wait is touched, and nobody else is sent anything.
@@ -139,9 +139,9 @@ pub fn Lobby.answer_cpa(edit self, edit tx: Tx, id: PlayerId) {
   match @players.at(id).status {
     :waiting(_) => tell(edit @players, edit tx, id, messages.not_started)
     :playing(game_id, side) => {
-      duel = @games.at(game_id).duel
-      tell(edit @players, edit tx, id, messages.cpa(duel.previous_view(side), duel.view(side)))
+      game = @games.at(game_id).game
+      tell(edit @players, edit tx, id, messages.cpa(game.previous_view(side), game.view(side)))
     }
-    :finished => {}  // The duel ended while this line was on its way.
+    :finished => {}  // The game ended while this line was on its way.
   }
 }

@@ -27,34 +27,34 @@ spec fn changes_only_text_for(crew: Crew, before: Players, after: Players) -> Bo
   }
 }
 
-// What a player is due when a duel ends.
-fn last_words(duel: Duel) -> Text {
-  whole = duel.replay() else return ""
-  replay.text(whole) + if may_try_again(duel) { messages.ready } else { messages.goodbye }
+// What a player is due when a game ends.
+fn last_words(game: Game) -> Text {
+  whole = game.replay() else return ""
+  replay.text(whole) + if may_try_again(game) { messages.ready } else { messages.goodbye }
 }
 
 // Whether this was a practice, and its player neither left nor ran out of time.
-fn may_try_again(duel: Duel) -> Bool {
-  duel.is_practice() and duel.ending is some(:all_turns_played | :close_quarters)
+fn may_try_again(game: Game) -> Bool {
+  game.is_practice() and game.ending is some(:all_turns_played | :close_quarters)
 }
 
-fn after_leaving(take duel: Duel, side: Side) -> Duel {
-  duel.leave(side)
-  duel
+fn after_leaving(take game: Game, side: Side) -> Game {
+  game.leave(side)
+  game
 }
 
-fn after_calling_time(take duel: Duel) -> Duel {
-  duel.call_time()
-  duel
+fn after_calling_time(take game: Game) -> Game {
+  game.call_time()
+  game
 }
 
-fn after_order(take duel: Duel, side: Side, given: Order?) -> Duel {
-  view = duel.view(side)
-  _ = duel.give_order(side, given else Order { course: view.course, speed: view.speed }) catch _ {}
-  duel
+fn after_order(take game: Game, side: Side, given: Order?) -> Game {
+  view = game.view(side)
+  _ = game.give_order(side, given else Order { course: view.course, speed: view.speed }) catch _ {}
+  game
 }
 
-// The reply to an order. It isn't given the duel, so it can't depend on the other ship.
+// The reply to an order. It isn't given the game, so it can't depend on the other ship.
 fn answer(known: Known, given: Order?) -> Text {
   order = given else Order { course: known.ship.course, speed: known.ship.speed }
   if known.pending is not none {
@@ -66,7 +66,7 @@ fn answer(known: Known, given: Order?) -> Text {
   }
 }
 
-fn new_report(was: Duel, now: Duel, side: Side) -> Text {
+fn new_report(was: Game, now: Game, side: Side) -> Text {
   if now.ending is none and now.turn() != was.turn() { messages.report(now.view(side)) } else { "" }
 }
 

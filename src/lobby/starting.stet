@@ -7,13 +7,13 @@ pub fn Lobby.join(edit self, edit tx: Tx, code: Str, seed: Int) -> PlayerId {
   // Two players who give the same code are paired, and each is sent an opening from their own view.
   claim if (old @waiting).get(code) is some(opponent) {
     status_of(@players, result) is some(:playing(game_id, :bravo))
-      and @games.get(game_id) is some(game)
-      and game.crew.alpha == opponent
-      and game.crew.bravo == result
+      and @games.get(game_id) is some(live)
+      and live.crew.alpha == opponent
+      and live.crew.bravo == result
       and every side: Side {
         id = if side is :alpha { opponent } else { result }
         unsent(@players, id)
-          == unsent(old @players, id) + opening(game.duel.view(side), side, @settings).bytes
+          == unsent(old @players, id) + opening(live.game.view(side), side, @settings).bytes
       }
   } else {
     status_of(@players, result) == some(:waiting(code))
@@ -26,8 +26,8 @@ pub fn Lobby.join(edit self, edit tx: Tx, code: Str, seed: Int) -> PlayerId {
   if @waiting.get(code) is some(opponent) {
     @waiting.remove(code)
     crew = Crew { alpha: opponent, bravo: id }
-    duel = setup.new_duel(@settings, seed)
-    start_game(edit @players, edit @games, edit tx, GameId(@next_id), crew, @settings, duel)
+    game = setup.new_duel(@settings, seed)
+    start_game(edit @players, edit @games, edit tx, GameId(@next_id), crew, @settings, game)
   } else {
     @waiting.put(code, id)
     tell(edit @players, edit tx, id, messages.waiting)
@@ -40,10 +40,10 @@ pub fn Lobby.join(edit self, edit tx: Tx, code: Str, seed: Int) -> PlayerId {
 pub fn Lobby.practise(edit self, edit tx: Tx, practice: Practice) -> PlayerId {
   // They're alone in a game that depends on nothing else in the lobby, and are sent its opening.
   claim status_of(@players, result) is some(:playing(game_id, :alpha))
-    and @games.get(game_id) is some(game)
-    and game.crew == Crew { alpha: result, bravo: none }
-    and identical(game.duel, setup.new_practice(@settings, practice))
-    and unsent(@players, result) == opening(game.duel.view(:alpha), :alpha, @settings).bytes
+    and @games.get(game_id) is some(live)
+    and live.crew == Crew { alpha: result, bravo: none }
+    and identical(live.game, setup.new_practice(@settings, practice))
+    and unsent(@players, result) == opening(live.game.view(:alpha), :alpha, @settings).bytes
 
   // Nobody else hears of it, or leaves the queue.
   claim identical(@waiting, old @waiting) and not (old @players).has(result)
@@ -55,8 +55,8 @@ pub fn Lobby.practise(edit self, edit tx: Tx, practice: Practice) -> PlayerId {
   (id, game_id) = (PlayerId(@next_id), GameId(@next_id))
   @players.put(id, Player { status: :playing(game_id, :alpha), joined: Clock.monotonic() })
   crew = Crew { alpha: id, bravo: none }
-  duel = setup.new_practice(@settings, practice)
-  start_game(edit @players, edit @games, edit tx, game_id, crew, @settings, duel)
+  game = setup.new_practice(@settings, practice)
+  start_game(edit @players, edit @games, edit tx, game_id, crew, @settings, game)
   id
 }
 
@@ -67,15 +67,15 @@ fn start_game(
   game_id: GameId,
   crew: Crew,
   settings: Settings,
-  duel: Duel,
+  game: Game,
 ) {
-  proved require crew.bravo != crew.alpha and duel.ending is none
+  proved require crew.bravo != crew.alpha and game.ending is none
 
-  claim games.get(game_id) is some(game) and game.crew == crew and identical(game.duel, duel)
+  claim games.get(game_id) is some(live) and live.crew == crew and identical(live.game, game)
   claim every side: Side {
     if crew.of(side) is some(id) {
       unsent(players, id)
-        == unsent(old players, id) + opening(duel.view(side), side, settings).bytes
+        == unsent(old players, id) + opening(game.view(side), side, settings).bytes
     }
   }
 
@@ -94,12 +94,12 @@ fn start_game(
     }
   }
 
-  seat(edit players, edit tx, crew.alpha, game_id, :alpha, settings, duel)
+  seat(edit players, edit tx, crew.alpha, game_id, :alpha, settings, game)
   if crew.bravo is some(id) {
-    seat(edit players, edit tx, id, game_id, :bravo, settings, duel)
+    seat(edit players, edit tx, id, game_id, :bravo, settings, game)
   }
 
-  games.put(game_id, Game { crew, duel, turn_began: Clock.monotonic() })
+  games.put(game_id, LiveGame { crew, game, turn_began: Clock.monotonic() })
 }
 
 // Gives a player their ship, and sends their briefing and their first radar report.
@@ -110,10 +110,10 @@ fn seat(
   game_id: GameId,
   side: Side,
   settings: Settings,
-  duel: Duel,
+  game: Game,
 ) {
   claim unsent(players, id)
-    == unsent(old players, id) + opening(duel.view(side), side, settings).bytes
+    == unsent(old players, id) + opening(game.view(side), side, settings).bytes
   claim (old players).get(id) is some(was)
     and players.get(id) is some(now)
     and now.status == :playing(game_id, side)
@@ -122,7 +122,7 @@ fn seat(
     other == id or identical(players.get(other), (old players).get(other))
   }
 
-  view = duel.view(side)
+  view = game.view(side)
   players.at_to_edit(id).status = :playing(game_id, side)
   tell(edit players, edit tx, id, messages.start(side, view, settings) + messages.report(view))
 }

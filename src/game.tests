@@ -3,13 +3,13 @@ import ./encounter
 import ./samples { conned, finest, head_on, ship_at }
 import ./script { Leg }
 
-fn Duel.steer(edit self, alpha: Degrees, bravo: Degrees) {
+fn Game.steer(edit self, alpha: Degrees, bravo: Degrees) {
   _ = @give_order(:alpha, Order { course: alpha, speed: 12 })
   _ = @give_order(:bravo, Order { course: bravo, speed: 12 })
 }
 
 test "nothing moves until both players have ordered" {
-  var duel = Duel(head_on(6), 12, finest)
+  var game = Game(head_on(6), 12, finest)
   first = View {
     turn: 1,
     course: 0,
@@ -18,13 +18,13 @@ test "nothing moves until both players have ordered" {
     contact: Contact { range: 60, bearing: 0 },
   }
 
-  expect duel.view(:alpha) == first
+  expect game.view(:alpha) == first
 
-  expect duel.give_order(:bravo, Order { course: 180, speed: 12 }) == 180
-  expect duel.view(:alpha) == first
+  expect game.give_order(:bravo, Order { course: 180, speed: 12 }) == 180
+  expect game.view(:alpha) == first
 
-  expect duel.give_order(:alpha, Order { course: 90, speed: 0 }) == 30
-  expect duel.view(:alpha) == View {
+  expect game.give_order(:alpha, Order { course: 90, speed: 0 }) == 30
+  expect game.view(:alpha) == View {
     turn: 2,
     course: 30,
     speed: 0,
@@ -34,55 +34,55 @@ test "nothing moves until both players have ordered" {
 }
 
 test "an order is final, and can't be for more than full speed" {
-  var duel = Duel(head_on(6), 12, finest)
-  expect duel.give_order(:alpha, Order { course: 0, speed: 13 }) fails :over_full_speed(12)
-  expect duel.give_order(:alpha, Order { course: 0, speed: 5 }) == 0
-  expect duel.give_order(:alpha, Order { course: 0, speed: 6 }) fails :already_ordered
+  var game = Game(head_on(6), 12, finest)
+  expect game.give_order(:alpha, Order { course: 0, speed: 13 }) fails :over_full_speed(12)
+  expect game.give_order(:alpha, Order { course: 0, speed: 5 }) == 0
+  expect game.give_order(:alpha, Order { course: 0, speed: 6 }) fails :already_ordered
 
-  _ = duel.give_order(:bravo, Order { course: 180, speed: 12 })
-  expect duel.view(:alpha).speed == 5
-  expect duel.give_order(:alpha, Order { course: 0, speed: 12 }) == 0
+  _ = game.give_order(:bravo, Order { course: 180, speed: 12 })
+  expect game.view(:alpha).speed == 5
+  expect game.give_order(:alpha, Order { course: 0, speed: 12 }) == 0
 }
 
 test "close quarters end the duel, even in its last turn" {
-  var duel = Duel(head_on(4), each(3, 12), finest)
+  var game = Game(head_on(4), each(3, 12), finest)
   for _ in 0..3 {
-    expect duel.replay() is none
-    duel.steer(0, 180)
+    expect game.replay() is none
+    game.steer(0, 180)
   }
 
-  expect duel.ending == some(:close_quarters)
-  expect duel.replay()?.turns.size == 3
+  expect game.ending == some(:close_quarters)
+  expect game.replay()?.turns.size == 3
 }
 
 test "two turns to starboard see both ships through to the last turn" {
-  var duel = Duel(head_on(6), 12, finest)
-  for _ in 0..12 { duel.steer(30, 210) }
-  expect duel.ending == some(:all_turns_played)
+  var game = Game(head_on(6), 12, finest)
+  for _ in 0..12 { game.steer(30, 210) }
+  expect game.ending == some(:all_turns_played)
 }
 
 test "an order that was never carried out isn't in the replay" {
-  var duel = Duel(head_on(6), 12, finest)
-  _ = duel.give_order(:alpha, Order { course: 330, speed: 12 })
-  duel.leave(:bravo)
-  expect duel.replay() == Replay { start: head_on(6), turns: [], ending: :left(:bravo) }
+  var game = Game(head_on(6), 12, finest)
+  _ = game.give_order(:alpha, Order { course: 330, speed: 12 })
+  game.leave(:bravo)
+  expect game.replay() == Replay { start: head_on(6), turns: [], ending: :left(:bravo) }
 }
 
 test "a refusal gives a player's own full speed, and not the other ship's" {
-  var duel = Duel(Both { alpha: ship_at(0, 0, 0, 18), bravo: ship_at(0, 4, 0, 8) }, 12, finest)
-  expect duel.give_order(:alpha, Order { course: 0, speed: 19 }) fails :over_full_speed(18)
-  expect duel.give_order(:bravo, Order { course: 0, speed: 9 }) fails :over_full_speed(8)
+  var game = Game(Both { alpha: ship_at(0, 0, 0, 18), bravo: ship_at(0, 4, 0, 8) }, 12, finest)
+  expect game.give_order(:alpha, Order { course: 0, speed: 19 }) fails :over_full_speed(18)
+  expect game.give_order(:bravo, Order { course: 0, speed: 9 }) fails :over_full_speed(8)
 }
 
 test "a duel that ends early blames the right player, and keeps the turns that were played" {
   (guilty, has_left) = (each(Side.all), each(true, false))
-  var duel = Duel(head_on(6), 12, finest)
-  for _ in 0..3 { duel.steer(30, 150) }
-  _ = duel.give_order(guilty.other(), Order { course: 0, speed: 12 })
-  if has_left { duel.leave(guilty) } else { duel.call_time() }
+  var game = Game(head_on(6), 12, finest)
+  for _ in 0..3 { game.steer(30, 150) }
+  _ = game.give_order(guilty.other(), Order { course: 0, speed: 12 })
+  if has_left { game.leave(guilty) } else { game.call_time() }
 
-  expect duel.ending == some(if has_left { :left(guilty) } else { :out_of_time(guilty) })
-  expect duel.replay()?.turns.size == 3
+  expect game.ending == some(if has_left { :left(guilty) } else { :out_of_time(guilty) })
+  expect game.replay()?.turns.size == 3
 }
 
 type TurnBack = Int where 2 <= it <= 24
@@ -120,15 +120,15 @@ test "whatever an overtaking ship does, she stays so until she has drawn ahead" 
     bravo: ship_at(if is_to_port { -2 } else { 2 }, 3, 0, 8),
   }
 
-  var duel = Duel(ships, 12, finest)
+  var game = Game(ships, 12, finest)
   for (veer, slowing) in steps {
-    if duel.ending is not none { break }
-    course = compass.normalize(duel.view(:alpha).course + veer)
-    _ = duel.give_order(:alpha, Order { course, speed: 18 - Int(slowing) % 19 })
-    _ = duel.give_order(:bravo, Order { course: 0, speed: 8 })
+    if game.ending is not none { break }
+    course = compass.normalize(game.view(:alpha).course + veer)
+    _ = game.give_order(:alpha, Order { course, speed: 18 - Int(slowing) % 19 })
+    _ = game.give_order(:bravo, Order { course: 0, speed: 8 })
   }
 
-  for played in (duel.replay() else panic("it had twelve turns")).turns {
+  for played in (game.replay() else panic("it had twelve turns")).turns {
     Both { alpha, bravo } = played.moves
     if alpha.before.position.north > bravo.before.position.north + 1e-9 { return }
     is_port_turn = compass.alteration(alpha.before.course, alpha.after.course) < 0
@@ -141,21 +141,21 @@ test "whatever an overtaking ship does, she stays so until she has drawn ahead" 
 test "in a practice each order plays a turn, and Bravo holds until her script says otherwise" {
   (haul, slow) = (Order { course: 250, speed: 12 }, Order { course: 250, speed: 3 })
   legs: List<Leg> = [Leg { first_turn: 2, order: haul }, Leg { first_turn: 5, order: slow }]
-  var duel = Duel(head_on(20), 6, finest, Script { legs })
+  var game = Game(head_on(20), 6, finest, Script { legs })
   for turn in 1..=6 {
-    expect duel.turn() == turn
-    _ = duel.give_order(:alpha, Order { course: 0, speed: 12 })
+    expect game.turn() == turn
+    _ = game.give_order(:alpha, Order { course: 0, speed: 12 })
   }
 
-  moves = (duel.replay() else panic("it had six turns")).turns.map(played => played.moves.bravo)
+  moves = (game.replay() else panic("it had six turns")).turns.map(played => played.moves.bravo)
   expect moves.map(move => move.order)
     == [Order { course: 180, speed: 12 }, haul, haul, haul, slow, slow]
   expect moves.map(move => move.after.course) == [180, 210, 240, 250, 250, 250]
 }
 
 test "in a practice only Alpha can run out of time" {
-  var duel = Duel(head_on(6), 12, finest, Script {})
-  for _ in 0..each(0, 2) { _ = duel.give_order(:alpha, Order { course: 0, speed: 12 }) }
-  duel.call_time()
-  expect duel.ending == some(:out_of_time(:alpha))
+  var game = Game(head_on(6), 12, finest, Script {})
+  for _ in 0..each(0, 2) { _ = game.give_order(:alpha, Order { course: 0, speed: 12 }) }
+  game.call_time()
+  expect game.ending == some(:out_of_time(:alpha))
 }

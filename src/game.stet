@@ -1,6 +1,6 @@
-// A duel from its start to its end. The truth about the ships is sealed in here, and has two ways
-// out: a player's views, and the `replay` once it's over. A practice is a duel in which the server
-// cons Bravo.
+// A game from its start to its end, whether it's a duel between two players or one player's
+// practice. The truth about the ships is sealed in here, and has two ways out: a player's views,
+// and the `replay` once it's over.
 import ./compass { Degrees }
 import ./lobby { SharedLobby }
 import ./radar { Contact, Resolution }
@@ -9,7 +9,7 @@ import ./ship { Knots, Order, Ship }
 import ./side { Both, Side }
 import ./turn { Turn }
 
-// A duel is kept in the lobby's port, and can't be passed to any other.
+// A game is kept in the lobby's port, and can't be passed to any other.
 sealed Hidden from host to SharedLobby.stage
 
 pub type TurnCount = Int where 1 <= it <= 100
@@ -21,7 +21,7 @@ pub type Ending =
   | out_of_time(Side)
   | both_out_of_time
 
-pub type Duel {
+pub type Game {
   pub readonly turn_count: TurnCount,
   pub readonly resolution: Resolution,
   pub readonly ending: Ending? = none,
@@ -44,7 +44,7 @@ pub type Duel {
   }
   claim identical(unsealed(@ships), ships_after(@start, @turns, @turns.size))
 
-  // Close quarters end a duel at once, and so does its last turn.
+  // Close quarters end a game at once, and so does its last turn.
   claim every index, played in @turns {
     if unsealed(played).is_close_quarters() {
       index == @turns.size - 1 and @ending == some(:close_quarters)
@@ -52,7 +52,7 @@ pub type Duel {
   }
   claim if @ending is none { @turns.size < @turn_count }
 
-  // A duel keeps its settings and its script, and its ships keep their turn rates.
+  // A game keeps its settings and its script, and its ships keep their turn rates.
   claim every method {
     @turn_count == old @turn_count
       and @resolution == old @resolution
@@ -87,12 +87,12 @@ pub data Replay { start: Both<Ship>, turns: List<Turn>, ending: Ending, is_pract
 pub type Refusal = already_ordered | over_full_speed(Knots)
 
 // A ship's speed at the start is her full speed. With a script, it's a practice.
-pub fn Duel.new(
+pub fn Game.new(
   ships: Both<Ship>,
   turn_count: TurnCount,
   resolution: Resolution,
   script: Script? = none,
-) -> Duel {
+) -> Game {
   require if script is some(given) { given.legs.all(leg => leg.order.speed <= ships.bravo.speed) }
 
   claim identical(unsealed(result.start), ships) and result.turns.is_empty()
@@ -116,7 +116,7 @@ pub fn Duel.new(
     []
   }
 
-  Duel {
+  Game {
     turn_count,
     resolution,
     script: hidden,
@@ -134,13 +134,13 @@ fn opening_orders(script: [Hidden<Order>], turns_played: Int) -> Hidden<Both<Ord
   Hidden(Both<Order?> { alpha: none, bravo: script.get(turns_played).map(order => reveal order) })
 }
 
-pub fn Duel.is_practice(self) -> Bool { not @script.is_empty() }
+pub fn Game.is_practice(self) -> Bool { not @script.is_empty() }
 
-fn Duel.ship(self, side: Side) -> Ship { (reveal @ships).of(side) }
+fn Game.ship(self, side: Side) -> Ship { (reveal @ships).of(side) }
 
-fn Duel.full_speed(self, side: Side) -> Knots { (reveal @start).of(side).speed }
+fn Game.full_speed(self, side: Side) -> Knots { (reveal @start).of(side).speed }
 
-fn Duel.last_turn(self) -> Turn? {
+fn Game.last_turn(self) -> Turn? {
   claim (result is none) == @turns.is_empty()
   claim if result is some(last) { identical(last, unsealed(@turns[@turns.size - 1])) }
 
@@ -148,9 +148,9 @@ fn Duel.last_turn(self) -> Turn? {
 }
 
 // The number of the turn in progress.
-pub fn Duel.turn(self) -> Int { @turns.size + 1 }
+pub fn Game.turn(self) -> Int { @turns.size + 1 }
 
-pub fn Duel.view(self, side: Side) -> View {
+pub fn Game.view(self, side: Side) -> View {
   spec ships = unsealed(@ships)
   claim result.course == ships.of(side).course and result.speed == ships.of(side).speed
   claim result.full_speed == unsealed(@start).of(side).speed and result.turn == @turns.size + 1
@@ -169,7 +169,7 @@ pub fn Duel.view(self, side: Side) -> View {
 }
 
 // The view that a player had in the turn before this one. It's none in the first.
-pub fn Duel.previous_view(self, side: Side) -> View? {
+pub fn Game.previous_view(self, side: Side) -> View? {
   claim (result is none) == (@turn() == 1)
 
   move = (try @last_turn()).moves.of(side)
@@ -182,9 +182,9 @@ pub fn Duel.previous_view(self, side: Side) -> View? {
   }
 }
 
-// If a player's own ship and her rounded radar contact are the same in two duels, so is their view,
+// If a player's own ship and her rounded radar contact are the same in two games, so is their view,
 // whatever the other ship is doing, has done or has been ordered to do.
-pub proof fn view_shows_only_the_radar(a: Duel, b: Duel, side: Side) {
+pub proof fn view_shows_only_the_radar(a: Game, b: Game, side: Side) {
   require identical(a.ship(side), b.ship(side)), a.full_speed(side) == b.full_speed(side)
   require a.turns.size == b.turns.size
   require radar.observe(a.ship(side), a.ship(side.other()).position, a.resolution)
@@ -193,7 +193,7 @@ pub proof fn view_shows_only_the_radar(a: Duel, b: Duel, side: Side) {
   claim a.view(side) == b.view(side)
 }
 
-// For claims: all of a duel that isn't hidden from one player, apart from their radar. That the
+// For claims: all of a game that isn't hidden from one player, apart from their radar. That the
 // other has given an order isn't hidden, since the turn waits for it.
 pub data Known {
   ship: Ship,
@@ -205,7 +205,7 @@ pub data Known {
   turn_count: TurnCount,
 }
 
-pub spec fn Duel.known_to(self, side: Side) -> Known {
+pub spec fn Game.known_to(self, side: Side) -> Known {
   Known {
     ship: unsealed(@ships).of(side),
     full_speed: unsealed(@start).of(side).speed,
@@ -217,10 +217,10 @@ pub spec fn Duel.known_to(self, side: Side) -> Known {
   }
 }
 
-pub fn Duel.replay(self) -> Replay? {
+pub fn Game.replay(self) -> Replay? {
   claim (result is none) == (@ending is none)
 
-  // However the duel ended, the replay has its start and every turn that was played.
+  // However the game ended, the replay has its start and every turn that was played.
   claim if result is some(whole) {
     whole.ending == @ending
       and whole.is_practice == @is_practice()
@@ -234,11 +234,11 @@ pub fn Duel.replay(self) -> Replay? {
   Replay { start: reveal @start, turns, ending, is_practice: @is_practice() }
 }
 
-pub fn Duel.has_ordered(self, side: Side) -> Bool { (reveal @orders).of(side) is not none }
+pub fn Game.has_ordered(self, side: Side) -> Bool { (reveal @orders).of(side) is not none }
 
-// Takes a player's order, and plays the turn once both have given one. Returns the course that
+// Takes a player's order, and plays the turn once both ships have one. Returns the course that
 // their ship reaches in this turn.
-pub fn Duel.give_order(edit self, side: Side, order: Order) -> Degrees fails Refusal {
+pub fn Game.give_order(edit self, side: Side, order: Order) -> Degrees fails Refusal {
   require @ending is none
 
   // The answer depends on nothing but the player's own ship and orders.
@@ -254,7 +254,7 @@ pub fn Duel.give_order(edit self, side: Side, order: Order) -> Degrees fails Ref
   // The first order of a turn is kept, and the second plays the turn with both.
   spec pending = unsealed(old @orders).of(side.other())
   claim if succeeds and pending is none {
-    unsealed(@orders).of(side) == order and identical(self, Duel { ..old self, orders: @orders })
+    unsealed(@orders).of(side) == order and identical(self, Game { ..old self, orders: @orders })
   }
 
   claim if succeeds and pending is some(other) {
@@ -280,7 +280,7 @@ pub fn Duel.give_order(edit self, side: Side, order: Order) -> Degrees fails Ref
       == if was_played { some((old self).view(each)) } else { (old self).previous_view(each) }
   }
 
-  // An order ends the duel only at close quarters, or in its last turn.
+  // An order ends the game only at close quarters, or in its last turn.
   claim if @ending is some(ending) {
     if unsealed(@turns[@turns.size - 1]).is_close_quarters() {
       ending is :close_quarters
@@ -311,12 +311,12 @@ pub fn Duel.give_order(edit self, side: Side, order: Order) -> Degrees fails Ref
   course
 }
 
-// Gives an order in two duels that differ only in what's hidden from `side`. If it's the other
-// player's order, it may differ too. The duels still look alike afterward, but for the radar, so no
+// Gives an order in two games that differ only in what's hidden from `side`. If it's the other
+// player's order, it may differ too. The games still look alike afterward, but for the radar, so no
 // secret reaches a player through their own ship. Nothing calls this.
 pub fn an_order_reveals_nothing(
-  edit a: Duel,
-  edit b: Duel,
+  edit a: Game,
+  edit b: Game,
   side: Side,
   giver: Side,
   order_in_a: Order,
@@ -337,23 +337,23 @@ pub fn an_order_reveals_nothing(
   proof_only(if looked_alike { identical(a.known_to(side), b.known_to(side)) })
 }
 
-fn Duel.accepts(edit self, side: Side, order: Order) -> Bool {
+fn Game.accepts(edit self, side: Side, order: Order) -> Bool {
   require @ending is none
 
   _ = @give_order(side, order) catch _ { return false }
   true
 }
 
-pub fn Duel.leave(edit self, side: Side) {
+pub fn Game.leave(edit self, side: Side) {
   require @ending is none
 
-  claim identical(self, Duel { ..old self, ending: :left(side) })
+  claim identical(self, Game { ..old self, ending: :left(side) })
 
   @ending = :left(side)
 }
 
-// Ends the duel against whoever still owes an order.
-pub fn Duel.call_time(edit self) {
+// Ends the game against whoever still owes an order.
+pub fn Game.call_time(edit self) {
   require @ending is none
 
   // Whoever owes an order is blamed, and nobody else. Nothing but the ending changes.
@@ -363,7 +363,7 @@ pub fn Duel.call_time(edit self) {
       == not @has_ordered(side)
   }
 
-  claim identical(self, Duel { ..old self, ending: @ending })
+  claim identical(self, Game { ..old self, ending: @ending })
 
   @ending = if @has_ordered(:alpha) {
     :out_of_time(:bravo)
@@ -374,7 +374,7 @@ pub fn Duel.call_time(edit self) {
   }
 }
 
-fn Duel.play_turn(edit self, orders: Both<Order>) {
+fn Game.play_turn(edit self, orders: Both<Order>) {
   require @ending is none
 
   played = turn.play(reveal @ships, @last_turn(), orders, @resolution)
