@@ -14,6 +14,9 @@ sealed Hidden from host to SharedLobby.stage
 
 pub type TurnCount = Int where 1 <= it <= 100
 
+// In a duel, a player cons each ship. In a practice, the server cons Bravo.
+pub type Mode = duel | practice
+
 pub type Ending =
   | all_turns_played
   | close_quarters
@@ -22,6 +25,7 @@ pub type Ending =
   | both_out_of_time
 
 pub type Game {
+  pub readonly mode: Mode,
   pub readonly turn_count: TurnCount,
   pub readonly resolution: Resolution,
   pub readonly ending: Ending? = none,
@@ -35,7 +39,7 @@ pub type Game {
   claim unsealed(@orders).alpha is none or unsealed(@orders).bravo is none
 
   // In a practice, Bravo has always given her script's order for the turn in progress.
-  claim @script.is_empty() or @script.size == @turn_count
+  claim @script.size == if @mode is :practice { @turn_count } else { 0 }
   claim if @script.get(@turns.size) is some(order) { unsealed(@orders).bravo == unsealed(order) }
 
   // The tracks are unbroken, from the start to where the ships are now.
@@ -52,9 +56,10 @@ pub type Game {
   }
   claim if @ending is none { @turns.size < @turn_count }
 
-  // A game keeps its settings and its script, and its ships keep their turn rates.
+  // A game keeps its mode, its settings and its script, and its ships keep their turn rates.
   claim every method {
-    @turn_count == old @turn_count
+    @mode == old @mode
+      and @turn_count == old @turn_count
       and @resolution == old @resolution
       and identical(@script, old @script)
   }
@@ -82,48 +87,62 @@ spec fn ships_after(start: Hidden<Both<Ship>>, turns: [Hidden<Turn>], count: Int
 pub data View { turn: Int, course: Degrees, speed: Knots, full_speed: Knots, contact: Contact }
 
 // The whole truth.
-pub data Replay { start: Both<Ship>, turns: List<Turn>, ending: Ending, is_practice: Bool = false }
+pub data Replay { mode: Mode, start: Both<Ship>, turns: List<Turn>, ending: Ending }
 
 pub type Refusal = already_ordered | over_full_speed(Knots)
 
-// A ship's speed at the start is her full speed. With a script, it's a practice.
-pub fn Game.new(
+pub fn Game.duel(ships: Both<Ship>, turn_count: TurnCount, resolution: Resolution) -> Game {
+  claim result.mode is :duel and result.is_at_start(ships, turn_count, resolution)
+
+  Game(:duel, [], ships, turn_count, resolution)
+}
+
+pub fn Game.practice(
   ships: Both<Ship>,
   turn_count: TurnCount,
   resolution: Resolution,
-  script: Script? = none,
+  script: Script,
 ) -> Game {
-  require if script is some(given) { given.legs.all(leg => leg.order.speed <= ships.bravo.speed) }
+  require script.legs.all(leg => leg.order.speed <= ships.bravo.speed)
 
-  claim identical(unsealed(result.start), ships) and result.turns.is_empty()
-  claim result.turn_count == turn_count and result.resolution == resolution
-
-  // Each player is given their own ship, and her own full speed.
-  claim identical(result.ship(:alpha), ships.alpha) and identical(result.ship(:bravo), ships.bravo)
-  claim result.full_speed(:alpha) == ships.alpha.speed
-  claim result.full_speed(:bravo) == ships.bravo.speed
-
-  claim result.is_practice() == (script is not none)
-  claim if script is some(given) {
-    hold = Order { course: ships.bravo.course, speed: ships.bravo.speed }
-    every index, order in result.script { unsealed(order) == (given.order_in(index + 1) else hold) }
+  claim result.mode is :practice and result.is_at_start(ships, turn_count, resolution)
+  claim every index, order in result.script {
+    Ship { course, speed, .. } = ships.bravo
+    unsealed(order) == (script.order_in(index + 1) else Order { course, speed })
   }
 
-  hidden: List<Hidden<Order>> = if script is some(given) {
-    hold = Order { course: ships.bravo.course, speed: ships.bravo.speed }
-    List.filled_by(turn_count, index => Hidden(given.order_in(index + 1) else hold))
-  } else {
-    []
-  }
+  hold = Order { course: ships.bravo.course, speed: ships.bravo.speed }
+  orders = List.filled_by(turn_count, index => Hidden(script.order_in(index + 1) else hold))
+  Game(:practice, orders, ships, turn_count, resolution)
+}
 
-  Game {
-    turn_count,
-    resolution,
-    script: hidden,
-    start: Hidden(ships),
-    ships: Hidden(ships),
-    orders: opening_orders(hidden, 0),
-  }
+fn Game.new(
+  mode: Mode,
+  take script: List<Hidden<Order>>,
+  ships: Both<Ship>,
+  turn_count: TurnCount,
+  resolution: Resolution,
+) -> Game {
+  proved require script.size == if mode is :practice { turn_count } else { 0 }
+
+  orders = opening_orders(script, 0)
+  Game { mode, turn_count, resolution, script, start: Hidden(ships), ships: Hidden(ships), orders }
+}
+
+// No turn has been played. Each side has her own ship, whose speed at the start is her full speed.
+spec fn Game.is_at_start(
+  self,
+  ships: Both<Ship>,
+  turn_count: TurnCount,
+  resolution: Resolution,
+) -> Bool {
+  identical(unsealed(@start), ships)
+    and @turns.is_empty()
+    and @turn_count == turn_count
+    and @resolution == resolution
+    and every side: Side {
+      identical(@ship(side), ships.of(side)) and @full_speed(side) == ships.of(side).speed
+    }
 }
 
 // For claims, in which `reveal` can't be written.
@@ -133,8 +152,6 @@ fn unsealed<T: Copy>(hidden: Hidden<T>) -> T { reveal hidden }
 fn opening_orders(script: [Hidden<Order>], turns_played: Int) -> Hidden<Both<Order?>> {
   Hidden(Both<Order?> { alpha: none, bravo: script.get(turns_played).map(order => reveal order) })
 }
-
-pub fn Game.is_practice(self) -> Bool { not @script.is_empty() }
 
 fn Game.ship(self, side: Side) -> Ship { (reveal @ships).of(side) }
 
@@ -200,7 +217,7 @@ pub data Known {
   full_speed: Knots,
   pending: Order?,
   other_has_ordered: Bool,
-  is_practice: Bool,
+  mode: Mode,
   turn: Int,
   turn_count: TurnCount,
 }
@@ -211,7 +228,7 @@ pub spec fn Game.known_to(self, side: Side) -> Known {
     full_speed: unsealed(@start).of(side).speed,
     pending: unsealed(@orders).of(side),
     other_has_ordered: unsealed(@orders).of(side.other()) is not none,
-    is_practice: @is_practice(),
+    mode: @mode,
     turn: @turn(),
     turn_count: @turn_count,
   }
@@ -223,7 +240,7 @@ pub fn Game.replay(self) -> Replay? {
   // However the game ended, the replay has its start and every turn that was played.
   claim if result is some(whole) {
     whole.ending == @ending
-      and whole.is_practice == @is_practice()
+      and whole.mode == @mode
       and identical(whole.start, unsealed(@start))
       and whole.turns.size == @turns.size
       and every index, played in @turns { identical(whole.turns[index], unsealed(played)) }
@@ -231,7 +248,7 @@ pub fn Game.replay(self) -> Replay? {
 
   ending = try @ending
   turns = @turns.map(played => reveal played)
-  Replay { start: reveal @start, turns, ending, is_practice: @is_practice() }
+  Replay { mode: @mode, start: reveal @start, turns, ending }
 }
 
 pub fn Game.has_ordered(self, side: Side) -> Bool { (reveal @orders).of(side) is not none }
@@ -270,7 +287,7 @@ pub fn Game.give_order(edit self, side: Side, order: Order) -> Degrees fails Ref
         turn.play(unsealed(old @ships), (old self).last_turn(), orders, @resolution),
       )
       and not @has_ordered(:alpha)
-      and @has_ordered(:bravo) == (@is_practice() and @turns.size < @turn_count)
+      and @has_ordered(:bravo) == (@mode is :practice and @turns.size < @turn_count)
   }
 
   // A player's previous view is just the one that they had until the turn was played.
@@ -328,7 +345,7 @@ pub fn an_order_reveals_nothing(
 
   spec looked_alike = identical(a.known_to(side), b.known_to(side))
     and (giver != side or order_in_a == order_in_b)
-    and (side is :alpha or not a.is_practice())  // No player cons Bravo in a practice.
+    and (side is :alpha or a.mode is :duel)  // No player cons Bravo in a practice.
   is_accepted_in_a = a.accepts(giver, order_in_a)
   is_accepted_in_b = b.accepts(giver, order_in_b)
 

@@ -9,7 +9,7 @@ fn Game.steer(edit self, alpha: Degrees, bravo: Degrees) {
 }
 
 test "nothing moves until both players have ordered" {
-  var game = Game(head_on(6), 12, finest)
+  var game = Game.duel(head_on(6), 12, finest)
   first = View {
     turn: 1,
     course: 0,
@@ -34,7 +34,7 @@ test "nothing moves until both players have ordered" {
 }
 
 test "an order is final, and can't be for more than full speed" {
-  var game = Game(head_on(6), 12, finest)
+  var game = Game.duel(head_on(6), 12, finest)
   expect game.give_order(:alpha, Order { course: 0, speed: 13 }) fails :over_full_speed(12)
   expect game.give_order(:alpha, Order { course: 0, speed: 5 }) == 0
   expect game.give_order(:alpha, Order { course: 0, speed: 6 }) fails :already_ordered
@@ -45,7 +45,7 @@ test "an order is final, and can't be for more than full speed" {
 }
 
 test "close quarters end the duel, even in its last turn" {
-  var game = Game(head_on(4), each(3, 12), finest)
+  var game = Game.duel(head_on(4), each(3, 12), finest)
   for _ in 0..3 {
     expect game.replay() is none
     game.steer(0, 180)
@@ -56,27 +56,28 @@ test "close quarters end the duel, even in its last turn" {
 }
 
 test "two turns to starboard see both ships through to the last turn" {
-  var game = Game(head_on(6), 12, finest)
+  var game = Game.duel(head_on(6), 12, finest)
   for _ in 0..12 { game.steer(30, 210) }
   expect game.ending == some(:all_turns_played)
 }
 
 test "an order that was never carried out isn't in the replay" {
-  var game = Game(head_on(6), 12, finest)
+  var game = Game.duel(head_on(6), 12, finest)
   _ = game.give_order(:alpha, Order { course: 330, speed: 12 })
   game.leave(:bravo)
-  expect game.replay() == Replay { start: head_on(6), turns: [], ending: :left(:bravo) }
+  expect game.replay()
+    == Replay { mode: :duel, start: head_on(6), turns: [], ending: :left(:bravo) }
 }
 
 test "a refusal gives a player's own full speed, and not the other ship's" {
-  var game = Game(Both { alpha: ship_at(0, 0, 0, 18), bravo: ship_at(0, 4, 0, 8) }, 12, finest)
+  var game = Game.duel(Both { alpha: ship_at(0, 0, 0, 18), bravo: ship_at(0, 4, 0, 8) }, 12, finest)
   expect game.give_order(:alpha, Order { course: 0, speed: 19 }) fails :over_full_speed(18)
   expect game.give_order(:bravo, Order { course: 0, speed: 9 }) fails :over_full_speed(8)
 }
 
 test "a duel that ends early blames the right player, and keeps the turns that were played" {
   (guilty, has_left) = (each(Side.all), each(true, false))
-  var game = Game(head_on(6), 12, finest)
+  var game = Game.duel(head_on(6), 12, finest)
   for _ in 0..3 { game.steer(30, 150) }
   _ = game.give_order(guilty.other(), Order { course: 0, speed: 12 })
   if has_left { game.leave(guilty) } else { game.call_time() }
@@ -120,7 +121,7 @@ test "whatever an overtaking ship does, she stays so until she has drawn ahead" 
     bravo: ship_at(if is_to_port { -2 } else { 2 }, 3, 0, 8),
   }
 
-  var game = Game(ships, 12, finest)
+  var game = Game.duel(ships, 12, finest)
   for (veer, slowing) in steps {
     if game.ending is not none { break }
     course = compass.normalize(game.view(:alpha).course + veer)
@@ -141,7 +142,7 @@ test "whatever an overtaking ship does, she stays so until she has drawn ahead" 
 test "in a practice each order plays a turn, and Bravo holds until her script says otherwise" {
   (haul, slow) = (Order { course: 250, speed: 12 }, Order { course: 250, speed: 3 })
   legs: List<Leg> = [Leg { first_turn: 2, order: haul }, Leg { first_turn: 5, order: slow }]
-  var game = Game(head_on(20), 6, finest, Script { legs })
+  var game = Game.practice(head_on(20), 6, finest, Script { legs })
   for turn in 1..=6 {
     expect game.turn() == turn
     _ = game.give_order(:alpha, Order { course: 0, speed: 12 })
@@ -154,7 +155,7 @@ test "in a practice each order plays a turn, and Bravo holds until her script sa
 }
 
 test "in a practice only Alpha can run out of time" {
-  var game = Game(head_on(6), 12, finest, Script {})
+  var game = Game.practice(head_on(6), 12, finest, Script {})
   for _ in 0..each(0, 2) { _ = game.give_order(:alpha, Order { course: 0, speed: 12 }) }
   game.call_time()
   expect game.ending == some(:out_of_time(:alpha))

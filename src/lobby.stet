@@ -25,11 +25,15 @@ type Status = waiting(code: Text) | playing(GameId, Side) | finished
 // `joined` is when they asked to play.
 data Player { status: Status, joined: MonotonicTime, outbox: Outbox = Outbox {} }
 
-// Who cons each ship. In a practice, no player cons Bravo.
-data Crew { alpha: PlayerId, bravo: PlayerId? }
+// The players of a game. To learn what kind of game it is, ask for the game's own mode.
+type Crew = pair(alpha: PlayerId, bravo: PlayerId) | student(PlayerId)
 
+// Returns none for the ship that the server cons.
 fn Crew.of(self, side: Side) -> PlayerId? {
-  if side is :alpha { @alpha } else { @bravo }
+  match self {
+    :pair(alpha, bravo) => if side is :alpha { alpha } else { bravo }
+    :student(id) => if side is :alpha { id } else { none }
+  }
 }
 
 // `turn_began` is when the players were sent their latest radar reports.
@@ -51,13 +55,13 @@ pub type Lobby {
   // each of them cons one ship in it.
   claim every game_id: GameId {
     if @games.get(game_id) is some(live) {
-      Int(game_id) <= @next_id
-        and live.game.ending is none
-        and status_of(@players, live.crew.alpha) == some(:playing(game_id, :alpha))
-        and live.game.is_practice() == (live.crew.bravo is none)
-        and if live.crew.bravo is some(bravo) {
-          status_of(@players, bravo) == some(:playing(game_id, :bravo))
-        }
+      Int(game_id) <= @next_id and live.game.ending is none and match live.crew {
+        :pair(alpha, bravo) => live.game.mode is :duel
+          and status_of(@players, alpha) == some(:playing(game_id, :alpha))
+          and status_of(@players, bravo) == some(:playing(game_id, :bravo))
+        :student(id) =>
+          live.game.mode is :practice and status_of(@players, id) == some(:playing(game_id, :alpha))
+      }
     }
   }
 

@@ -18,7 +18,7 @@ test "on any radar and any courses, cpa never says that a ship that's closing is
       bravo: ship_at(0, F64(cables) / 10, course, speeds.bravo),
     }
 
-    var game = Game(ships, 1, resolution)
+    var game = Game.duel(ships, 1, resolution)
     _ = game.give_order(:alpha, Order { course, speed: speeds.alpha })
     _ = game.give_order(:bravo, Order { course, speed: speeds.bravo })
     Both { alpha, bravo } = (game.replay() else panic("it had one turn")).turns[0].ships_after()

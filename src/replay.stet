@@ -15,7 +15,7 @@ pub fn text(replay: Replay) -> Text {
     result.contains(turn_lines(index + 1, played, replay.start.alpha.position))
   }
 
-  claim if replay.is_practice { result.ends_with("RESULT {verdict.assess(replay).words}\n") }
+  claim if replay.mode is :practice { result.ends_with("RESULT {verdict.assess(replay).words}\n") }
 
   origin = replay.start.alpha.position
   var out = "OVER {ending_text(replay.ending)}\n"
@@ -36,10 +36,9 @@ pub fn text(replay: Replay) -> Text {
     out.add("SCORE {side.title} {score_text(scores.of(side))}\n")
   }
 
-  if replay.is_practice {
-    out.add("RESULT {verdict.assess(replay).words}\n")
-  } else {
-    out.add("RESULT {verdict_text(verdict.decide(replay, scores))}\n")
+  match replay.mode {
+    :duel => out.add("RESULT {verdict_text(verdict.decide(replay, scores))}\n")
+    :practice => out.add("RESULT {verdict.assess(replay).words}\n")
   }
 
   out

@@ -148,7 +148,7 @@ fn fought(
   turn_count: TurnCount,
   orders: Both<List<(Degrees, Knots)>>,
 ) -> Replay {
-  var game = Game(ships, turn_count, finest)
+  var game = Game.duel(ships, turn_count, finest)
   loop {
     if game.replay() is some(replay) { return replay }
     for side in Side.all {
@@ -239,7 +239,7 @@ test "whatever Bravo does, a student who is told that they did enough would neve
   (course, speed) = action?.by(ships.alpha) else (0, 12)
   for bravo_course in 0..360 by 30 {
     leg = Leg { first_turn: bravo_turn, order: Order { course: bravo_course, speed: 12 } }
-    var game = Game(ships, 10, finest, Script { legs: [leg] })
+    var game = Game.practice(ships, 10, finest, Script { legs: [leg] })
     while game.ending is none {
       if game.turn() <= last_turn {
         _ = game.give_order(:alpha, Order { course, speed })

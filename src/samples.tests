@@ -29,7 +29,7 @@ pub fn rotated(ships: Both<Ship>, degrees: Degrees) -> Both<Ship> {
 
 // Plays a duel of 12 turns to its end, with the same two orders in every turn.
 pub fn played_out(ships: Both<Ship>, alpha: Order, bravo: Order) -> Replay {
-  var game = Game(ships, 12, finest)
+  var game = Game.duel(ships, 12, finest)
   loop {
     if game.replay() is some(replay) { return replay }
     _ = game.give_order(:alpha, alpha)
@@ -40,7 +40,7 @@ pub fn played_out(ships: Both<Ship>, alpha: Order, bravo: Order) -> Replay {
 // Plays a duel to its end. Bravo always holds, and so does Alpha in any turn that has no entry in
 // `alterations`. Each entry is a turn's number and the course that she orders in it.
 pub fn conned(ships: Both<Ship>, turn_count: TurnCount, alterations: [(Int, Degrees)]) -> Replay {
-  var game = Game(ships, turn_count, finest)
+  var game = Game.duel(ships, turn_count, finest)
   loop {
     if game.replay() is some(replay) { return replay }
     alteration = alterations.first_where(((turn, _)) => turn == game.turn())

@@ -12,20 +12,20 @@ import ./side { Both }
 pub type Practice = drawn(seed: Int) | set(Exercise)
 
 pub fn new_duel(settings: Settings, seed: Int) -> Game {
-  claim result.ending is none and follows(result, settings) and not result.is_practice()
+  claim result.ending is none and follows(result, settings) and result.mode is :duel
 
-  Game(draw_ships(settings, seed), settings.turn_count, settings.resolution)
+  Game.duel(draw_ships(settings, seed), settings.turn_count, settings.resolution)
 }
 
 pub fn new_practice(settings: Settings, practice: Practice) -> Game {
-  claim result.ending is none and follows(result, settings) and result.is_practice()
+  claim result.ending is none and follows(result, settings) and result.mode is :practice
 
-  (ships, script) = match practice {
-    :drawn(seed) => (draw_ships(settings, seed), Script {})
-    :set(exercise) => (exercise.ships(settings.turn_rate), exercise.script)
+  Settings { turn_count, turn_rate, resolution, .. } = settings
+  match practice {
+    :drawn(seed) => Game.practice(draw_ships(settings, seed), turn_count, resolution, Script {})
+    :set(exercise) =>
+      Game.practice(exercise.ships(turn_rate), turn_count, resolution, exercise.script)
   }
-
-  Game(ships, settings.turn_count, settings.resolution, script)
 }
 
 fn draw_ships(settings: Settings, seed: Int) -> Both<Ship> {

@@ -24,7 +24,7 @@ pub table Assessment | words: Str {
 
 pub fn score(replay: Replay, side: Side) -> Score {
   // However a practice ended, it says that Alpha did enough only after a safe passage.
-  spec is_student = replay.is_practice and side is :alpha
+  spec is_student = replay.mode is :practice and side is :alpha
   claim if is_student and result.did_her_part { is_safe_passage(replay) }
 
   // Otherwise, what the other ship did makes no difference.
@@ -41,7 +41,7 @@ pub fn score(replay: Replay, side: Side) -> Score {
 
 fn did_her_part(replay: Replay, side: Side) -> Bool {
   // A student has to keep clear of what the other ship really does, too.
-  if replay.is_practice and side is :alpha {
+  if replay.mode is :practice and side is :alpha {
     if replay.turns.any(played => played.is_close_quarters()) { return false }
     if ends_in_danger(replay) { return false }
   }

@@ -34,14 +34,14 @@ test "close quarters with equal faults are lost by both" {
 }
 
 test "a player who leaves loses, whatever the scores" (side: Side, scores: Both<Score>) {
-  replay = Replay { start: head_on(6), turns: [], ending: :left(side) }
+  replay = Replay { mode: :duel, start: head_on(6), turns: [], ending: :left(side) }
   expect decide(replay, scores) == :won(side.other(), :forfeit)
 }
 
 test "ships that lose the same ground draw, on any courses that keep them clear" {
   course = each(0..180)
   ships = Both { alpha: ship_at(0, 0, course, 12), bravo: ship_at(7, 3, course + 180, 12) }
-  var game = Game(ships, 1, finest)
+  var game = Game.duel(ships, 1, finest)
   for side in Side.all {
     _ = game.give_order(side, Order { course: ships.of(side).course, speed: 11 })
   }
@@ -61,7 +61,7 @@ test "a ship that holds on and runs the other down didn't do her part" {
 }
 
 test "in a short duel, a ship that acts beats one that stays on a collision course" {
-  var game = Game(head_on(9), 3, finest)
+  var game = Game.duel(head_on(9), 3, finest)
   for _ in 0..3 {
     _ = game.give_order(:alpha, Order { course: 0, speed: 12 })
     _ = game.give_order(:bravo, Order { course: 210, speed: 12 })
@@ -82,7 +82,7 @@ fn did_her_part_by(start: Both<Ship>, orders: [Order]) -> Bool {
     turns.push(played)
   }
 
-  would_have_cleared_alone(Replay { start, turns, ending: :left(:alpha) }, :alpha)
+  would_have_cleared_alone(Replay { mode: :duel, start, turns, ending: :left(:alpha) }, :alpha)
 }
 
 test "a ship that never acts didn't do her part, whenever the duel ends" (
@@ -111,7 +111,7 @@ test "whether a ship did her part doesn't depend on how long she then holds on" 
 // A practice in which each ship steers one course throughout.
 fn practising(ships: Both<Ship>, turn_count: TurnCount, alpha: Degrees, bravo: Degrees) -> Replay {
   leg = Leg { first_turn: 1, order: Order { course: bravo, speed: ships.bravo.speed } }
-  var game = Game(ships, turn_count, finest, Script { legs: [leg] })
+  var game = Game.practice(ships, turn_count, finest, Script { legs: [leg] })
   loop {
     if game.replay() is some(replay) { return replay }
     _ = game.give_order(:alpha, Order { course: alpha, speed: ships.alpha.speed })

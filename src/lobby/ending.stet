@@ -74,7 +74,7 @@ fn close_game(edit players: Players, edit games: Games, edit tx: Tx, game_id: Ga
 
   spec live = (old games).at(game_id)
   claim (old games).has(game_id) and not games.has(game_id)
-  claim if live.crew.bravo != live.crew.alpha {
+  claim if live.crew.is_distinct() {
     every side: Side {
       if live.crew.of(side) is some(id) {
         unsent(players, id) == unsent(old players, id) + last_words(live.game).bytes
@@ -100,7 +100,7 @@ fn close_game(edit players: Players, edit games: Games, edit tx: Tx, game_id: Ga
 
   LiveGame { crew, game, .. } = games.at(game_id)
   whole = game.replay() else panic("the game hasn't ended")
-  may_stay = whole.is_practice and verdict.assess(whole) is not :not_finished
+  may_stay = whole.mode is :practice and verdict.assess(whole) is not :not_finished
   text = replay.text(whole) + if may_stay { messages.ready } else { messages.goodbye }
   for side in Side.all {
     id = crew.of(side) else continue

@@ -64,11 +64,11 @@ pub fn Lobby.give_order(edit self, edit tx: Tx, id: PlayerId, given: Order?) {
 
 // Replies to an order. If it begins another turn, that turn's clock starts and its reports go out.
 fn take_order(edit players: Players, edit tx: Tx, edit live: LiveGame, giver: Side, given: Order?) {
-  proved require live.game.ending is none and live.crew.bravo != live.crew.alpha
+  proved require live.game.ending is none and live.crew.is_distinct()
 
   spec was = (old live).game
   claim identical(live.game, after_order(was, giver, given)) and live.crew == (old live).crew
-  claim live.game.is_practice() == was.is_practice()
+  claim live.game.mode == was.mode
   claim every settings: Settings {
     if follows(was, settings) { follows(live.game, settings) }
   }
@@ -102,7 +102,7 @@ fn take_order(edit players: Players, edit tx: Tx, edit live: LiveGame, giver: Si
 
 // Sends each player their radar report for the turn in progress.
 fn send_reports(edit players: Players, edit tx: Tx, live: LiveGame) {
-  proved require live.crew.bravo != live.crew.alpha
+  proved require live.crew.is_distinct()
 
   claim every side: Side {
     if live.crew.of(side) is some(id) {

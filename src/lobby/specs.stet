@@ -13,7 +13,10 @@ spec fn unsent(players: Players, id: PlayerId) -> [u8] {
   if players.get(id) is some(player) { player.outbox.text.bytes } else { [] }
 }
 
-spec fn Crew.has(self, id: PlayerId) -> Bool { @alpha == id or @bravo == id }
+spec fn Crew.has(self, id: PlayerId) -> Bool { @of(:alpha) == id or @of(:bravo) == id }
+
+// Nobody cons both ships.
+spec fn Crew.is_distinct(self) -> Bool { @of(:alpha) != @of(:bravo) }
 
 // Nothing changes but the text that this crew has yet to be sent.
 spec fn changes_only_text_for(crew: Crew, before: Players, after: Players) -> Bool {
@@ -35,7 +38,7 @@ fn last_words(game: Game) -> Text {
 
 // Whether this was a practice, and its player neither left nor ran out of time.
 fn may_try_again(game: Game) -> Bool {
-  game.is_practice() and game.ending is some(:all_turns_played | :close_quarters)
+  game.mode is :practice and game.ending is some(:all_turns_played | :close_quarters)
 }
 
 fn after_leaving(take game: Game, side: Side) -> Game {

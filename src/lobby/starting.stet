@@ -8,8 +8,7 @@ pub fn Lobby.join(edit self, edit tx: Tx, code: Str, seed: Int) -> PlayerId {
   claim if (old @waiting).get(code) is some(opponent) {
     status_of(@players, result) is some(:playing(game_id, :bravo))
       and @games.get(game_id) is some(live)
-      and live.crew.alpha == opponent
-      and live.crew.bravo == result
+      and live.crew == :pair(opponent, result)
       and every side: Side {
         id = if side is :alpha { opponent } else { result }
         unsent(@players, id)
@@ -25,7 +24,7 @@ pub fn Lobby.join(edit self, edit tx: Tx, code: Str, seed: Int) -> PlayerId {
   @players.put(id, Player { status: :waiting(code), joined: Clock.monotonic() })
   if @waiting.get(code) is some(opponent) {
     @waiting.remove(code)
-    crew = Crew { alpha: opponent, bravo: id }
+    crew = Crew.pair(opponent, id)
     game = setup.new_duel(@settings, seed)
     start_game(edit @players, edit @games, edit tx, GameId(@next_id), crew, @settings, game)
   } else {
@@ -41,7 +40,7 @@ pub fn Lobby.practise(edit self, edit tx: Tx, practice: Practice) -> PlayerId {
   // They're alone in a game that depends on nothing else in the lobby, and are sent its opening.
   claim status_of(@players, result) is some(:playing(game_id, :alpha))
     and @games.get(game_id) is some(live)
-    and live.crew == Crew { alpha: result, bravo: none }
+    and live.crew == :student(result)
     and identical(live.game, setup.new_practice(@settings, practice))
     and unsent(@players, result) == opening(live.game.view(:alpha), :alpha, @settings).bytes
 
@@ -54,7 +53,7 @@ pub fn Lobby.practise(edit self, edit tx: Tx, practice: Practice) -> PlayerId {
   @next_id += 1
   (id, game_id) = (PlayerId(@next_id), GameId(@next_id))
   @players.put(id, Player { status: :playing(game_id, :alpha), joined: Clock.monotonic() })
-  crew = Crew { alpha: id, bravo: none }
+  crew = Crew.student(id)
   game = setup.new_practice(@settings, practice)
   start_game(edit @players, edit @games, edit tx, game_id, crew, @settings, game)
   id
@@ -69,7 +68,7 @@ fn start_game(
   settings: Settings,
   game: Game,
 ) {
-  proved require crew.bravo != crew.alpha and game.ending is none
+  proved require crew.is_distinct() and game.ending is none
 
   claim games.get(game_id) is some(live) and live.crew == crew and identical(live.game, game)
   claim every side: Side {
@@ -89,14 +88,17 @@ fn start_game(
     } else {
       (old players).get(id) is some(was)
         and players.get(id) is some(now)
-        and now.status == :playing(game_id, if id == crew.alpha { :alpha } else { :bravo })
+        and now.status == :playing(game_id, if crew.of(:alpha) == id { :alpha } else { :bravo })
         and now.outbox.parting == was.outbox.parting
     }
   }
 
-  seat(edit players, edit tx, crew.alpha, game_id, :alpha, settings, game)
-  if crew.bravo is some(id) {
-    seat(edit players, edit tx, id, game_id, :bravo, settings, game)
+  match crew {
+    :pair(alpha, bravo) => {
+      seat(edit players, edit tx, alpha, game_id, :alpha, settings, game)
+      seat(edit players, edit tx, bravo, game_id, :bravo, settings, game)
+    }
+    :student(id) => seat(edit players, edit tx, id, game_id, :alpha, settings, game)
   }
 
   games.put(game_id, LiveGame { crew, game, turn_began: Clock.monotonic() })
