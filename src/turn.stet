@@ -12,6 +12,12 @@ pub const close_quarters = 1.0
 // Exactly a mile is clear.
 pub fn is_too_close(miles: F64) -> Bool { miles + vector.rounding_error < close_quarters }
 
+// Whether two ships would ever come to close quarters, if both kept their course and speed.
+pub fn would_come_too_close(own: Ship, other: Ship) -> Bool {
+  offset = other.position - own.position
+  is_too_close(vector.closest_ever(offset, other.velocity() - own.velocity()))
+}
+
 pub data Move {
   before: Ship,
   seen: Contact,        // the radar report that the order was given on
@@ -128,6 +134,5 @@ fn make_move(
 // Whether the course and speed that a ship takes up in a move would keep her out of close quarters
 // for good, if the other held on.
 fn keeps_clear(before: Ship, after: Ship, other: Ship) -> Bool {
-  offset = other.position - before.position
-  not is_too_close(vector.closest_ever(offset, other.velocity() - after.velocity()))
+  not would_come_too_close(Ship { ..after, position: before.position }, other)
 }

@@ -1,6 +1,7 @@
 // Who won a duel, or whether a practice was passed, and why.
 import ./game { Game, Ending, Replay }
 import ./radar { Cables }
+import ./ship { Ship }
 import ./side { Both, Side }
 import ./turn
 import ./vector
@@ -63,8 +64,8 @@ fn would_have_cleared_alone(replay: Replay, side: Side) -> Bool {
 
   // The game may have ended before they were due to meet, so she holds on as she was last going.
   own = replay.turns.last()?.moves.of(side).after else replay.start.of(side)
-  offset = other.position_after(replay.turns.size) - own.position
-  not turn.is_too_close(vector.closest_ever(offset, other.velocity() - own.velocity()))
+  other_at_end = Ship { ..other, position: other.position_after(replay.turns.size) }
+  not turn.would_come_too_close(own, other_at_end)
 }
 
 // No order is for more than her first speed, so she can't get ahead.
@@ -148,8 +149,7 @@ pub fn assess(replay: Replay) -> Assessment {
 // Whether the ships' last courses and speeds would bring them to close quarters.
 fn ends_in_danger(replay: Replay) -> Bool {
   Both { alpha, bravo } = (replay.turns.last()?.ships_after() else replay.start)
-  offset = bravo.position - alpha.position
-  turn.is_too_close(vector.closest_ever(offset, bravo.velocity() - alpha.velocity()))
+  turn.would_come_too_close(alpha, bravo)
 }
 
 // However a practice went, a pass means that no turn of it had a fault or close quarters.

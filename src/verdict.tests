@@ -4,7 +4,7 @@ import ./encounter
 import ./game { TurnCount }
 import ./samples { finest, head_on, played_out, rotated, ship_at }
 import ./script { Leg, Script }
-import ./ship { Order, Ship }
+import ./ship { Order }
 import ./side { both }
 import ./turn { Turn }
 
