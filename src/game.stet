@@ -24,6 +24,11 @@ pub type Ending =
   | out_of_time(Side)
   | both_out_of_time
 
+// Whether this side left or ran out of time.
+pub spec fn gave_up(ending: Ending, side: Side) -> Bool {
+  ending == :left(side) or ending == :out_of_time(side) or ending is :both_out_of_time
+}
+
 pub type Game {
   pub readonly mode: Mode,
   pub readonly turn_count: TurnCount,

@@ -8,6 +8,7 @@ part lobby/starting, lobby/playing, lobby/ending, lobby/outboxes, lobby/specs
 
 import shared_state { SharedState, Table, Tx, Visitor }
 import tasks
+import ./assessment { assess }
 import ./flags { Settings }
 import ./game { Game, Known, View }
 import ./messages
@@ -15,7 +16,6 @@ import ./replay
 import ./setup { Practice, follows }
 import ./ship { Order }
 import ./side { Side }
-import ./verdict
 
 pub type PlayerId = distinct Int
 type GameId = distinct Int

@@ -1,13 +1,15 @@
 // What each player is sent once a game is over: both tracks, with every ruling.
+import ./assessment { assess }
 import ./chart
 import ./compass
 import ./game { Ending, Replay }
 import ./radar
+import ./score { Score, score }
 import ./ship { Ship }
 import ./side { Both, Side, both }
 import ./turn { Move, Turn }
 import ./vector { Vector }
-import ./verdict { Score, Verdict }
+import ./verdict { Verdict }
 
 pub fn text(replay: Replay) -> Text {
   // No turn is left out.
@@ -15,7 +17,7 @@ pub fn text(replay: Replay) -> Text {
     result.contains(turn_lines(index + 1, played, replay.start.alpha.position))
   }
 
-  claim if replay.mode is :practice { result.ends_with("RESULT {verdict.assess(replay).words}\n") }
+  claim if replay.mode is :practice { result.ends_with("RESULT {assess(replay).words}\n") }
 
   origin = replay.start.alpha.position
   var out = "OVER {ending_text(replay.ending)}\n"
@@ -31,14 +33,14 @@ pub fn text(replay: Replay) -> Text {
 
   for line in chart.draw(both(side => track(replay, side))) { out.add("CHART {line}\n") }
 
-  scores = both(side => verdict.score(replay, side))
+  scores = both(side => score(replay, side))
   for side in Side.all {
     out.add("SCORE {side.title} {score_text(scores.of(side))}\n")
   }
 
   match replay.mode {
     :duel => out.add("RESULT {verdict_text(verdict.decide(replay, scores))}\n")
-    :practice => out.add("RESULT {verdict.assess(replay).words}\n")
+    :practice => out.add("RESULT {assess(replay).words}\n")
   }
 
   out
@@ -78,17 +80,17 @@ fn ending_text(ending: Ending) -> Text {
   }
 }
 
-fn score_text(score: Score) -> Text {
-  faults = score.faults.with_noun("fault", "faults")
-  part = if score.did_her_part { "did" } else { "didn't do" }
-  "{faults}, {part} enough by herself to keep clear, lost {radar.miles(score.cables_lost)} nm"
+fn score_text(scored: Score) -> Text {
+  faults = scored.faults.with_noun("fault", "faults")
+  part = if scored.did_enough { "did" } else { "didn't do" }
+  "{faults}, {part} enough by herself to keep clear, lost {radar.miles(scored.cables_lost)} nm"
 }
 
 fn verdict_text(verdict: Verdict) -> Text {
   match verdict {
     :won(side, :forfeit) => "{side.title} wins by forfeit."
     :won(side, :fewer_faults) => "{side.title} wins, with fewer faults."
-    :won(side, :did_her_part) => "{side.title} wins, since only she did enough to keep clear."
+    :won(side, :only_one_to_act) => "{side.title} wins, since only she did enough to keep clear."
     :won(side, :less_ground_lost) => "{side.title} wins, with less ground lost."
     :drawn => "A draw."
     :both_lost => "Nobody wins."

@@ -49,3 +49,8 @@ pub fn conned(ships: Both<Ship>, turn_count: TurnCount, alterations: [(Int, Degr
     _ = game.give_order(:bravo, Order { course: ships.bravo.course, speed: ships.bravo.speed })
   }
 }
+
+// Two ships meet head on from six miles, and each steers one course throughout.
+pub fn steering(alpha: Degrees, bravo: Degrees) -> Replay {
+  played_out(head_on(6), Order { course: alpha, speed: 12 }, Order { course: bravo, speed: 12 })
+}

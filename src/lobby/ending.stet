@@ -100,7 +100,7 @@ fn close_game(edit players: Players, edit games: Games, edit tx: Tx, game_id: Ga
 
   LiveGame { crew, game, .. } = games.at(game_id)
   whole = game.replay() else panic("the game hasn't ended")
-  may_stay = whole.mode is :practice and verdict.assess(whole) is not :not_finished
+  may_stay = whole.mode is :practice and assess(whole) is not :not_finished
   text = replay.text(whole) + if may_stay { messages.ready } else { messages.goodbye }
   for side in Side.all {
     id = crew.of(side) else continue
