@@ -12,6 +12,7 @@ import ./assessment { assess }
 import ./flags { Settings }
 import ./game { Game, Known, View }
 import ./messages
+import ./plot
 import ./replay
 import ./setup { Practice, follows }
 import ./ship { Order }

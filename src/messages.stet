@@ -3,7 +3,7 @@ import ./command { Mistake }
 import ./compass { Degrees }
 import ./flags { Settings }
 import ./game { Refusal, View }
-import ./plot
+import ./plot { Estimate }
 import ./radar
 import ./ship { Order }
 import ./side { Side }
@@ -45,7 +45,6 @@ pub const not_practised = "ERROR You haven't practised yet.\n"
 pub const no_such_exercise = "ERROR There is no such exercise.\n"
 pub const too_long = "ERROR That line is too long.\n"
 pub const not_started = "ERROR You aren't in a duel yet.\n"
-pub const too_soon = "ERROR A CPA takes two radar reports, and you have had only one.\n"
 
 pub table mistake(kind: Mistake) -> Str {
   :not_a_command => "ERROR That isn't a command. Type help for the list.\n"
@@ -74,18 +73,15 @@ pub fn report(view: View) -> Text {
   "TURN {view.turn}: your {own}\nRADAR {view.contact.text()}\n"
 }
 
-pub fn cpa(previous: View?, latest: View) -> Text {
-  // A player is told that she isn't closing just when their radar shows the range growing.
-  claim (result == "CPA not closing\n")
-    == (previous is some(before) and latest.contact.range > before.contact.range)
+pub fn cpa(estimate: Estimate) -> Text {
+  claim (result == "CPA not closing\n") == (estimate is :not_closing)
 
-  earlier = previous else return too_soon
-
-  // Rounding can hide that she's closing, but can't make a falling range read greater.
-  if latest.contact.range > earlier.contact.range { return "CPA not closing\n" }
-  approach =
-    plot.closest_approach(earlier, latest) else return "CPA uncertain: she may still be closing\n"
-  "CPA {radar.miles(approach.range)} nm in {approach.minutes} min\n"
+  match estimate {
+    :too_soon => "ERROR A CPA takes two radar reports, and you have had only one.\n"
+    :not_closing => "CPA not closing\n"
+    :uncertain => "CPA uncertain: she may still be closing\n"
+    :closing(approach) => "CPA {radar.miles(approach.range)} nm in {approach.minutes} min\n"
+  }
 }
 
 pub fn ordered(order: Order, reached: Degrees) -> Text {

@@ -124,8 +124,8 @@ pub fn Lobby.answer_cpa(edit self, edit tx: Tx, id: PlayerId) {
   // The answer is made from the player's last two views, and nothing else.
   claim if status_of(old @players, id) is some(:playing(game_id, side)) {
     game = (old @games).at(game_id).game
-    unsent(@players, id)
-      == unsent(old @players, id) + messages.cpa(game.previous_view(side), game.view(side)).bytes
+    estimate = plot.estimate(game.previous_view(side), game.view(side))
+    unsent(@players, id) == unsent(old @players, id) + messages.cpa(estimate).bytes
   }
 
   // No ship, order, clock or wait is touched, and nobody else is sent anything.
@@ -140,7 +140,8 @@ pub fn Lobby.answer_cpa(edit self, edit tx: Tx, id: PlayerId) {
     :waiting(_) => tell(edit @players, edit tx, id, messages.not_started)
     :playing(game_id, side) => {
       game = @games.at(game_id).game
-      tell(edit @players, edit tx, id, messages.cpa(game.previous_view(side), game.view(side)))
+      estimate = plot.estimate(game.previous_view(side), game.view(side))
+      tell(edit @players, edit tx, id, messages.cpa(estimate))
     }
     :finished => {}  // The game ended while this line was on its way.
   }
