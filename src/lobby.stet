@@ -118,3 +118,5 @@ pub fn new(settings: Settings) -> SharedState<Lobby> {
 }
 
 pub fn Lobby.is_waiting(self, id: PlayerId) -> Bool { @players.at(id).status is :waiting(_) }
+
+pub fn Lobby.has_finished(self, id: PlayerId) -> Bool { @players.at(id).status is :finished }

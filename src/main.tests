@@ -451,6 +451,22 @@ test "a shutdown says goodbye to a player who is partway through a long line" wi
   })
 }
 
+test "a shutdown answers a newcomer who ends their long line in its last seconds" with scenarios {
+  with_server(() => {
+    reach(:newcomer)
+    expect send("ann", "x".repeat(300)) == too_long
+    (_, heard) = tasks.all(
+      () => send_sigterm(),
+      () => {
+        wait(300ms)
+        send("ann", "\nhold\n")
+      },
+    )
+
+    expect heard == messages.not_started + "BYE The server is shutting down.\n"
+  })
+}
+
 test "a long pause in the middle of a line doesn't cut a player off" with scenarios {
   with_flags("--order-time 30m --wait-time 30m", () => {
     _ = send("ann", "play\nhel")

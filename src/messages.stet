@@ -1,6 +1,7 @@
-// What the server says to a player before the replay. Each line begins with a word for its kind.
+// All that the server says to a player, but the replay. Each line begins with a word for its kind.
 import ./command { Mistake }
 import ./compass { Degrees }
+import ./exercise { Exercises }
 import ./flags { Settings }
 import ./game { Refusal, View }
 import ./plot { Estimate }
@@ -40,6 +41,9 @@ pub const waiting = "WAITING for another player.\n"
 pub const ready = "READY Type again, practise, play or quit.\n"
 pub const goodbye = "BYE\n"
 pub const nobody_came = "BYE Nobody came.\n"
+pub const server_full = "BYE The server is full.\n"
+pub const shutting_down = "BYE The server is shutting down.\n"
+pub const silent_too_long = "BYE You were silent for too long.\n"
 pub const already_playing = "ERROR You have already asked to play.\n"
 pub const not_practised = "ERROR You haven't practised yet.\n"
 pub const no_such_exercise = "ERROR There is no such exercise.\n"
@@ -56,6 +60,17 @@ pub fn refusal(reason: Refusal) -> Text {
     :already_ordered => "ERROR You have already given this turn's order.\n"
     :over_full_speed(knots) => "ERROR Your full speed is {knots} knots.\n"
   }
+}
+
+// The line may be very long, so it's given to `write` a little at a time.
+pub fn list_exercises<E>(exercises: Exercises, write: fn(Str) fails E) fails E {
+  write(if exercises.is_empty() { "EXERCISES (none)" } else { "EXERCISES" })
+  for name, _ in exercises {
+    write(" ")
+    write(name)
+  }
+
+  write("\n")
 }
 
 pub fn start(side: Side, view: View, settings: Settings) -> Text {

@@ -5,7 +5,7 @@ import tasks
 import server/listener
 import ./command { Command }
 import ./exercise { Exercises }
-import ./lobby { Parting, PlayerId, SharedLobby }
+import ./lobby { Outbox, Parting, PlayerId, SharedLobby }
 import ./messages
 import ./setup { Practice }
 import ./ship { Order }
@@ -51,7 +51,7 @@ pub fn handle_connection(edit connection: listener.Connection, exercises: Exerci
       } else {
         connection.send(messages.not_practised)
       }
-      :exercises => list_exercises(edit connection, exercises)
+      :exercises => send_exercises(edit connection, exercises)
       :order(_) | :hold | :cpa => connection.send(messages.not_started)
       :help => connection.send(messages.help)
       :quit => return connection.send(messages.goodbye)
@@ -65,14 +65,14 @@ fn choose_practice(name: Text?, exercises: Exercises) -> Practice? {
 }
 
 // A long list is sent in pieces, since the whole might not fit in a connection's memory.
-fn list_exercises(edit connection: listener.Connection, exercises: Exercises) {
-  var piece: Text = if exercises.is_empty() { "EXERCISES (none)" } else { "EXERCISES" }
-  for name, _ in exercises {
+fn send_exercises(edit connection: listener.Connection, exercises: Exercises) {
+  var piece = ""
+  messages.list_exercises(exercises, words => {
     if piece.size >= max_piece_size { connection.send(replace(edit piece, "")) }
-    piece.add(" {name}")
-  }
+    piece.add(words)
+  })
 
-  connection.send(piece + "\n")
+  connection.send(piece)
 }
 
 // Returns the next line that isn't too long. Those that are don't break a newcomer's silence.
@@ -83,9 +83,11 @@ fn read_newcomer_line(edit connection: listener.Connection) -> List<u8> {
     connection.idle_timeout = deadline - Clock.monotonic()
     connection.mark_idle()
     return connection.read_line(max_line_size) catch :too_long {
-      connection.send(messages.too_long)
-      connection.mark_idle()
-      tasks.limit_waits(deadline - Clock.monotonic(), () => connection.skip_line())
+      drop_long_line(edit connection, waiting => {
+        tasks.limit_waits(deadline - Clock.monotonic(), () => waiting.fill_buffer())
+        true
+      })
+
       continue
     }
   }
@@ -117,14 +119,13 @@ fn serve(
   // The lobby keeps the time for a wait and for a game.
   connection.idle_timeout = forever
   connection.read_timeout = forever
-  var is_in_long_line = false
   loop {
     outbox = shared_state.change(SharedLobby, (state, _) => state.take_outbox(member.id))
     connection.send(outbox.text)
     if outbox.parting is some(parting) { return parting }
 
     connection.mark_idle()
-    line = read_player_line(edit connection, member.id, edit is_in_long_line) catch :closed {
+    line = read_player_line(edit connection, member.id) catch :closed {
       if is_waiting(member.id) { fail listener.EndReason.closed }
 
       // They may have closed only their sending side, and still be reading.
@@ -134,7 +135,7 @@ fn serve(
 
     match parse_or_explain(edit connection, line else continue) else continue {
       :play(_) | :practise(_) | :again => connection.send(messages.already_playing)
-      :exercises => list_exercises(edit connection, exercises)
+      :exercises => send_exercises(edit connection, exercises)
       :order(order) => give_order(member.id, order)
       :hold => give_order(member.id, none)
       :cpa => ask_cpa(member.id)
@@ -145,33 +146,47 @@ fn serve(
 }
 
 // Returns none if there's no line to act on yet, as when the player has something to be sent.
-fn read_player_line(
-  edit connection: listener.Connection,
-  id: PlayerId,
-  edit is_in_long_line: Bool,
-) -> List<u8>? {
+fn read_player_line(edit connection: listener.Connection, id: PlayerId) -> List<u8>? {
   output_added = lobby.output_added_for(id)
-  if not is_in_long_line {
-    return connection.read_line_or(
-      max_line_size,
-      output_added,
-      () => has_output(id),
-    ) catch :too_long {
-      is_in_long_line = true
-      connection.send(messages.too_long)
-      none
-    }
+  connection.read_line_or(max_line_size, output_added, () => has_output(id)) catch :too_long {
+    drop_long_line(edit connection, waiting => send_until_input(edit waiting, id))
+    none
   }
+}
 
-  // A long line is dropped as it arrives. `skip_line` would hold up the replay until it had ended.
-  if connection.wait_for_input_or(output_added, forever, () => has_output(id)) is :input {
-    (dropped, rest) = connection.buffered().cut('\n')
-    is_in_long_line = rest is none
-    connection.skip(if is_in_long_line { dropped.size } else { dropped.size + 1 })
-    _ = tasks.yield_now()  // In a flood that wait never waits, and nobody else would be served.
+// Sends a player what they're due until more input arrives. If they finish first, it returns false,
+// and leaves their last words for `serve` to send.
+fn send_until_input(edit connection: listener.Connection, id: PlayerId) -> Bool {
+  _ = tasks.yield_now()  // In a flood the wait below never waits, and nobody else would be served.
+  output_added = lobby.output_added_for(id)
+  loop {
+    outbox = take_outbox_unless_finished(id) else return false
+    connection.send(outbox.text)
+    connection.mark_idle()
+    woken_by = connection.wait_for_input_or(output_added, forever, () => has_output(id))
+    if woken_by is :input { return true }
   }
+}
 
-  none
+// Answers a line that's too long, and drops it as it arrives. It may never end, so the caller says
+// how to wait for more of it. `wait_for_more` returns false if the connection is about to end.
+fn drop_long_line(
+  edit connection: listener.Connection,
+  wait_for_more: fn(edit listener.Connection) -> Bool fails listener.EndReason,
+) {
+  connection.send(messages.too_long)
+  connection.mark_idle()
+  loop {
+    if connection.buffered().find('\n') is some(end) { return connection.skip(end + 1) }
+    connection.skip(connection.buffered_size())
+    if not wait_for_more(edit connection) { return }
+  }
+}
+
+fn take_outbox_unless_finished(id: PlayerId) -> Outbox? {
+  shared_state.change(SharedLobby, (state, _) => {
+    if state.has_finished(id) { none } else { some(state.take_outbox(id)) }
+  })
 }
 
 fn has_output(id: PlayerId) -> Bool {
@@ -205,9 +220,9 @@ fn parse_or_explain(edit connection: listener.Connection, line: [u8]) -> Command
 // The listener calls this whenever a connection ends, unless handle_connection returned normally.
 pub fn send_goodbye(socket: net.Conn, reason: listener.EndReason) {
   match reason {
-    :full => _ = Net.write(socket, "BYE The server is full.\n")
-    :draining => _ = Net.write(socket, "BYE The server is shutting down.\n")
-    :idle => _ = Net.write(socket, "BYE You were silent for too long.\n")
+    :full => _ = Net.write(socket, messages.server_full)
+    :draining => _ = Net.write(socket, messages.shutting_down)
+    :idle => _ = Net.write(socket, messages.silent_too_long)
     :stopped(_) | :too_long | :closed | :aborted => {}
   }
 }
