@@ -326,7 +326,7 @@ test "whatever players do, each game ends once, and nothing is left when all hav
     lobby.quit(edit tx, id)
     heard = lobby.take_outbox(id).text
     expect heard.count("RESULT") == heard.count("START You con")
-    farewell = if halves_waited.get(id) == 2 { messages.nobody_came } else { "BYE\n" }
+    farewell = if halves_waited.get(id) == 2 { messages.nobody_came } else { messages.goodbye }
     if practising.has(id) and not heard.contains("not finished") {
       expect not heard.contains("BYE") and heard.ends_with(messages.ready)
     } else {

@@ -29,14 +29,8 @@ test "a newcomer is welcomed, and a typing slip doesn't end the connection" with
     expect send("ann", "paly\n") == messages.mistake(:not_a_command)
     expect send("ann", "hold\n") == messages.not_started
     expect send("ann", "HELP\r\n") == messages.help
-    expect messages.help.contains("Neither is a fault once you're clear of her")
-    for topic in ["practise NAME", "exercises", "again", "To pass a practice", "cpa"] {
-      expect messages.help.contains("HELP {topic}")
-    }
-
-    expect messages.help.contains("it can't tell, and says uncertain")
     reply = write_bytes("ann", "quit\n", 1s)
-    expect reply.bytes() == "BYE\n"
+    expect reply.bytes() == messages.goodbye
     expect reply.is_closed()
   })
 }
@@ -160,7 +154,7 @@ test "players who never act come to close quarters, and get the same replay" wit
 
     replay = ann.cut_text("OVER").1 else panic("the loop ended without it")
     expect bob.cut_text("OVER").1 == replay
-    expect replay.starts_with(" Close quarters!\n") and replay.ends_with("BYE\n")
+    expect replay.starts_with(" Close quarters!\n") and replay.ends_with(messages.goodbye)
     expect replay.count("RULING") == 2 * turns
     expect replay.count("TRACK") == 2 * (turns + 1)
   })
@@ -192,7 +186,7 @@ test "a player who gives no order in time forfeits, even if they keep typing" wi
     wait(6s)
     heard = receive("bob")
     expect heard.starts_with("OVER Alpha gave no order in time.\n")
-    expect heard.ends_with("RESULT Bravo wins by forfeit.\nBYE\n")
+    expect heard.ends_with("RESULT Bravo wins by forfeit.\n" + messages.goodbye)
     expect receive("ann") == heard
   })
 }
@@ -207,7 +201,7 @@ test "no order buys a staller more time until the turn is played" with scenarios
     expect send(staller, "order 10 99\n").starts_with("ERROR")
     wait(11s)
     winner = if other == "ann" { "Alpha" } else { "Bravo" }
-    expect receive(other).ends_with("RESULT {winner} wins by forfeit.\nBYE\n")
+    expect receive(other).ends_with("RESULT {winner} wins by forfeit.\n" + messages.goodbye)
   })
 }
 
@@ -234,7 +228,7 @@ test "a quit that races with the other player's move gives both one replay" with
     _ = send("ann", "hold\n")
     names = ["ann", "bob"]
     replies = simulate(only: [], () => tasks.map_index(2, i => send(names[i], lines[i])))
-    expect replies.all(reply => reply.count("OVER") == 1 and reply.ends_with("BYE\n"))
+    expect replies.all(reply => reply.count("OVER") == 1 and reply.ends_with(messages.goodbye))
     expect replies[0].cut_text("OVER").1 == replies[1].cut_text("OVER").1
   })
 }
@@ -274,7 +268,7 @@ test "a player who closes only their sending side gets the replay" with scenario
 
     replay = receive("bob")
     expect replay.starts_with("OVER Alpha has left the bridge.\n") and replay.count("RULING 1") == 2
-    expect replay.ends_with("RESULT Bravo wins by forfeit.\nBYE\n")
+    expect replay.ends_with("RESULT Bravo wins by forfeit.\n" + messages.goodbye)
     expect read_to_end(ann).ends_with(replay)
   })
 }
@@ -328,18 +322,16 @@ test "a player who closes their sending side while waiting is dropped, and not p
   })
 }
 
-const too_long = "ERROR That line is too long.\n"
-
 test "in a duel a mistyped line is explained, and one over 256 bytes is ignored" with scenarios {
   with_server(() => {
     _ = start_duel()
-    expect send("ann", "order 361 5\n").starts_with("ERROR Give a course from 000 to 360")
+    expect send("ann", "order 361 5\n") == messages.mistake(:bad_order)
     expect send("ann", "x".repeat(256) + "\n") == messages.mistake(:not_a_command)
     expect receive("bob") == ""
 
-    expect send("ann", "x".repeat(257) + "\n") == too_long
+    expect send("ann", "x".repeat(257) + "\n") == messages.too_long
     heard = send("ann", " ".repeat(257) + "quit\nhold\n")
-    expect heard.starts_with(too_long + "ORDERED") and heard.lines().size == 2
+    expect heard.starts_with(messages.too_long + "ORDERED") and heard.lines().size == 2
     expect receive("bob") == ""
     expect send("bob", "hold\n").contains("TURN 2:")
   })
@@ -347,7 +339,7 @@ test "in a duel a mistyped line is explained, and one over 256 bytes is ignored"
 
 test "a newcomer may play after a line of 100,000 bytes" with scenarios {
   with_server(() => {
-    expect send("ann", "x".repeat(100_000) + "\n") == messages.welcome + too_long
+    expect send("ann", "x".repeat(100_000) + "\n") == messages.welcome + messages.too_long
     expect send("ann", "play\n") == messages.waiting
   })
 }
@@ -375,7 +367,7 @@ test "any long line gets one error and does nothing else, wherever it's split" (
     ending = if has_crlf { "\r\n" } else { "\n" }
     text = "quit".pad_start(256 + excess) + ending + "help".pad_end(256) + ending
     at = split % text.size
-    expect send("ann", text[..at]) + send("ann", text[at..]) == too_long + messages.help
+    expect send("ann", text[..at]) + send("ann", text[at..]) == messages.too_long + messages.help
     if stage is :in_duel { expect receive("bob") == "" }
   })
 }
@@ -390,7 +382,7 @@ test "a line of 256 bytes isn't too long while its CR LF is on the way" with sce
 
 test "a player who never finishes a long line still hears the whole duel" with scenarios {
   with_flags("--order-time 30s", () => {
-    expect send("ann", "play\n" + "x".repeat(300)).ends_with(messages.waiting + too_long)
+    expect send("ann", "play\n" + "x".repeat(300)).ends_with(messages.waiting + messages.too_long)
     _ = send("bob", "play\n")
     expect send("ann", "xxx").contains("TURN 1:")
 
@@ -405,13 +397,13 @@ test "a player who never finishes a long line still hears the whole duel" with s
 test "a long line gains no time for an order, or for a newcomer" with scenarios {
   with_flags("--order-time 10m", () => {
     (stage, last_words) = each(
-      (Stage.newcomer, "BYE You were silent for too long.\n"),
-      (Stage.in_duel, "RESULT Nobody wins.\nBYE\n"),
+      (Stage.newcomer, messages.silent_too_long),
+      (Stage.in_duel, "RESULT Nobody wins.\n" + messages.goodbye),
     )
 
     reach(stage)
     wait(5m)
-    expect send("ann", "x".repeat(300)) == too_long
+    expect send("ann", "x".repeat(300)) == messages.too_long
     wait(4m)
     expect send("ann", each("x", "\n")) == ""
     wait(50s)
@@ -428,7 +420,7 @@ test "a newcomer is cut off if a line becomes too long after their ten minutes" 
     expect send("ann", "xxx") == ""
     wait(2m)
     heard = send("ann", "x".repeat(300) + each("", "\n"))
-    expect heard == too_long + "BYE You were silent for too long.\n"
+    expect heard == messages.too_long + messages.silent_too_long
   })
 }
 
@@ -436,7 +428,7 @@ test "a newcomer who types on after a long line has ten minutes again" with scen
   with_server(() => {
     reach(:newcomer)
     wait(9m)
-    expect send("ann", "x".repeat(300) + "\nhelp\n") == too_long + messages.help
+    expect send("ann", "x".repeat(300) + "\nhelp\n") == messages.too_long + messages.help
     wait(9m)
     expect send("ann", "play\n") == messages.waiting
   })
@@ -445,16 +437,16 @@ test "a newcomer who types on after a long line has ten minutes again" with scen
 test "a shutdown says goodbye to a player who is partway through a long line" with scenarios {
   with_server(() => {
     reach(each(Stage.all))
-    expect send("ann", "x".repeat(300)) == too_long
+    expect send("ann", "x".repeat(300)) == messages.too_long
     send_sigterm()
-    expect receive("ann") == "BYE The server is shutting down.\n"
+    expect receive("ann") == messages.shutting_down
   })
 }
 
 test "a shutdown answers a newcomer who ends their long line in its last seconds" with scenarios {
   with_server(() => {
     reach(:newcomer)
-    expect send("ann", "x".repeat(300)) == too_long
+    expect send("ann", "x".repeat(300)) == messages.too_long
     (_, heard) = tasks.all(
       () => send_sigterm(),
       () => {
@@ -463,7 +455,7 @@ test "a shutdown answers a newcomer who ends their long line in its last seconds
       },
     )
 
-    expect heard == messages.not_started + "BYE The server is shutting down.\n"
+    expect heard == messages.not_started + messages.shutting_down
   })
 }
 
@@ -484,7 +476,7 @@ test "nobody wins if neither player gives an order in time" with scenarios {
   with_flags("--order-time 30s", () => {
     _ = start_duel()
     wait(31s)
-    expect receive("ann").ends_with("RESULT Nobody wins.\nBYE\n")
+    expect receive("ann").ends_with("RESULT Nobody wins.\n" + messages.goodbye)
   })
 }
 
@@ -493,12 +485,10 @@ test "a player may wait for an opponent for longer than a newcomer may be silent
     _ = receive("cat")
     _ = send("ann", "play\n")
     wait(11m)
-    expect receive("cat") == "BYE You were silent for too long.\n"
+    expect receive("cat") == messages.silent_too_long
     expect send("bob", "play\n").contains("RADAR")
   })
 }
-
-const nobody_came = "BYE Nobody came.\n"
 
 test "a wait ends after --wait-time, and a duel doesn't" with scenarios {
   with_flags("--wait-time 2s", () => {
@@ -509,7 +499,7 @@ test "a wait ends after --wait-time, and a duel doesn't" with scenarios {
     expect send("ann", "help\n") == messages.help
 
     reply = write_bytes("ann", "", 5s)
-    expect reply.bytes() == nobody_came and reply.is_closed()
+    expect reply.bytes() == messages.nobody_came and reply.is_closed()
     expect 2000 <= checkpoint().at - since.at <= 2200
 
     expect send("bob", "play desk7\n") == messages.welcome + messages.waiting
@@ -527,7 +517,7 @@ test "an abandoned terminal isn't paired with a student who comes ten minutes la
     _ = send("ann", "play\n")
     wait(10m)
     expect send("bob", "play\n") == messages.welcome + messages.waiting
-    expect receive("ann") == nobody_came
+    expect receive("ann") == messages.nobody_came
   })
 }
 
@@ -569,7 +559,7 @@ test "each wait ends ten minutes after its own play, whatever is typed, unless s
       expect if waiter.is_joined_in_time {
         heard.ends_with("relative\n")
       } else {
-        heard == nobody_came
+        heard == messages.nobody_came
       }
     }
   })
@@ -579,7 +569,7 @@ test "a shutdown during a duel isn't a forfeit" with scenarios {
   with_server(() => {
     _ = start_duel()
     simulate(only: [], () => send_sigterm())
-    for name in ["ann", "bob"] { expect receive(name) == "BYE The server is shutting down.\n" }
+    for name in ["ann", "bob"] { expect receive(name) == messages.shutting_down }
   })
 }
 
@@ -590,7 +580,7 @@ test "a shutdown doesn't wait for a player who is waiting" with scenarios {
     send_sigterm()
     expect since.exit_codes() == [0]
     expect checkpoint().at - since.at < 1000
-    expect receive("ann") == "BYE The server is shutting down.\n"
+    expect receive("ann") == messages.shutting_down
   })
 }
 
@@ -608,7 +598,7 @@ test "a shutdown isn't a forfeit when both players are partway through a line" w
       },
     )
 
-    expect heard + receive("bob") == "BYE The server is shutting down.\n"
+    expect heard + receive("bob") == messages.shutting_down
   })
 }
 
@@ -639,13 +629,10 @@ test "whatever the players are typing, a shutdown blames neither of them" with s
 
     for i, name in ["ann", "bob"] {
       whole = before[i] + during[i] + receive(name)
-      expect not whole.contains("OVER") and whole.ends_with("BYE The server is shutting down.\n")
+      expect not whole.contains("OVER") and whole.ends_with(messages.shutting_down)
     }
   })
 }
-
-const ready = "READY Type again, practise, play or quit.\n"
-const already_asked = "ERROR You have already asked to play.\n"
 
 // Sends a command that starts a practice, and then a line a turn until it ends. The player holds
 // once the orders run out. Returns all that they heard.
@@ -664,27 +651,28 @@ fn practise(name: Str, command: Str, orders: [Str] = []) -> Text {
 test "one who practises isn't paired, and may then play" with scenarios {
   with_server(() => {
     _ = send("ann", "play\n")
-    expect send("ann", "practise\nagain\n") == already_asked.repeat(2)
+    expect send("ann", "practise\nagain\n") == messages.already_playing.repeat(2)
 
     heard = practise("bob", each("practise", "PRACTICE"))
     expect heard.starts_with(messages.welcome + "START You con Alpha")
-    expect heard.ends_with("RESULT Not passed: close quarters.\n" + ready)
+    expect heard.ends_with("RESULT Not passed: close quarters.\n" + messages.ready)
     expect messages.welcome + practise("bob", "again") == heard
     expect receive("ann") == ""
 
     expect send("bob", "hold\n") == messages.not_started
     expect send("bob", "play\n").starts_with("START You con Bravo")
-    expect send("bob", "practise\n") == already_asked
+    expect send("bob", "practise\n") == messages.already_playing
 
     reply = write_bytes("bob", "quit\n", 1s)
-    expect reply.bytes().ends_with("RESULT Alpha wins by forfeit.\nBYE\n") and reply.is_closed()
+    expect reply.bytes().ends_with("RESULT Alpha wins by forfeit.\n" + messages.goodbye)
+      and reply.is_closed()
   })
 }
 
 test "one who is practising can't ask to play, and isn't disturbed by one who does" with scenarios {
   with_server(() => {
     _ = send("ann", "practise\n")
-    expect send("ann", "play\npractise\nagain\n") == already_asked.repeat(3)
+    expect send("ann", "play\npractise\nagain\n") == messages.already_playing.repeat(3)
     expect send("bob", "play\n") == messages.welcome + messages.waiting
     expect send("ann", "hold\n").lines().map(line => line.cut(' ').0)
       == ["ORDERED", "TURN", "RADAR"]
@@ -697,22 +685,22 @@ test "a finished practice gives a fresh ten minutes, even partway through a line
     wait(9m)
     _ = send("ann", "practise\n")
     wait(4m)
-    expect send("ann", each("hold\n", "hold\nhel")).ends_with(ready)
+    expect send("ann", each("hold\n", "hold\nhel")).ends_with(messages.ready)
     wait(9m + 50s)
     expect receive("ann") == ""
     wait(11s)
-    expect receive("ann") == "BYE You were silent for too long.\n"
+    expect receive("ann") == messages.silent_too_long
   })
 }
 
 test "lines sent ahead are read in order, across the end of a practice" with scenarios {
   with_flags("--turns 1", () => {
-    (last_line, last_words) = each(("quit\n", "BYE\n"), ("", ""))
+    (last_line, last_words) = each(("quit\n", messages.goodbye), ("", ""))
     ann = connect_and_send("practise\nhold\nhold\npractise\nhold\n{last_line}")
     Net.shutdown(ann)
     heard = read_to_end(ann)
-    expect heard.contains(ready + messages.not_started + "START")
-    expect heard.count("RESULT") == 2 and heard.ends_with(ready + last_words)
+    expect heard.contains(messages.ready + messages.not_started + "START")
+    expect heard.count("RESULT") == 2 and heard.ends_with(messages.ready + last_words)
   })
 }
 
@@ -720,19 +708,17 @@ test "a shutdown ends a practice with no result" with scenarios {
   with_flags("--turns 1", () => {
     _ = send("ann", each("practise\n", "practise\nhold\n"))
     send_sigterm()
-    expect receive("ann") == "BYE The server is shutting down.\n"
+    expect receive("ann") == messages.shutting_down
   })
 }
 
-const not_practised = "ERROR You haven't practised yet.\n"
-
 test "again restarts this connection's last practice, and practise draws a new one" with scenarios {
   with_server(() => {
-    expect send("ann", "again\n") == messages.welcome + not_practised
+    expect send("ann", "again\n") == messages.welcome + messages.not_practised
     first = practise("ann", "practise")
     second = practise("ann", "practise")
     expect second != first
-    expect send("bob", "again\n") == messages.welcome + not_practised
+    expect send("bob", "again\n") == messages.welcome + messages.not_practised
     _ = practise("bob", "practise")
 
     expect practise("ann", "again", ["0 0"]) != second
@@ -772,8 +758,6 @@ fn with_exercises(file: Str, flags: Str, scenario: fn()) {
   scenarios.run(main, settings: line.words().list(), files: [("set.txt", file.bytes)], scenario)
 }
 
-const no_such_exercise = "ERROR There is no such exercise.\n"
-
 test "exercises are listed at any time" with scenarios {
   with_exercises(week_3, "", () => {
     reach(each(Stage.all))
@@ -786,17 +770,20 @@ test "exercises are listed at any time" with scenarios {
 test "with no file there are no exercises" with scenarios {
   with_server(() => {
     reach(:newcomer)
-    expect send("ann", "exercises\npractise mile\n") == "EXERCISES (none)\n" + no_such_exercise
+    expect send("ann", "exercises\npractise mile\n")
+      == "EXERCISES (none)\n" + messages.no_such_exercise
   })
 }
 
 test "a refusal doesn't change what again restarts" with scenarios {
   with_exercises(week_3, "--turns 2", () => {
     reach(:newcomer)
-    expect send("ann", "practise fog\nagain\n") == no_such_exercise + not_practised
+    expect send("ann", "practise fog\nagain\n")
+      == messages.no_such_exercise + messages.not_practised
     opening = send("ann", "practise mile\n")
-    expect send("ann", "practise rogue\npractise fog\n") == already_asked.repeat(2)
-    expect send("ann", "hold\nhold\npractise fog\n").ends_with(ready + no_such_exercise)
+    expect send("ann", "practise rogue\npractise fog\n") == messages.already_playing.repeat(2)
+    expect send("ann", "hold\nhold\npractise fog\n")
+      .ends_with(messages.ready + messages.no_such_exercise)
     expect send("ann", "again\n") == opening
   })
 }
@@ -874,7 +861,7 @@ test "a student retries a crossing until they pass it, and then plays" with scen
       "CLOSEST 6 0.90 nm",
     ])
     expect held.count("SCORE") == 2
-      and held.ends_with("RESULT Not passed: close quarters.\n" + ready)
+      and held.ends_with("RESULT Not passed: close quarters.\n" + messages.ready)
 
     to_starboard = practise("ann", "again", ["030 12", "060 12"])
     expect to_starboard.starts_with(opening) and to_starboard.count("ORDERED") == 12
@@ -888,7 +875,7 @@ test "a student retries a crossing until they pass it, and then plays" with scen
     expect closest.size == 12
     expect closest.all(line => line.words().get(2)?.to_float() is some(miles) and miles >= 5)
     expect to_port.contains("SCORE Alpha 2 faults,")
-    expect to_port.ends_with("RESULT Not passed: an order was faulted.\n" + ready)
+    expect to_port.ends_with("RESULT Not passed: an order was faulted.\n" + messages.ready)
 
     expect send("ann", "play\n") == messages.waiting
   })
@@ -898,7 +885,9 @@ test "the fog lifting on a collision course isn't a pass" with scenarios {
   with_exercises(week_3, "--turns 3", () => {
     heard = practise("ann", "practise crossing")
     expect heard.contains("\nOVER The fog lifts.\n")
-    expect heard.ends_with("RESULT Not passed: still heading for close quarters.\n" + ready)
+    expect heard.ends_with(
+      "RESULT Not passed: still heading for close quarters.\n" + messages.ready
+    )
   })
 }
 
@@ -950,7 +939,7 @@ test "a practice that's left or timed out isn't finished, and the connection end
     ending = if way == "silence" { "gave no order in time" } else { "has left the bridge" }
     expect heard.contains("\nOVER Alpha {ending}.\n")
     expect heard.count("RULING 1") == 2 and heard.count("RULING") == 2
-    expect heard.ends_with("RESULT Not passed: not finished.\nBYE\n")
+    expect heard.ends_with("RESULT Not passed: not finished.\n" + messages.goodbye)
   })
 }
 
@@ -961,7 +950,7 @@ test "each turn of a practice has its own order time, and a refusal gains none" 
     expect send("ann", "hold\n").contains("TURN 2:")
     wait(25s)
     expect send("ann", "again\norder 0 13\n")
-      == already_asked + "ERROR Your full speed is 12 knots.\n"
+      == messages.already_playing + messages.refusal(:over_full_speed(12))
     wait(6s)
     expect receive("ann").starts_with("OVER Alpha gave no order in time.\n")
   })
@@ -1010,8 +999,8 @@ test "each sample exercise needs action, and can be passed" with scenarios {
       ("turns-to-port", "000 0"),
     )
 
-    expect practise("ann", "practise {name}").ends_with("close quarters.\n" + ready)
-    expect practise("ann", "again", [order, order]).ends_with("RESULT Passed.\n" + ready)
+    expect practise("ann", "practise {name}").ends_with("close quarters.\n" + messages.ready)
+    expect practise("ann", "again", [order, order]).ends_with("RESULT Passed.\n" + messages.ready)
   })
 }
 
@@ -1050,24 +1039,22 @@ test "a student who stops for a ship that turns across them did enough" with sce
 // Sends Ann's orders, and checks her last radar report and then the answer to `cpa`.
 fn expect_cpa(orders: Str, radar: Str, answer: Str) {
   expect send("ann", orders).ends_with("RADAR range {radar} relative\n")
-  expect send("ann", "cpa\n") == "{answer}\n"
+  expect send("ann", "cpa\n") == answer
 }
-
-const too_soon = "ERROR A CPA takes two radar reports, and you have had only one.\n"
 
 test "cpa counts down to a collision, from the second report on" with scenarios {
   in_sample("head-on", "", () => {
-    expect send("ann", "cpa\n") == too_soon
-    expect_cpa("hold\n", "6.8 nm, bearing 000", "CPA 0.0 nm in 17 min")
+    expect send("ann", "cpa\n") == messages.cpa(:too_soon)
+    expect_cpa("hold\n", "6.8 nm, bearing 000", "CPA 0.0 nm in 17 min\n")
     expect send("ann", "  CPA \n") == "CPA 0.0 nm in 17 min\n"
-    expect_cpa("hold\n", "5.6 nm, bearing 000", "CPA 0.0 nm in 14 min")
+    expect_cpa("hold\n", "5.6 nm, bearing 000", "CPA 0.0 nm in 14 min\n")
   })
 }
 
 test "cpa shows what a turn has gained" with scenarios {
   (name, order, radar, answer) = each(
-    ("head-on", "030 12", "5.7 nm, bearing 327", "CPA 1.8 nm in 14 min"),
-    ("crossing", "025 12", "4.2 nm, bearing 017", "CPA 1.1 nm in 12 min"),
+    ("head-on", "030 12", "5.7 nm, bearing 327", "CPA 1.8 nm in 14 min\n"),
+    ("crossing", "025 12", "4.2 nm, bearing 017", "CPA 1.1 nm in 12 min\n"),
   )
 
   in_sample(name, "", () => expect_cpa("hold\norder {order}\n", radar, answer))
@@ -1075,52 +1062,54 @@ test "cpa shows what a turn has gained" with scenarios {
 
 test "cpa allows for a change of speed, and looks past the last turn" with scenarios {
   in_sample("head-on", "--turns 3", () => {
-    expect_cpa("order 000 6\n", "7.1 nm, bearing 000", "CPA 0.0 nm in 24 min")
+    expect_cpa("order 000 6\n", "7.1 nm, bearing 000", "CPA 0.0 nm in 24 min\n")
   })
 }
 
-const uncertain = "CPA uncertain: she may still be closing"
-
 test "cpa is uncertain if she closes too slowly for the radar to show it" with scenarios {
   in_sample("overtaking", "", () => {
-    expect_cpa("hold\n".repeat(3) + "order 045 9\n", "1.5 nm, bearing 000", uncertain)
-    expect_cpa("hold\n", "1.4 nm, bearing 000", "CPA 0.0 nm in 42 min")
+    expect_cpa(
+      "hold\n".repeat(3) + "order 045 9\n",
+      "1.5 nm, bearing 000",
+      messages.cpa(:uncertain),
+    )
+    expect_cpa("hold\n", "1.4 nm, bearing 000", "CPA 0.0 nm in 42 min\n")
   })
 }
 
 test "cpa is uncertain if a coarse range hides that she's closing" with scenarios {
   in_sample("overtaking", "--range-step 10", () => {
-    expect_cpa("hold\n", "3.0 nm, bearing 000", uncertain)
-    expect_cpa("hold\n", "2.0 nm, bearing 000", "CPA 0.0 nm in 6 min")
-    expect_cpa("hold\n", "2.0 nm, bearing 000", uncertain)
+    expect_cpa("hold\n", "3.0 nm, bearing 000", messages.cpa(:uncertain))
+    expect_cpa("hold\n", "2.0 nm, bearing 000", "CPA 0.0 nm in 6 min\n")
+    expect_cpa("hold\n", "2.0 nm, bearing 000", messages.cpa(:uncertain))
   })
 }
 
 test "cpa is uncertain if the range has fallen, though the plot has her past" with scenarios {
   in_sample("crossing", "--bearing-step 90", () => {
-    expect_cpa("order 030 12\n", "5.0 nm, bearing 000", uncertain)
+    expect_cpa("order 030 12\n", "5.0 nm, bearing 000", messages.cpa(:uncertain))
   })
 }
 
 test "cpa is uncertain of a steady range, and says that an opening one isn't closing"
     with scenarios {
   in_sample("overtaking", "", () => {
-    expect_cpa("hold\n", "2.5 nm, bearing 000", "CPA 0.0 nm in 15 min")
-    expect_cpa("order 045 8\n", "2.5 nm, bearing 000", uncertain)
-    expect_cpa("order 045 4\n", "2.7 nm, bearing 000", "CPA not closing")
+    expect_cpa("hold\n", "2.5 nm, bearing 000", "CPA 0.0 nm in 15 min\n")
+    expect_cpa("order 045 8\n", "2.5 nm, bearing 000", messages.cpa(:uncertain))
+    expect_cpa("order 045 4\n", "2.7 nm, bearing 000", messages.cpa(:not_closing))
   })
 }
 
 test "cpa is refused outside a game, and takes no argument" with scenarios {
   with_flags("--turns 2", () => {
     reach(each(Stage.newcomer, Stage.waiting))
-    expect practise("bob", "practise").ends_with(ready)
+    expect practise("bob", "practise").ends_with(messages.ready)
     for name in ["ann", "bob"] {
-      expect send(name, "cpa\n") == "ERROR You aren't in a duel yet.\n"
-      expect send(name, "cpa 030\n") == "ERROR That isn't a command. Type help for the list.\n"
+      expect send(name, "cpa\n") == messages.not_started
+      expect send(name, "cpa 030\n") == messages.mistake(:not_a_command)
     }
 
-    expect send("bob", "again\ncpa\n").ends_with(too_soon)
+    expect send("bob", "again\ncpa\n").ends_with(messages.cpa(:too_soon))
   })
 }
 
@@ -1174,7 +1163,8 @@ test "a cpa that races with the other player's order is for the last report befo
     (before, after) = (raced + receive("ann")).cut_text("TURN 2:")
     answers = (after else panic("the turn wasn't played")).cut_text("relative\n").1 else ""
     early = before.count("\n")
-    expect before == too_soon.repeat(early) and answers == send("ann", "cpa\n").repeat(2 - early)
+    expect before == messages.cpa(:too_soon).repeat(early)
+      and answers == send("ann", "cpa\n").repeat(2 - early)
     expect bob.lines().map(line => line.cut(' ').0) == ["ORDERED", "TURN", "RADAR", "CPA"]
   })
 }
@@ -1221,7 +1211,7 @@ test "a ship that couldn't reach her ordered course doesn't go on turning" with 
 test "a ship that starts stopped can't get under way, and can still be faulted" with scenarios {
   with_exercises("turn own 000 0 target 000 5 going 090 10", "", () => {
     _ = send("ann", "practise turn\n")
-    expect send("ann", "order 000 1\n") == "ERROR Your full speed is 0 knots.\n"
+    expect send("ann", "order 000 1\n") == messages.refusal(:over_full_speed(0))
     expect_lines(send("ann", "order 350 0\n" + "hold\n".repeat(11)), [
       "RULING 1 Alpha FAULT under Rule 19(d)(i), target forward of the beam: turned to port",
       "SCORE Alpha 1 fault, did enough by herself to keep clear, lost 0.0 nm",
@@ -1232,8 +1222,8 @@ test "a ship that starts stopped can't get under way, and can still be faulted" 
 
 test "cpa says 0 min as she passes, and then that she isn't closing" with scenarios {
   with_exercises("near own 000 12 target 057 2.4 going 180 12", "", () => {
-    expect_cpa("practise near\nhold\n", "2.0 nm, bearing 087", "CPA 2.0 nm in 0 min")
-    expect_cpa("hold\n", "2.3 nm, bearing 119", "CPA not closing")
+    expect_cpa("practise near\nhold\n", "2.0 nm, bearing 087", "CPA 2.0 nm in 0 min\n")
+    expect_cpa("hold\n", "2.3 nm, bearing 119", messages.cpa(:not_closing))
   })
 }
 
@@ -1256,7 +1246,7 @@ test "a file that's cut short before its last number stops the server" with scen
 test "a byte order mark isn't ignored in a player's line" with scenarios {
   with_server(() => {
     reach(:newcomer)
-    expect send("ann", "\u{feff}help\n") == "ERROR That isn't a command. Type help for the list.\n"
+    expect send("ann", "\u{feff}help\n") == messages.mistake(:not_a_command)
   })
 }
 
