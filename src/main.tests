@@ -1,5 +1,4 @@
 // These tests run the real main on a simulated network and clock.
-import net
 import random
 import tasks
 import server/scenarios { checkpoint, close, send_sigterm, start_command, wait, write_bytes }
@@ -8,20 +7,10 @@ import ./messages
 import ./model { Umpire }
 import ./ship { Order }
 import ./side { Both, Side }
-
-fn with_server(scenario: fn()) { with_flags("", scenario) }
-
-fn with_flags(flags: Str, scenario: fn()) {
-  line = "--listen 127.0.0.1:8090 {flags}"
-  scenarios.run(main, settings: line.words().list(), scenario)
+import ./scenes/helpers {
+  Stage, connect_and_send, expect_lines, in_sample, practise, reach, read_to_end, receive, send,
+  start_duel, week_3, with_exercises, with_flags, with_samples, with_server,
 }
-
-// Sends text on the named connection, which stays open, and returns what arrives within a second.
-fn send(connection: Str, text: Str) -> Text {
-  write_bytes(connection, text, 1s).bytes().utf8_lossy()
-}
-
-fn receive(connection: Str) -> Text { send(connection, "") }
 
 test "a newcomer is welcomed, and a typing slip doesn't end the connection" with scenarios {
   with_server(() => {
@@ -69,13 +58,6 @@ test "of five players who ask at once, four are paired" with scenarios {
     heard = List.filled_by(5, i => replies[i] + receive("player-{i}"))
     expect heard.map(text => text.count("RADAR")).sorted() == [0, 1, 1, 1, 1]
   })
-}
-
-// Starts a duel, and returns the first messages of Ann, who cons Alpha, and of Bob.
-fn start_duel() -> (Text, Text) {
-  _ = send("ann", "play\n")
-  bob = send("bob", "play\n")
-  (receive("ann"), bob)
 }
 
 test "a turn is played once both players have ordered" with scenarios {
@@ -243,20 +225,6 @@ test "a player who is partway through a line still gets the replay" with scenari
   })
 }
 
-// A scene's named connections can only be closed whole, so these tests use a socket of their own.
-fn connect_and_send(text: Str) -> net.Conn {
-  socket = net.connect("127.0.0.1", scenarios.port)
-  socket.add(text.bytes)
-  wait(1s)
-  socket
-}
-
-fn read_to_end(socket: net.Conn) -> Text {
-  var heard = List<u8>()
-  while socket.next() is some(piece) { heard.extend(piece) }
-  heard.utf8_lossy()
-}
-
 test "a player who closes only their sending side gets the replay" with scenarios {
   with_server(() => {
     ann = connect_and_send("play\n")
@@ -344,17 +312,7 @@ test "a newcomer may play after a line of 100,000 bytes" with scenarios {
   })
 }
 
-type Stage = newcomer | waiting | in_duel
 type Excess = Int where 1 <= it <= 70_000
-
-// Brings Ann to this stage, with nothing left for her to read.
-fn reach(stage: Stage) {
-  match stage {
-    :newcomer => _ = receive("ann")
-    :waiting => _ = send("ann", "play\n")
-    :in_duel => _ = start_duel()
-  }
-}
 
 test "any long line gets one error and does nothing else, wherever it's split" (
   stage: Stage,
@@ -634,20 +592,6 @@ test "whatever the players are typing, a shutdown blames neither of them" with s
   })
 }
 
-// Sends a command that starts a practice, and then a line a turn until it ends. The player holds
-// once the orders run out. Returns all that they heard.
-fn practise(name: Str, command: Str, orders: [Str] = []) -> Text {
-  var heard = send(name, "{command}\n")
-  for turn in 0..100 {
-    if heard.contains("RESULT") { break }
-    heard.add(
-      send(name, if orders.get(turn) is some(order) { "order {order}\n" } else { "hold\n" })
-    )
-  }
-
-  heard
-}
-
 test "one who practises isn't paired, and may then play" with scenarios {
   with_server(() => {
     _ = send("ann", "play\n")
@@ -744,20 +688,6 @@ test "a practice goes the same way while others practise and duel at the same ti
   })
 }
 
-const week_3 = """
-  # week 3
-  crossing own 000 12 target 045 6.0 going 270 12
-  Rogue own 000 12 target 350 8 going 180 12 turn 3 130 12 turn 9 130 6
-
-  mile own 000 10 target 030 2.0 going 180 10
-
-  """
-
-fn with_exercises(file: Str, flags: Str, scenario: fn()) {
-  line = "--listen 127.0.0.1:8090 --exercises set.txt {flags}"
-  scenarios.run(main, settings: line.words().list(), files: [("set.txt", file.bytes)], scenario)
-}
-
 test "exercises are listed at any time" with scenarios {
   with_exercises(week_3, "", () => {
     reach(each(Stage.all))
@@ -838,11 +768,6 @@ test "an unreadable exercises file stops the server before it listens" with scen
     expect server.wait_for_exit(1s) == 2 and server.stdout() == ""
     expect server.stderr().contains("--exercises")
   })
-}
-
-// Expects these whole lines in this order, with any others between them.
-fn expect_lines(heard: Str, wanted: [Str]) {
-  expect heard.lines().filter(line => wanted.has(line)) == wanted
 }
 
 test "a student retries a crossing until they pass it, and then plays" with scenarios {
@@ -986,10 +911,8 @@ test "cpa can't tell apart two targets that the radar doesn't" with scenarios {
   })
 }
 
-const sample_file: [u8] = embed "../exercises.txt"
-
 test "each sample exercise needs action, and can be passed" with scenarios {
-  with_exercises(sample_file.utf8_lossy(), "", () => {
+  with_samples("", () => {
     reach(:newcomer)
     expect send("ann", "exercises\n") == "EXERCISES head-on crossing overtaking turns-to-port\n"
     (name, order) = each(
@@ -1001,14 +924,6 @@ test "each sample exercise needs action, and can be passed" with scenarios {
 
     expect practise("ann", "practise {name}").ends_with("close quarters.\n" + messages.ready)
     expect practise("ann", "again", [order, order]).ends_with("RESULT Passed.\n" + messages.ready)
-  })
-}
-
-// Starts a sample exercise for Ann.
-fn in_sample(name: Str, flags: Str, scenario: fn()) {
-  with_exercises(sample_file.utf8_lossy(), flags, () => {
-    _ = send("ann", "practise {name}\n")
-    scenario()
   })
 }
 
@@ -1142,7 +1057,7 @@ test "cpa gains no time, and the opponent hears nothing of it" with scenarios {
 }
 
 test "a practice is word for word the same whether or not its player asks for cpa" with scenarios {
-  with_exercises(sample_file.utf8_lossy(), "", () => {
+  with_samples("", () => {
     reach(:newcomer)
     asked = practise("ann", "practise crossing\nhold\ncpa\nhold\ncpa").lines()
     expect asked.count(line => line.starts_with("CPA")) == 2
@@ -1179,7 +1094,7 @@ test "an exercise's order for a turn after the last counts for nothing" with sce
 }
 
 test "a very coarse radar faults a turn that the default one allows" with scenarios {
-  with_exercises(sample_file.utf8_lossy(), "--bearing-step 90", () => {
+  with_samples("--bearing-step 90", () => {
     heard = practise("ann", "practise crossing", ["030 12"])
     expect heard.cut_text("ORDERED").0.ends_with("RADAR range 6.0 nm, bearing 090 relative\n")
     expect_lines(heard, [
@@ -1190,7 +1105,7 @@ test "a very coarse radar faults a turn that the default one allows" with scenar
 }
 
 test "one turn to starboard passes the crossing on the default radar" with scenarios {
-  with_exercises(sample_file.utf8_lossy(), "", () => {
+  with_samples("", () => {
     expect_lines(practise("ann", "practise crossing", ["030 12"]), ["RESULT Passed."])
   })
 }
