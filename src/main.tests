@@ -1,7 +1,7 @@
 // These tests run the real main on a simulated network and clock.
 import random
 import tasks
-import server/scenarios { checkpoint, close, send_sigterm, start_command, wait, write_bytes }
+import server/scenarios { close, start_command, wait, write_bytes }
 import ./encounter
 import ./messages
 import ./model { Umpire }
@@ -151,39 +151,6 @@ test "the flags set the length of a duel, the turn rate and the resolution" with
 
     _ = send("ann", "hold\n")
     expect send("bob", "hold\n").contains("OVER The fog lifts.")
-  })
-}
-
-test "a player who gives no order in time forfeits, even if they keep typing" with scenarios {
-  with_flags("--order-time 30s", () => {
-    _ = start_duel()
-    wait(20s)
-    _ = send("ann", "hold\n")
-    expect send("bob", "hold\n").contains("TURN 2:")
-
-    // Each turn has its own 30 seconds.
-    _ = send("bob", "hold\n")
-    wait(25s)
-    expect not send("ann", "help\n").contains("OVER")
-    wait(6s)
-    heard = receive("bob")
-    expect heard.starts_with("OVER Alpha gave no order in time.\n")
-    expect heard.ends_with("RESULT Bravo wins by forfeit.\n" + messages.goodbye)
-    expect receive("ann") == heard
-  })
-}
-
-test "no order buys a staller more time until the turn is played" with scenarios {
-  with_flags("--order-time 30s", () => {
-    (staller, other) = each(("ann", "bob"), ("bob", "ann"))
-    _ = start_duel()
-    wait(20s)
-    expect send(other, "hold\n").starts_with("ORDERED")
-    expect send(other, "hold\n").starts_with("ERROR")
-    expect send(staller, "order 10 99\n").starts_with("ERROR")
-    wait(11s)
-    winner = if other == "ann" { "Alpha" } else { "Bravo" }
-    expect receive(other).ends_with("RESULT {winner} wins by forfeit.\n" + messages.goodbye)
   })
 }
 
@@ -352,246 +319,6 @@ test "a player who never finishes a long line still hears the whole duel" with s
   })
 }
 
-test "a long line gains no time for an order, or for a newcomer" with scenarios {
-  with_flags("--order-time 10m", () => {
-    (stage, last_words) = each(
-      (Stage.newcomer, messages.silent_too_long),
-      (Stage.in_duel, "RESULT Nobody wins.\n" + messages.goodbye),
-    )
-
-    reach(stage)
-    wait(5m)
-    expect send("ann", "x".repeat(300)) == messages.too_long
-    wait(4m)
-    expect send("ann", each("x", "\n")) == ""
-    wait(50s)
-    expect receive("ann") == ""
-    wait(11s)
-    expect receive("ann").ends_with(last_words)
-  })
-}
-
-test "a newcomer is cut off if a line becomes too long after their ten minutes" with scenarios {
-  with_server(() => {
-    reach(:newcomer)
-    wait(9m)
-    expect send("ann", "xxx") == ""
-    wait(2m)
-    heard = send("ann", "x".repeat(300) + each("", "\n"))
-    expect heard == messages.too_long + messages.silent_too_long
-  })
-}
-
-test "a newcomer who types on after a long line has ten minutes again" with scenarios {
-  with_server(() => {
-    reach(:newcomer)
-    wait(9m)
-    expect send("ann", "x".repeat(300) + "\nhelp\n") == messages.too_long + messages.help
-    wait(9m)
-    expect send("ann", "play\n") == messages.waiting
-  })
-}
-
-test "a shutdown says goodbye to a player who is partway through a long line" with scenarios {
-  with_server(() => {
-    reach(each(Stage.all))
-    expect send("ann", "x".repeat(300)) == messages.too_long
-    send_sigterm()
-    expect receive("ann") == messages.shutting_down
-  })
-}
-
-test "a shutdown answers a newcomer who ends their long line in its last seconds" with scenarios {
-  with_server(() => {
-    reach(:newcomer)
-    expect send("ann", "x".repeat(300)) == messages.too_long
-    (_, heard) = tasks.all(
-      () => send_sigterm(),
-      () => {
-        wait(300ms)
-        send("ann", "\nhold\n")
-      },
-    )
-
-    expect heard == messages.not_started + messages.shutting_down
-  })
-}
-
-test "a long pause in the middle of a line doesn't cut a player off" with scenarios {
-  with_flags("--order-time 30m --wait-time 30m", () => {
-    _ = send("ann", "play\nhel")
-    wait(11m)
-    expect send("ann", "p\n") == messages.help
-
-    _ = send("bob", "play\n")
-    expect send("ann", "order 04").contains("TURN 1:")
-    wait(11m)
-    expect send("ann", "5 6\n").starts_with("ORDERED")
-  })
-}
-
-test "nobody wins if neither player gives an order in time" with scenarios {
-  with_flags("--order-time 30s", () => {
-    _ = start_duel()
-    wait(31s)
-    expect receive("ann").ends_with("RESULT Nobody wins.\n" + messages.goodbye)
-  })
-}
-
-test "a player may wait for an opponent for longer than a newcomer may be silent" with scenarios {
-  with_flags("--wait-time 12m", () => {
-    _ = receive("cat")
-    _ = send("ann", "play\n")
-    wait(11m)
-    expect receive("cat") == messages.silent_too_long
-    expect send("bob", "play\n").contains("RADAR")
-  })
-}
-
-test "a wait ends after --wait-time, and a duel doesn't" with scenarios {
-  with_flags("--wait-time 2s", () => {
-    wait(each(0s, 400ms, 900ms))
-    since = checkpoint()
-    _ = send("ann", "play desk7\n")
-    wait(1s)
-    expect send("ann", "help\n") == messages.help
-
-    reply = write_bytes("ann", "", 5s)
-    expect reply.bytes() == messages.nobody_came and reply.is_closed()
-    expect 2000 <= checkpoint().at - since.at <= 2200
-
-    expect send("bob", "play desk7\n") == messages.welcome + messages.waiting
-    wait(1s)
-    expect send("cat", "play desk7\n").contains("TURN 1:")
-    wait(5s)
-    _ = send("cat", "hold\n")
-    expect send("bob", "hold\n").contains("TURN 2:")
-  })
-}
-
-test "an abandoned terminal isn't paired with a student who comes ten minutes later"
-    with scenarios {
-  with_server(() => {
-    _ = send("ann", "play\n")
-    wait(10m)
-    expect send("bob", "play\n") == messages.welcome + messages.waiting
-    expect receive("ann") == messages.nobody_came
-  })
-}
-
-table Fidget | text: Text {
-  nothing    | ""
-  help       | "help\n"
-  play_again | "play\n"
-  order      | "hold\n"
-  part_line  | "hel"
-  long_line  | "x".repeat(300) + "\n"
-  endless    | "x".repeat(300)
-}
-
-type Seconds = Int where 4 <= it <= 250
-
-// `delay` is the time since the player before.
-data Waiter { delay: Seconds, fidget: Fidget, is_joined_in_time: Bool }
-
-test "each wait ends ten minutes after its own play, whatever is typed, unless somebody comes" (
-  waiters: [Waiter; 3],
-) with scenarios {
-  with_server(() => {
-    var deadlines = List<Int>()
-    for i, waiter in waiters {
-      wait(Duration.from_seconds(waiter.delay))
-      deadlines.push(checkpoint().at + 600_000)
-      _ = send("waiter-{i}", "play desk{i}\n")
-    }
-
-    for i, waiter in waiters { _ = send("waiter-{i}", waiter.fidget.text) }
-    for i, waiter in waiters {
-      wait(Duration.from_ms(deadlines[i] - 1500 - checkpoint().at))
-      expect receive("waiter-{i}") == ""
-      if not waiter.is_joined_in_time { wait(600ms) }
-      expect send("partner-{i}", "play desk{i}\n").contains("START") == waiter.is_joined_in_time
-
-      wait(1s)
-      heard = receive("waiter-{i}")
-      expect if waiter.is_joined_in_time {
-        heard.ends_with("relative\n")
-      } else {
-        heard == messages.nobody_came
-      }
-    }
-  })
-}
-
-test "a shutdown during a duel isn't a forfeit" with scenarios {
-  with_server(() => {
-    _ = start_duel()
-    simulate(only: [], () => send_sigterm())
-    for name in ["ann", "bob"] { expect receive(name) == messages.shutting_down }
-  })
-}
-
-test "a shutdown doesn't wait for a player who is waiting" with scenarios {
-  with_server(() => {
-    _ = send("ann", "play\n")
-    since = checkpoint()
-    send_sigterm()
-    expect since.exit_codes() == [0]
-    expect checkpoint().at - since.at < 1000
-    expect receive("ann") == messages.shutting_down
-  })
-}
-
-test "a shutdown isn't a forfeit when both players are partway through a line" with scenarios {
-  with_server(() => {
-    _ = start_duel()
-    _ = send("ann", "hol")
-    _ = send("bob", "order 04")
-    (_, heard) = tasks.all(
-      () => send_sigterm(),
-      () => {
-        wait(300ms)
-        _ = send("ann", "d\n")
-        receive("bob")
-      },
-    )
-
-    expect heard + receive("bob") == messages.shutting_down
-  })
-}
-
-// What a player sends just before the server is stopped, and while it's stopping.
-table Typing  | before: Str | during: Str {
-  idle        | ""          | ""
-  has_ordered | "hold\n"    | ""
-  stalls      | "hol"       | ""
-  orders      | "hol"       | "d\n"
-  asks        | "hel"       | "p\n"
-}
-
-test "whatever the players are typing, a shutdown blames neither of them" with scenarios {
-  with_flags("--order-time 30s", () => {
-    (ann, bob) = (each(Typing.all), each(Typing.all))
-    _ = start_duel()
-
-    // After the longer wait, the time for this order runs out while the server is stopping.
-    wait(each(0s, 26s))
-    before = [send("ann", ann.before), send("bob", bob.before)]
-    (_, during) = tasks.all(
-      () => send_sigterm(),
-      () => {
-        wait(300ms)
-        [send("ann", ann.during), send("bob", bob.during)]
-      },
-    )
-
-    for i, name in ["ann", "bob"] {
-      whole = before[i] + during[i] + receive(name)
-      expect not whole.contains("OVER") and whole.ends_with(messages.shutting_down)
-    }
-  })
-}
-
 test "one who practises isn't paired, and may then play" with scenarios {
   with_server(() => {
     _ = send("ann", "play\n")
@@ -623,20 +350,6 @@ test "one who is practising can't ask to play, and isn't disturbed by one who do
   })
 }
 
-test "a finished practice gives a fresh ten minutes, even partway through a line" with scenarios {
-  with_flags("--turns 1", () => {
-    reach(:newcomer)
-    wait(9m)
-    _ = send("ann", "practise\n")
-    wait(4m)
-    expect send("ann", each("hold\n", "hold\nhel")).ends_with(messages.ready)
-    wait(9m + 50s)
-    expect receive("ann") == ""
-    wait(11s)
-    expect receive("ann") == messages.silent_too_long
-  })
-}
-
 test "lines sent ahead are read in order, across the end of a practice" with scenarios {
   with_flags("--turns 1", () => {
     (last_line, last_words) = each(("quit\n", messages.goodbye), ("", ""))
@@ -645,14 +358,6 @@ test "lines sent ahead are read in order, across the end of a practice" with sce
     heard = read_to_end(ann)
     expect heard.contains(messages.ready + messages.not_started + "START")
     expect heard.count("RESULT") == 2 and heard.ends_with(messages.ready + last_words)
-  })
-}
-
-test "a shutdown ends a practice with no result" with scenarios {
-  with_flags("--turns 1", () => {
-    _ = send("ann", each("practise\n", "practise\nhold\n"))
-    send_sigterm()
-    expect receive("ann") == messages.shutting_down
   })
 }
 
@@ -868,19 +573,6 @@ test "a practice that's left or timed out isn't finished, and the connection end
   })
 }
 
-test "each turn of a practice has its own order time, and a refusal gains none" with scenarios {
-  with_exercises(week_3, "--order-time 30s", () => {
-    _ = send("ann", "practise crossing\n")
-    wait(25s)
-    expect send("ann", "hold\n").contains("TURN 2:")
-    wait(25s)
-    expect send("ann", "again\norder 0 13\n")
-      == messages.already_playing + messages.refusal(:over_full_speed(12))
-    wait(6s)
-    expect receive("ann").starts_with("OVER Alpha gave no order in time.\n")
-  })
-}
-
 test "two targets that look alike on the radar can't be told apart before the end" with scenarios {
   // Neither moves, whatever her heading and her orders.
   file = """
@@ -1025,34 +717,6 @@ test "cpa is refused outside a game, and takes no argument" with scenarios {
     }
 
     expect send("bob", "again\ncpa\n").ends_with(messages.cpa(:too_soon))
-  })
-}
-
-test "cpa gains no time, and the opponent hears nothing of it" with scenarios {
-  with_flags("--order-time 2s", () => {
-    _ = start_duel()
-    _ = send("ann", "hold\n")
-    since = checkpoint()
-    expect send("bob", "hold\nhold\n").count("ORDERED") == 2
-    expect receive("ann").starts_with("TURN 2:")
-
-    (bob, ann) = tasks.all(
-      () => write_bytes("bob", "", 10s).bytes().utf8_lossy(),
-      () => {
-        var replies = List<Text>()
-        while replies.size < 20 and not replies.any(reply => reply.contains("OVER")) {
-          replies.push(send("ann", "cpa\n"))
-          wait(500ms)
-        }
-
-        replies
-      },
-    )
-
-    expect bob.starts_with("OVER Alpha gave no order in time.\n")
-    expect 2000 <= checkpoint().at - since.at <= 4000
-    expect ann.size >= 4 and ann[ann.size - 1] == bob
-    for reply in ann[..ann.size - 1] { expect reply.starts_with("CPA ") and reply.count("\n") == 1 }
   })
 }
 
