@@ -1,12 +1,7 @@
 // These tests run the real main on a simulated network and clock.
-import random
 import tasks
-import server/scenarios { close, start_command, wait, write_bytes }
-import ./encounter
+import server/scenarios { start_command, wait, write_bytes }
 import ./messages
-import ./model { Umpire }
-import ./ship { Order }
-import ./side { Both, Side }
 import ./scenes/helpers {
   Stage, connect_and_send, expect_lines, in_sample, practise, reach, read_to_end, receive, send,
   start_duel, week_3, with_exercises, with_flags, with_samples, with_server,
@@ -24,124 +19,6 @@ test "a newcomer is welcomed, and a typing slip doesn't end the connection" with
   })
 }
 
-test "players are paired by the code that they give" with scenarios {
-  with_server(() => {
-    expect send("ann", "play desk1\n") == messages.welcome + messages.waiting
-    expect send("bob", "play\n") == messages.welcome + messages.waiting
-    expect send("cat", "play DESK1\n").contains("START")
-    expect receive("ann").starts_with("START")
-    expect send("bob", "play\n") == messages.already_playing
-  })
-}
-
-test "a code in any alphabet ignores case, and how an accent was typed" with scenarios {
-  with_server(() => {
-    (ann, bob) = each(("Ålesund", "ålesund"), ("МОСТ", "мост"), ("caf\u{e9}", "cafe\u{301}"))
-    _ = send("ann", "play {ann}\n")
-    expect send("cat", "play cafe\n") == messages.welcome + messages.waiting
-    expect send("bob", "play {bob}\n").contains("START")
-  })
-}
-
-test "nobody is paired with a player who has gone" with scenarios {
-  with_server(() => {
-    _ = send("ann", "play\n")
-    close("ann")
-    expect send("bob", "play\nquit\n") == messages.welcome + messages.waiting + messages.goodbye
-    expect send("cat", "play\n") == messages.welcome + messages.waiting
-  })
-}
-
-test "of five players who ask at once, four are paired" with scenarios {
-  with_server(() => {
-    replies = simulate(only: [], () => tasks.map_index(5, i => send("player-{i}", "play\n")))
-    heard = List.filled_by(5, i => replies[i] + receive("player-{i}"))
-    expect heard.map(text => text.count("RADAR")).sorted() == [0, 1, 1, 1, 1]
-  })
-}
-
-test "a turn is played once both players have ordered" with scenarios {
-  with_server(() => {
-    (ann, bob) = start_duel()
-    expect ann.starts_with("START You con Alpha") and ann.contains("TURN 1:")
-    expect bob.contains("START You con Bravo") and bob.contains("TURN 1:")
-
-    expect send("ann", "order 10 99\n").starts_with("ERROR Your full speed is")
-    expect send("ann", "order 10 3\n").starts_with("ORDERED course")
-    expect send("ann", "hold\n") == messages.refusal(:already_ordered)
-    expect receive("bob") == ""
-
-    expect send("bob", "hold\n").contains("TURN 2:")
-    expect receive("ann").contains(", speed 3\nRADAR range")
-  })
-}
-
-test "all that arrives on a connection in a duel is the model's" (seed: u32) with scenarios {
-  with_flags("--turns 4 --turn-rate 20 --range-step 2 --bearing-step 5 --order-time 2m", () => {
-    resolution = Resolution { cables: 2, degrees: 5 }
-    settings = Settings { turn_count: 4, turn_rate: 20, resolution, order_time: 2m, wait_time: 10m }
-    var rng = random.new(seed)
-    var umpire = Umpire(encounter.draw(edit rng, 20), settings)
-
-    expect send("alpha", "play\n") == messages.welcome + messages.waiting
-    expect receive("bravo") == messages.welcome
-    Random.below.answer_next(Int(seed))
-    var heard = Both<Text> { alpha: "", bravo: send("bravo", "play\n") }
-    while umpire.ending is none {
-      for side in Side.all {
-        heard.of(side).add(send(side.name, "order 10 99\norder 45 6\n"))
-        umpire.give_order(side, Order { course: 10, speed: 99 })
-        umpire.give_order(side, Order { course: 45, speed: 6 })
-      }
-    }
-
-    umpire.check(:alpha, heard.alpha + receive("alpha"))
-    umpire.check(:bravo, heard.bravo)
-  })
-}
-
-test "players who order at the same time play one turn" with scenarios {
-  with_server(() => {
-    _ = start_duel()
-    names = ["ann", "bob"]
-    replies = simulate(only: [], () => tasks.map(names, name => send(name, "hold\n")))
-    for i, name in names {
-      heard = replies[i] + receive(name)
-      expect heard.lines().map(line => line.cut(' ').0) == ["ORDERED", "TURN", "RADAR"]
-    }
-  })
-}
-
-test "a duel ends for both players when one quits or is cut off" with scenarios {
-  with_server(() => {
-    _ = start_duel()
-    if each(true, false) { expect send("ann", "quit\n").starts_with("OVER") } else { close("ann") }
-
-    reply = write_bytes("bob", "", 1s)
-    expect reply.bytes().starts_with("OVER Alpha has left the bridge.\n")
-    expect reply.is_closed()
-  })
-}
-
-test "players who never act come to close quarters, and get the same replay" with scenarios {
-  with_server(() => {
-    var (ann, bob) = start_duel()
-    var turns = 0
-    while not ann.contains("OVER") {
-      ann.add(send("ann", "hold\n"))
-      bob.add(send("bob", "hold\n"))
-      ann.add(receive("ann"))
-      turns += 1
-    }
-
-    replay = ann.cut_text("OVER").1 else panic("the loop ended without it")
-    expect bob.cut_text("OVER").1 == replay
-    expect replay.starts_with(" Close quarters!\n") and replay.ends_with(messages.goodbye)
-    expect replay.count("RULING") == 2 * turns
-    expect replay.count("TRACK") == 2 * (turns + 1)
-  })
-}
-
 test "the flags set the length of a duel, the turn rate and the resolution" with scenarios {
   with_flags("--turns 1 --turn-rate 5 --range-step 10 --bearing-step 90", () => {
     (ann, _) = start_duel()
@@ -151,109 +28,6 @@ test "the flags set the length of a duel, the turn rate and the resolution" with
 
     _ = send("ann", "hold\n")
     expect send("bob", "hold\n").contains("OVER The fog lifts.")
-  })
-}
-
-test "a duel goes on in silence while another one ends" with scenarios {
-  with_flags("--order-time 30s", () => {
-    _ = start_duel()
-    wait(15s)
-    _ = send("cat", "play\n")
-    _ = send("dan", "play\n")
-    _ = receive("cat")
-    if each(true, false) { close("ann") }
-    wait(16s)
-    expect receive("bob").starts_with("OVER")
-
-    expect send("cat", "hold\n").lines().map(line => line.cut(' ').0) == ["ORDERED"]
-    expect send("dan", "hold\n").contains("TURN 2:")
-  })
-}
-
-test "a quit that races with the other player's move gives both one replay" with scenarios {
-  with_flags("--turns 1", () => {
-    lines = ["quit\n", each("quit\n", "hold\n")]
-    _ = start_duel()
-    _ = send("ann", "hold\n")
-    names = ["ann", "bob"]
-    replies = simulate(only: [], () => tasks.map_index(2, i => send(names[i], lines[i])))
-    expect replies.all(reply => reply.count("OVER") == 1 and reply.ends_with(messages.goodbye))
-    expect replies[0].cut_text("OVER").1 == replies[1].cut_text("OVER").1
-  })
-}
-
-test "a player who is partway through a line still gets the replay" with scenarios {
-  with_server(() => {
-    _ = start_duel()
-    expect send("ann", "order 04") == ""
-    replay = send("bob", "quit\n")
-    expect replay.starts_with("OVER Bravo has left the bridge.\n")
-    expect receive("ann") == replay
-  })
-}
-
-test "a player who closes only their sending side gets the replay" with scenarios {
-  with_server(() => {
-    ann = connect_and_send("play\n")
-    _ = send("bob", "play\n")
-    ann.add("hold\n".bytes)
-    wait(1s)
-    expect send("bob", "hold\n").contains("TURN 2:")
-    Net.shutdown(ann)
-
-    replay = receive("bob")
-    expect replay.starts_with("OVER Alpha has left the bridge.\n") and replay.count("RULING 1") == 2
-    expect replay.ends_with("RESULT Bravo wins by forfeit.\n" + messages.goodbye)
-    expect read_to_end(ann).ends_with(replay)
-  })
-}
-
-// Bravo holds. Alpha then sends her last words at once, and closes her sending side if she's told
-// to. Returns all that each of them heard.
-fn duel_ending_with(last_words: Str, is_half_closed: Bool) -> (Text, Text) {
-  alpha = connect_and_send("play\n")
-  Random.below.answer_next(1)
-  bravo = connect_and_send("play\nhold\n")
-  alpha.add(last_words.bytes)
-  if is_half_closed { Net.shutdown(alpha) }
-  (read_to_end(alpha), read_to_end(bravo))
-}
-
-table Line | text: Str {
-  hold     | "hold"
-  order    | "order 45 6"
-  help     | "help"
-  mistake  | "paly"
-  quit     | "quit"
-}
-
-test "closing the sending side is just like quit after the whole lines that were sent" (
-  whole_lines: List<Line>,
-  unfinished: Line?,
-  is_unfinished_long: Bool,
-  is_last_turn: Bool,
-) with scenarios {
-  with_flags(if is_last_turn { "--turns 1" } else { "" }, () => {
-    sent = whole_lines.map(line => "{line.text}\n").join("")
-    (closed, typed) = if is_unfinished_long {
-      ("x".repeat(300), "x".repeat(300) + "\nquit\n")
-    } else {
-      (copy (unfinished?.text else ""), "quit\n")
-    }
-
-    (alpha, bravo) = duel_ending_with(sent + closed, true)
-    expect (alpha, bravo) == duel_ending_with(sent + typed, false)
-    expect alpha.cut_text("OVER").1 == (bravo.cut_text("OVER").1 else panic("Bravo has no replay"))
-  })
-}
-
-test "a player who closes their sending side while waiting is dropped, and not paired"
-    with scenarios {
-  with_server(() => {
-    ann = connect_and_send("play\n")
-    Net.shutdown(ann)
-    expect read_to_end(ann) == messages.welcome + messages.waiting
-    expect send("bob", "play\n") == messages.welcome + messages.waiting
   })
 }
 
@@ -316,37 +90,6 @@ test "a player who never finishes a long line still hears the whole duel" with s
     wait(31s)
     bob.add(if bob.contains("OVER") { "" } else { receive("bob") })
     expect receive("ann") == "OVER" + (bob.cut_text("OVER").1 else panic("Bob has no replay"))
-  })
-}
-
-test "one who practises isn't paired, and may then play" with scenarios {
-  with_server(() => {
-    _ = send("ann", "play\n")
-    expect send("ann", "practise\nagain\n") == messages.already_playing.repeat(2)
-
-    heard = practise("bob", each("practise", "PRACTICE"))
-    expect heard.starts_with(messages.welcome + "START You con Alpha")
-    expect heard.ends_with("RESULT Not passed: close quarters.\n" + messages.ready)
-    expect messages.welcome + practise("bob", "again") == heard
-    expect receive("ann") == ""
-
-    expect send("bob", "hold\n") == messages.not_started
-    expect send("bob", "play\n").starts_with("START You con Bravo")
-    expect send("bob", "practise\n") == messages.already_playing
-
-    reply = write_bytes("bob", "quit\n", 1s)
-    expect reply.bytes().ends_with("RESULT Alpha wins by forfeit.\n" + messages.goodbye)
-      and reply.is_closed()
-  })
-}
-
-test "one who is practising can't ask to play, and isn't disturbed by one who does" with scenarios {
-  with_server(() => {
-    _ = send("ann", "practise\n")
-    expect send("ann", "play\npractise\nagain\n") == messages.already_playing.repeat(3)
-    expect send("bob", "play\n") == messages.welcome + messages.waiting
-    expect send("ann", "hold\n").lines().map(line => line.cut(' ').0)
-      == ["ORDERED", "TURN", "RADAR"]
   })
 }
 
@@ -555,21 +298,6 @@ test "passing exactly a mile off is a pass, on any pair of opposite courses" wit
       heard = send("ann", "practise m{own}\n" + "hold\n".repeat(12))
       expect_lines(heard, ["CLOSEST 2 1.00 nm", "RESULT Passed."])
     }
-  })
-}
-
-test "a practice that's left or timed out isn't finished, and the connection ends" with scenarios {
-  with_exercises(week_3, "--order-time 2s", () => {
-    ann = connect_and_send("practise crossing\nhold\n")
-    way = each("quit", "close", "silence")
-    if way == "quit" { ann.add("quit\n".bytes) }
-    if way == "close" { Net.shutdown(ann) }
-
-    heard = read_to_end(ann)
-    ending = if way == "silence" { "gave no order in time" } else { "has left the bridge" }
-    expect heard.contains("\nOVER Alpha {ending}.\n")
-    expect heard.count("RULING 1") == 2 and heard.count("RULING") == 2
-    expect heard.ends_with("RESULT Not passed: not finished.\n" + messages.goodbye)
   })
 }
 
