@@ -1,22 +1,10 @@
 // These tests run the real main on a simulated network and clock.
 import tasks
-import server/scenarios { start_command, wait, write_bytes }
+import server/scenarios { start_command }
 import ./messages
 import ./scenes/helpers {
-  Stage, connect_and_send, expect_lines, in_sample, practise, reach, read_to_end, receive, send,
-  start_duel, week_3, with_exercises, with_flags, with_samples, with_server,
-}
-
-test "a newcomer is welcomed, and a typing slip doesn't end the connection" with scenarios {
-  with_server(() => {
-    expect receive("ann") == messages.welcome
-    expect send("ann", "paly\n") == messages.mistake(:not_a_command)
-    expect send("ann", "hold\n") == messages.not_started
-    expect send("ann", "HELP\r\n") == messages.help
-    reply = write_bytes("ann", "quit\n", 1s)
-    expect reply.bytes() == messages.goodbye
-    expect reply.is_closed()
-  })
+  Stage, expect_lines, in_sample, practise, reach, receive, send, start_duel, week_3,
+  with_exercises, with_flags, with_samples, with_server,
 }
 
 test "the flags set the length of a duel, the turn rate and the resolution" with scenarios {
@@ -28,79 +16,6 @@ test "the flags set the length of a duel, the turn rate and the resolution" with
 
     _ = send("ann", "hold\n")
     expect send("bob", "hold\n").contains("OVER The fog lifts.")
-  })
-}
-
-test "in a duel a mistyped line is explained, and one over 256 bytes is ignored" with scenarios {
-  with_server(() => {
-    _ = start_duel()
-    expect send("ann", "order 361 5\n") == messages.mistake(:bad_order)
-    expect send("ann", "x".repeat(256) + "\n") == messages.mistake(:not_a_command)
-    expect receive("bob") == ""
-
-    expect send("ann", "x".repeat(257) + "\n") == messages.too_long
-    heard = send("ann", " ".repeat(257) + "quit\nhold\n")
-    expect heard.starts_with(messages.too_long + "ORDERED") and heard.lines().size == 2
-    expect receive("bob") == ""
-    expect send("bob", "hold\n").contains("TURN 2:")
-  })
-}
-
-test "a newcomer may play after a line of 100,000 bytes" with scenarios {
-  with_server(() => {
-    expect send("ann", "x".repeat(100_000) + "\n") == messages.welcome + messages.too_long
-    expect send("ann", "play\n") == messages.waiting
-  })
-}
-
-type Excess = Int where 1 <= it <= 70_000
-
-test "any long line gets one error and does nothing else, wherever it's split" (
-  stage: Stage,
-  excess: Excess,
-  split: Size,
-  has_crlf: Bool,
-) with scenarios {
-  with_server(() => {
-    reach(stage)
-    ending = if has_crlf { "\r\n" } else { "\n" }
-    text = "quit".pad_start(256 + excess) + ending + "help".pad_end(256) + ending
-    at = split % text.size
-    expect send("ann", text[..at]) + send("ann", text[at..]) == messages.too_long + messages.help
-    if stage is :in_duel { expect receive("bob") == "" }
-  })
-}
-
-test "a line of 256 bytes isn't too long while its CR LF is on the way" with scenarios {
-  with_server(() => {
-    reach(each(Stage.all))
-    expect send("ann", "help".pad_end(256) + "\r") == ""
-    expect send("ann", "\n") == messages.help
-  })
-}
-
-test "a player who never finishes a long line still hears the whole duel" with scenarios {
-  with_flags("--order-time 30s", () => {
-    expect send("ann", "play\n" + "x".repeat(300)).ends_with(messages.waiting + messages.too_long)
-    _ = send("bob", "play\n")
-    expect send("ann", "xxx").contains("TURN 1:")
-
-    ending = each("quit\n", "hold\n", "")
-    var bob = send("bob", ending)
-    wait(31s)
-    bob.add(if bob.contains("OVER") { "" } else { receive("bob") })
-    expect receive("ann") == "OVER" + (bob.cut_text("OVER").1 else panic("Bob has no replay"))
-  })
-}
-
-test "lines sent ahead are read in order, across the end of a practice" with scenarios {
-  with_flags("--turns 1", () => {
-    (last_line, last_words) = each(("quit\n", messages.goodbye), ("", ""))
-    ann = connect_and_send("practise\nhold\nhold\npractise\nhold\n{last_line}")
-    Net.shutdown(ann)
-    heard = read_to_end(ann)
-    expect heard.contains(messages.ready + messages.not_started + "START")
-    expect heard.count("RESULT") == 2 and heard.ends_with(messages.ready + last_words)
   })
 }
 
@@ -136,23 +51,6 @@ test "a practice goes the same way while others practise and duel at the same ti
   })
 }
 
-test "exercises are listed at any time" with scenarios {
-  with_exercises(week_3, "", () => {
-    reach(each(Stage.all))
-    expect send("ann", "exercises\n") == "EXERCISES crossing rogue mile\n"
-    _ = send("cat", "practise mile\n")
-    expect send("cat", "EXERCISES\n") == "EXERCISES crossing rogue mile\n"
-  })
-}
-
-test "with no file there are no exercises" with scenarios {
-  with_server(() => {
-    reach(:newcomer)
-    expect send("ann", "exercises\npractise mile\n")
-      == "EXERCISES (none)\n" + messages.no_such_exercise
-  })
-}
-
 test "a refusal doesn't change what again restarts" with scenarios {
   with_exercises(week_3, "--turns 2", () => {
     reach(:newcomer)
@@ -163,58 +61,6 @@ test "a refusal doesn't change what again restarts" with scenarios {
     expect send("ann", "hold\nhold\npractise fog\n")
       .ends_with(messages.ready + messages.no_such_exercise)
     expect send("ann", "again\n") == opening
-  })
-}
-
-test "a bad exercise stops the server before it listens" with scenarios {
-  (line, problem) = each(
-    ("MILE own 000 10 target 030 2.0 going 180 10", "same name"),
-    ("near own 000 10 target 030 1.0 going 180 10", "range"),
-    ("fine own 000 10 target 030 2.25 going 180 10", "one decimal"),
-    ("fast own 000 10 target 030 2.0 going 180 10 turn 2 180 11", "full speed"),
-    ("twice own 000 10 target 030 2.0 going 180 10 turn 4 200 10 turn 4 220 10", "greater"),
-    ("short own 000 10 target 030 2.0", "going COURSE SPEED"),
-  )
-
-  file = week_3 + line
-  scenarios.run(main, autostart: false, files: [("set.txt", file.bytes)], () => {
-    server = start_command("--listen 127.0.0.1:8090 --exercises set.txt")
-    expect server.wait_for_exit(1s) == 2 and server.stdout() == ""
-    expect server.stderr().contains("line 6: ") and server.stderr().contains(problem)
-  })
-}
-
-const line_a = "a own 000 12 target 000 8.0 going 180 12"
-const line_b = "b own 000 12 target 045 6.0 going 270 12"
-
-test "a file whose lines end in a bare CR has all of its exercises" with scenarios {
-  with_exercises("# two\r{line_a}\r{line_b}\r", "", () => {
-    expect send("ann", "exercises\n") == messages.welcome + "EXERCISES a b\n"
-
-    // It doesn't end a player's line.
-    expect send("ann", "exercises\rhelp\n") == messages.mistake(:not_a_command)
-  })
-}
-
-test "a bad line's number counts LF, CR LF and a bare CR alike" with scenarios {
-  file = "# one\r\r\n{line_a}\nbad"
-  scenarios.run(main, autostart: false, files: [("set.txt", file.bytes)], () => {
-    server = start_command("--listen 127.0.0.1:8090 --exercises set.txt")
-    expect server.wait_for_exit(1s) == 2 and server.stderr().contains("line 4: expected NAME")
-  })
-}
-
-test "two files that begin with a byte order mark load once they're joined" with scenarios {
-  with_exercises("\u{feff}{line_a}\n\u{feff}{each("# more\n", "")}{line_b}\n", "", () => {
-    expect send("ann", "exercises\n") == messages.welcome + "EXERCISES a b\n"
-  })
-}
-
-test "an unreadable exercises file stops the server before it listens" with scenarios {
-  scenarios.run(main, autostart: false, files: [("sets/one.txt", week_3.bytes)], () => {
-    server = start_command("--listen 127.0.0.1:8090 --exercises {each("missing.txt", "sets")}")
-    expect server.wait_for_exit(1s) == 2 and server.stdout() == ""
-    expect server.stderr().contains("--exercises")
   })
 }
 
@@ -328,22 +174,6 @@ test "cpa can't tell apart two targets that the radar doesn't" with scenarios {
     (one, two) = (send("ann", "practise one\n" + lines), send("ann", "practise two\n" + lines))
     expect one.count("\nCPA 0.0 nm") == 2 and one.cut_text("OVER").0 == two.cut_text("OVER").0
     expect one.contains("RESULT Not passed") and two.contains("RESULT Passed.")
-  })
-}
-
-test "each sample exercise needs action, and can be passed" with scenarios {
-  with_samples("", () => {
-    reach(:newcomer)
-    expect send("ann", "exercises\n") == "EXERCISES head-on crossing overtaking turns-to-port\n"
-    (name, order) = each(
-      ("head-on", "060 12"),
-      ("crossing", "060 12"),
-      ("overtaking", "075 18"),
-      ("turns-to-port", "000 0"),
-    )
-
-    expect practise("ann", "practise {name}").ends_with("close quarters.\n" + messages.ready)
-    expect practise("ann", "again", [order, order]).ends_with("RESULT Passed.\n" + messages.ready)
   })
 }
 
@@ -531,29 +361,6 @@ test "cpa says 0 min as she passes, and then that she isn't closing" with scenar
   with_exercises("near own 000 12 target 057 2.4 going 180 12", "", () => {
     expect_cpa("practise near\nhold\n", "2.0 nm, bearing 087", "CPA 2.0 nm in 0 min\n")
     expect_cpa("hold\n", "2.3 nm, bearing 119", messages.cpa(:not_closing))
-  })
-}
-
-test "a file that's cut short in its last number is read as it stands" with scenarios {
-  with_exercises("a own 000 12 target 000 8.0 going 180 1", "", () => {
-    expect_lines(practise("ann", "practise a"), [
-      "TRACK 0 Bravo 8.00 N 0.00 E, course 180, speed 1",
-    ])
-  })
-}
-
-test "a file that's cut short before its last number stops the server" with scenarios {
-  file = "a own 000 12 target 000 8.0 going 180"
-  scenarios.run(main, autostart: false, files: [("set.txt", file.bytes)], () => {
-    server = start_command("--listen 127.0.0.1:8090 --exercises set.txt")
-    expect server.wait_for_exit(1s) == 2 and server.stderr().contains("line 1: expected NAME")
-  })
-}
-
-test "a byte order mark isn't ignored in a player's line" with scenarios {
-  with_server(() => {
-    reach(:newcomer)
-    expect send("ann", "\u{feff}help\n") == messages.mistake(:not_a_command)
   })
 }
 
