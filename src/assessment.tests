@@ -1,6 +1,6 @@
 import ./compass { Degrees }
 import ./game { TurnCount }
-import ./samples { finest, head_on, rotated, ship_at }
+import ./samples { finest, head_on, played_out, rotated, ship_at }
 import ./score { score }
 import ./script { Leg, Script }
 import ./ship { Order, Ship }
@@ -9,11 +9,8 @@ import ./side { Both }
 // A practice in which each ship steers one course throughout.
 fn practising(ships: Both<Ship>, turn_count: TurnCount, alpha: Degrees, bravo: Degrees) -> Replay {
   leg = Leg { first_turn: 1, order: Order { course: bravo, speed: ships.bravo.speed } }
-  var game = Game.practice(ships, turn_count, finest, Script { legs: [leg] })
-  loop {
-    if game.replay() is some(replay) { return replay }
-    _ = game.give_order(:alpha, Order { course: alpha, speed: ships.alpha.speed })
-  }
+  practice = Game.practice(ships, turn_count, finest, Script { legs: [leg] })
+  played_out(practice, (_, view) => Order { course: alpha, speed: view.full_speed })
 }
 
 test "a practice gets the first result that applies" {

@@ -68,11 +68,12 @@ fn blur(view: View, resolution: Resolution) -> F64 {
     + F64(view.contact.range) / 10 * F64(resolution.degrees).to_radians() / 2
 }
 
-type Offing = Int where -120 <= it <= 120
+// In cables.
+type Coordinate = Int where -120 <= it <= 120
 
 test "whatever both ships did last turn, a plot is as near the truth as the radar allows" (
-  east: Offing,
-  north: Offing,
+  east: Coordinate,
+  north: Coordinate,
   courses: (Degrees, Degrees),
   orders: (Order, Order),
   resolution: Resolution,
@@ -104,12 +105,12 @@ test "whatever both ships did last turn, a plot is as near the truth as the rada
 }
 
 type RangeAhead = Int where 20 <= it <= 120
-type Pace = Int where 0 <= it <= 12
+type Speed = Int where 0 <= it <= 12
 
 test "on any radar and any courses, cpa never says that a ship that's closing isn't" (
   cables: RangeAhead,
   course: Degrees,
-  speeds: Both<Pace>,
+  speeds: Both<Speed>,
   resolution: Resolution,
 ) {
   for heading in 0..360 by 5 {

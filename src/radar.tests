@@ -1,4 +1,4 @@
-const finest = Resolution { cables: 1, degrees: 1 }
+import ./samples { finest }
 
 // What a ship on `course` sees of a target at a true bearing and a range in miles.
 fn seen(course: Degrees, bearing: F64, miles: F64, resolution: Resolution) -> Contact {

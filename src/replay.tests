@@ -2,13 +2,12 @@ import random
 import ./compass { Degrees }
 import ./encounter
 import ./game { Game, TurnCount }
-import ./samples { conned, finest, head_on, played_out, rotated, ship_at }
+import ./samples { conned, finest, head_on, played_out, repeating, rotated, ship_at }
 import ./script { Leg, Script }
 import ./ship { Knots, Order, TurnRate }
 
 test "the replay has both tracks and every ruling" {
-  replay =
-    played_out(head_on(2.5), Order { course: 30, speed: 12 }, Order { course: 90, speed: 10 })
+  replay = repeating(head_on(2.5), Order { course: 30, speed: 12 }, Order { course: 90, speed: 10 })
   expect text(replay) == """
     OVER Close quarters!
     REPLAY Positions are in nautical miles from where Alpha began.
@@ -55,7 +54,7 @@ expect position_text(Vector { east: 0, north: -3 }) == "3.00 S 0.00 E"
 expect distance_text(0.9999) == "0.99"
 
 test "the replay's chart has each ship's whole track" {
-  replay = played_out(head_on(6), Order { course: 60, speed: 12 }, Order { course: 200, speed: 7 })
+  replay = repeating(head_on(6), Order { course: 60, speed: 12 }, Order { course: 200, speed: 7 })
   expect replay.turns.size == 12
 
   var tracks = Both<List<Vector>> {
@@ -142,21 +141,16 @@ test "ships that pass exactly a mile apart are clear on any heading, and nearer 
   }
 }
 
-// Plays a duel to its end. Each order is a course and a speed, and a ship holds once hers run out.
+// A duel in which each order is a course and a speed, and a ship holds once hers run out.
 fn fought(
   ships: Both<Ship>,
   turn_count: TurnCount,
   orders: Both<List<(Degrees, Knots)>>,
 ) -> Replay {
-  var game = Game.duel(ships, turn_count, finest)
-  loop {
-    if game.replay() is some(replay) { return replay }
-    for side in Side.all {
-      view = game.view(side)
-      (course, speed) = orders.of(side).get(view.turn - 1) else (view.course, view.speed)
-      _ = game.give_order(side, Order { course, speed })
-    }
-  }
+  played_out(Game.duel(ships, turn_count, finest), (side, view) => {
+    (course, speed) = orders.of(side).get(view.turn - 1) else (view.course, view.speed)
+    Order { course, speed }
+  })
 }
 
 const still_in_danger = "RESULT Nobody wins: still heading for close quarters.\n"
@@ -197,11 +191,11 @@ fn ever_meet(replay: Replay) -> Bool {
   replay.ending is :close_quarters or conned(ships, 100, []).ending is :close_quarters
 }
 
-type ShortGame = Int where 1 <= it <= 12
-type Veer = Int where 0 <= it <= 30
+type TurnNumber = Int where 1 <= it <= 12
+type StarboardVeer = Int where 0 <= it <= 30
 
 // A turn to starboard, which is seldom a fault, and some of her speed.
-data Action { veer: Veer, speed: u8 }
+data Action { veer: StarboardVeer, speed: u8 }
 
 fn Action.by(self, ship: Ship) -> (Degrees, Knots) {
   (compass.normalize(ship.course + @veer), Int(@speed) % (ship.speed + 1))
@@ -209,7 +203,7 @@ fn Action.by(self, ship: Ship) -> (Degrees, Knots) {
 
 test "ships that draw, or are parted by the ground that they lost, would never have met" (
   seed: u32,
-  turn_count: ShortGame,
+  turn_count: TurnNumber,
   actions: Both<Action?>,
 ) {
   var rng = random.new(seed)
@@ -221,13 +215,13 @@ test "ships that draw, or are parted by the ground that they lost, would never h
   }
 }
 
-type Offing = Int where 11 <= it <= 30
+type PassingDistance = Int where 11 <= it <= 30
 
 test "whatever Bravo does, a student who is told that they did enough would never have met her" (
-  cables_to_port: Offing,
+  cables_to_port: PassingDistance,
   action: Action?,
-  bravo_turn: ShortGame,
-  last_turn: ShortGame,
+  bravo_turn: TurnNumber,
+  last_turn: TurnNumber,
   is_silent: Bool,
 ) {
   // They'd pass clear if neither acted.

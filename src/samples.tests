@@ -1,9 +1,9 @@
 // Ships and encounters that several modules' tests use.
 import ./compass { Degrees }
-import ./game { Game, Replay, TurnCount }
+import ./game { Game, Replay, TurnCount, View }
 import ./radar { Resolution }
 import ./ship { Knots, Order, Ship }
-import ./side { Both, both }
+import ./side { Both, Side, both }
 import ./vector { Vector }
 
 pub const finest = Resolution { cables: 1, degrees: 1 }
@@ -27,30 +27,31 @@ pub fn rotated(ships: Both<Ship>, degrees: Degrees) -> Both<Ship> {
   })
 }
 
-// Plays a duel of 12 turns to its end, with the same two orders in every turn.
-pub fn played_out(ships: Both<Ship>, alpha: Order, bravo: Order) -> Replay {
-  var game = Game.duel(ships, 12, finest)
+// Plays a duel or a practice to its end, and asks `choose` for each order that a player has to
+// give.
+pub fn played_out(take game: Game, choose: fn(Side, View) -> Order) -> Replay {
   loop {
     if game.replay() is some(replay) { return replay }
-    _ = game.give_order(:alpha, alpha)
-    _ = game.give_order(:bravo, bravo)
+    side: Side = if game.has_ordered(:alpha) { :bravo } else { :alpha }
+    _ = game.give_order(side, choose(side, game.view(side)))
   }
 }
 
-// Plays a duel to its end. Bravo always holds, and so does Alpha in any turn that has no entry in
+// A duel of 12 turns, with the same two orders in every turn.
+pub fn repeating(ships: Both<Ship>, alpha: Order, bravo: Order) -> Replay {
+  played_out(Game.duel(ships, 12, finest), (side, _) => Both { alpha, bravo }.of(side))
+}
+
+// A duel in which Bravo always holds, and so does Alpha in any turn that has no entry in
 // `alterations`. Each entry is a turn's number and the course that she orders in it.
 pub fn conned(ships: Both<Ship>, turn_count: TurnCount, alterations: [(Int, Degrees)]) -> Replay {
-  var game = Game.duel(ships, turn_count, finest)
-  loop {
-    if game.replay() is some(replay) { return replay }
-    alteration = alterations.first_where(((turn, _)) => turn == game.turn())
-    course = alteration?.1 else game.view(:alpha).course
-    _ = game.give_order(:alpha, Order { course, speed: ships.alpha.speed })
-    _ = game.give_order(:bravo, Order { course: ships.bravo.course, speed: ships.bravo.speed })
-  }
+  played_out(Game.duel(ships, turn_count, finest), (side, view) => {
+    alteration = alterations.first_where(((turn, _)) => side is :alpha and turn == view.turn)
+    Order { course: alteration?.1 else view.course, speed: view.speed }
+  })
 }
 
 // Two ships meet head on from six miles, and each steers one course throughout.
 pub fn steering(alpha: Degrees, bravo: Degrees) -> Replay {
-  played_out(head_on(6), Order { course: alpha, speed: 12 }, Order { course: bravo, speed: 12 })
+  repeating(head_on(6), Order { course: alpha, speed: 12 }, Order { course: bravo, speed: 12 })
 }

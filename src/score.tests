@@ -1,6 +1,6 @@
 import random
 import ./encounter
-import ./samples { finest, played_out, ship_at, steering }
+import ./samples { finest, repeating, ship_at, steering }
 import ./ship { Order }
 import ./side { Both }
 import ./turn { Turn }
@@ -13,7 +13,7 @@ test "a score counts faults, avoiding action and the ground lost" {
 
 test "a ship that holds on and runs the other down didn't do enough" {
   ships = Both { alpha: ship_at(0, 0, 0, 19), bravo: ship_at(0, 4.3, 0, 7) }
-  replay = played_out(ships, Order { course: 0, speed: 19 }, Order { course: 0, speed: 0 })
+  replay = repeating(ships, Order { course: 0, speed: 19 }, Order { course: 0, speed: 0 })
   expect replay.ending == :close_quarters and replay.turns.size == 4
   expect not score(replay, :alpha).did_enough
 }

@@ -1,4 +1,5 @@
-import ./samples { finest, head_on, ship_at, steering }
+import ./compass { Degrees }
+import ./samples { finest, head_on, played_out, ship_at, steering }
 import ./score { score }
 import ./ship { Order }
 import ./side { both }
@@ -25,12 +26,8 @@ test "a player who leaves loses, whatever the scores" (side: Side, scores: Both<
 test "ships that lose the same ground draw, on any courses that keep them clear" {
   course = each(0..180)
   ships = Both { alpha: ship_at(0, 0, course, 12), bravo: ship_at(7, 3, course + 180, 12) }
-  var game = Game.duel(ships, 1, finest)
-  for side in Side.all {
-    _ = game.give_order(side, Order { course: ships.of(side).course, speed: 11 })
-  }
-
-  replay = game.replay() else panic("it had one turn")
+  replay =
+    played_out(Game.duel(ships, 1, finest), (_, view) => Order { course: view.course, speed: 11 })
   for side in Side.all { expect score(replay, side).cables_lost == 1 }
 
   // Bravo starts 7.6 miles off on 067, so within 7.5 degrees of that they'd pass inside a mile.
@@ -38,12 +35,8 @@ test "ships that lose the same ground draw, on any courses that keep them clear"
 }
 
 test "in a short duel, a ship that acts beats one that stays on a collision course" {
-  var game = Game.duel(head_on(9), 3, finest)
-  for _ in 0..3 {
-    _ = game.give_order(:alpha, Order { course: 0, speed: 12 })
-    _ = game.give_order(:bravo, Order { course: 210, speed: 12 })
-  }
-
-  expect verdict_of(game.replay() else panic("it had three turns"))
-    == :won(:bravo, :only_one_to_act)
+  courses = Both<Degrees> { alpha: 0, bravo: 210 }
+  duel = Game.duel(head_on(9), 3, finest)
+  replay = played_out(duel, (side, _) => Order { course: courses.of(side), speed: 12 })
+  expect replay.turns.size == 3 and verdict_of(replay) == :won(:bravo, :only_one_to_act)
 }
