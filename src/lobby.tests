@@ -3,35 +3,100 @@ import tasks
 import ./compass { Degrees }
 import ./encounter
 import ./exercise
+import ./game { TurnCount }
 import ./model { Umpire }
 import ./radar { Resolution }
 import ./samples
-import ./ship { Knots, TurnRate }
+import ./ship { Ship, TurnRate }
 import ./side { Both }
 
-// A duel in a real lobby, and the same duel in the model.
-type Trial { lobby: Lobby, tx: Tx, ids: Both<PlayerId>, umpire: Umpire }
-
-fn Trial.new(settings: Settings, seed: Int) -> Trial {
-  var lobby = Lobby { settings, games: Table() }, tx = Tx.for_test(), rng = random.new(seed)
-  alpha = lobby.join(edit tx, "", 0)
-  expect lobby.take_outbox(alpha).text == messages.waiting
-  ids = Both { alpha, bravo: lobby.join(edit tx, "", seed) }
-  Trial { lobby, tx, ids, umpire: Umpire(encounter.draw(edit rng, settings.turn_rate), settings) }
+// Each time limit is a minute.
+fn settings_for(
+  turn_count: TurnCount,
+  turn_rate: TurnRate = 30,
+  resolution: Resolution = samples.finest,
+) -> Settings {
+  Settings { turn_count, turn_rate, resolution, order_time: 1m, wait_time: 1m }
 }
 
+fn drawn_ships(settings: Settings, seed: Int) -> Both<Ship> {
+  var rng = random.new(seed)
+  encounter.draw(edit rng, settings.turn_rate)
+}
+
+// A game in a real lobby, and the same game in the model. Once it has ended, the lobby is still
+// given each step, and has to ignore it.
+type Trial { lobby: Lobby, tx: Tx, crew: Crew, umpire: Umpire }
+
+fn Trial.duel(settings: Settings, seed: Int) -> Trial {
+  var lobby = Lobby { settings, games: Table() }, tx = Tx.for_test()
+  alpha = lobby.join(edit tx, "", 0)
+  expect lobby.take_outbox(alpha).text == messages.waiting
+  bravo = lobby.join(edit tx, "", seed)
+  umpire = Umpire(drawn_ships(settings, seed), settings)
+  Trial { lobby, tx, crew: :pair(alpha, bravo), umpire }
+}
+
+// The model is given the same practice as `start` and `script`.
+fn Trial.practice(
+  settings: Settings,
+  practice: Practice,
+  start: Both<Ship>,
+  script: Map<Int, Order>,
+) -> Trial {
+  var lobby = Lobby { settings, games: Table() }, tx = Tx.for_test()
+  student = lobby.practise(edit tx, practice)
+  Trial { lobby, tx, crew: :student(student), umpire: Umpire(start, settings, script) }
+}
+
+fn Trial.player(self, side: Side) -> PlayerId { @crew.of(side) else panic("the server cons her") }
+
 fn Trial.give_order(edit self, side: Side, given: Order?) {
-  @lobby.give_order(edit @tx, @ids.of(side), given)
+  @lobby.give_order(edit @tx, @player(side), given)
   if @umpire.ending is none { @umpire.give_order(side, given) }
 }
 
 fn Trial.ask_cpa(edit self, side: Side) {
-  @lobby.answer_cpa(edit @tx, @ids.of(side))
+  @lobby.answer_cpa(edit @tx, @player(side))
   if @umpire.ending is none { @umpire.answer_cpa(side) }
 }
 
-// `hold` is as likely as an order, so that many duels get to close quarters.
+type EarlyEnd = quit(Side) | hang_up(Side) | time_runs_out
+
+fn Trial.end(edit self, end: EarlyEnd) {
+  match end {
+    :quit(side) => @lobby.quit(edit @tx, @player(side))
+    :hang_up(side) => @lobby.leave(edit @tx, @player(side))
+    :time_runs_out => {
+      _ = tasks.sleep(1m)
+      @lobby.end_overdue_games(edit @tx)
+    }
+  }
+
+  if @umpire.ending is not none { return }
+  match end {
+    :quit(side) | :hang_up(side) => @umpire.leave(side)
+    :time_runs_out => @umpire.call_time()
+  }
+}
+
+// Checks all that a player was sent, and returns their replay.
+fn Trial.check(edit self, side: Side, parting: Parting = :hang_up) -> Text {
+  outbox = @lobby.take_outbox(@player(side))
+  @umpire.check(side, outbox.text)
+  expect outbox.parting == parting
+  outbox.text.cut_text("OVER").1 else ""
+}
+
+// `hold` is as likely as an order, so that many games get to close quarters.
 type Choice = hold | order(course: Degrees, speed: u8)
+
+fn Choice.order_up_to(self, top_speed: Int) -> Order? {
+  match self {
+    :hold => none
+    :order(course, speed) => Order { course, speed: min(Int(speed) % (top_speed + 1), 99) }
+  }
+}
 
 // One turn's orders. Before theirs, a player may ask for too much speed. After it, the first player
 // to order may try again. Either player may ask for the CPA after each order.
@@ -49,11 +114,7 @@ fn Trial.order_in(edit self, round: Round, side: Side) {
     @give_order(side, Order { course: 0, speed: min(full_speed + 1 + Int(excess), 99) })
   }
 
-  @give_order(side, match round.choices.of(side) {
-    :hold => none
-    :order(course, speed) => Order { course, speed: Int(speed) % (full_speed + 1) }
-  })
-
+  @give_order(side, round.choices.of(side).order_up_to(full_speed))
   if side == round.first and round.second_try is some(order) { @give_order(side, order) }
   if round.asker_after.of(side) is some(asker) { @ask_cpa(asker) }
 }
@@ -65,36 +126,19 @@ fn Trial.play(edit self, rounds: [Round]) {
   }
 }
 
-// Checks all that a player was sent, and returns their replay.
-fn Trial.check(edit self, side: Side) -> Text {
-  outbox = @lobby.take_outbox(@ids.of(side))
-  @umpire.check(side, outbox.text)
-  expect outbox.parting == some(:hang_up)
-  outbox.text.cut_text("OVER").1 else ""
-}
-
 test "every word that a player hears, from the briefing to the result, is the model's" (
   seed: u32,
   turn_rate: TurnRate,
   resolution: Resolution,
   rounds: [Round; 12],
 ) {
-  var trial =
-    Trial(Settings { turn_count: 12, turn_rate, resolution, order_time: 1m, wait_time: 1m }, seed)
+  var trial = Trial.duel(settings_for(12, turn_rate, resolution), seed)
   trial.play(rounds)
   expect trial.check(:alpha) == trial.check(:bravo)
 }
 
 test "the longest duel is the model's" {
-  settings = Settings {
-    turn_count: 100,
-    turn_rate: 180,
-    resolution: samples.finest,
-    order_time: 1m,
-    wait_time: 1m,
-  }
-
-  var trial = Trial(settings, each(0..6))
+  var trial = Trial.duel(settings_for(100, turn_rate: 180), each(0..6))
 
   // Each ship circles too tightly to get near the other.
   for turn in 0..100 {
@@ -107,7 +151,6 @@ test "the longest duel is the model's" {
   expect trial.check(:alpha) == trial.check(:bravo)
 }
 
-type EarlyEnd = quit(Side) | hang_up(Side) | time_runs_out
 type RoundCount = Int where 0 <= it <= 5
 
 test "a duel that ends early has the model's replay" (
@@ -117,83 +160,30 @@ test "a duel that ends early has the model's replay" (
   has_one_ordered: Bool,
   end: EarlyEnd,
 ) {
-  settings = Settings {
-    turn_count: 12,
-    turn_rate: 30,
-    resolution: samples.finest,
-    order_time: 1m,
-    wait_time: 1m,
-  }
-
-  var trial = Trial(settings, seed)
+  var trial = Trial.duel(settings_for(12), seed)
   trial.play(rounds[..played])
   if has_one_ordered { trial.order_in(rounds[played], rounds[played].first) }
-  if trial.umpire.ending is none {
-    match end {
-      :quit(side) | :hang_up(side) => trial.umpire.leave(side)
-      :time_runs_out => trial.umpire.call_time()
-    }
+  trial.end(end)
+  if end is :hang_up(side) {
+    _ = trial.check(side.other())
+  } else {
+    expect trial.check(:alpha) == trial.check(:bravo)
   }
-
-  match end {
-    :quit(side) => trial.lobby.quit(edit trial.tx, trial.ids.of(side))
-    :hang_up(side) => {
-      trial.lobby.leave(edit trial.tx, trial.ids.of(side))
-      _ = trial.check(side.other())
-      return
-    }
-    :time_runs_out => {
-      _ = tasks.sleep(1m)
-      trial.lobby.end_overdue_games(edit trial.tx)
-    }
-  }
-
-  expect trial.check(:alpha) == trial.check(:bravo)
 }
 
-// Gives Alpha's orders in a practice that has just begun, ends it if they don't, and checks all
-// that she was sent. She may ask for the CPA before each order.
-fn check_practice(
-  edit lobby: Lobby,
-  id: PlayerId,
-  edit umpire: Umpire,
-  choices: [Choice],
-  asks_cpa: Bool,
-  is_silent: Bool,
-) {
-  var tx = Tx.for_test()
+// Gives the student's orders, ends the practice if they don't, and checks all that was sent. The
+// student may ask for the CPA before each order.
+fn Trial.check_practice(edit self, choices: [Choice], asks_cpa: Bool, end: EarlyEnd) {
   for choice in choices {
-    if asks_cpa {
-      lobby.answer_cpa(edit tx, id)
-      if umpire.ending is none { umpire.answer_cpa(:alpha) }
-    }
+    if asks_cpa { @ask_cpa(:alpha) }
 
     // One speed in the range is too fast.
-    given: Order? = match choice {
-      :hold => none
-      :order(course, speed) => Order {
-        course,
-        speed: min(Int(speed) % (umpire.full_speed(:alpha) + 2), 99),
-      }
-    }
-
-    lobby.give_order(edit tx, id, given)
-    if umpire.ending is none { umpire.give_order(:alpha, given) }
+    @give_order(:alpha, choice.order_up_to(@umpire.full_speed(:alpha) + 1))
   }
 
-  is_finished = umpire.ending is not none
-  if is_silent {
-    _ = tasks.sleep(1m)
-    lobby.end_overdue_games(edit tx)
-    if not is_finished { umpire.call_time() }
-  } else {
-    lobby.quit(edit tx, id)
-    if not is_finished { umpire.leave(:alpha) }
-  }
-
-  outbox = lobby.take_outbox(id)
-  umpire.check(:alpha, outbox.text)
-  expect outbox.parting == some(if is_finished { :stay } else { :hang_up })
+  is_finished = @umpire.ending is not none
+  @end(end)
+  _ = @check(:alpha, if is_finished { :stay } else { :hang_up })
 }
 
 type ShortGame = Int where 1 <= it <= 13
@@ -207,11 +197,9 @@ test "every word of a drawn practice is the model's, however it ends" (
   asks_cpa: Bool,
   is_silent: Bool,
 ) {
-  settings = Settings { turn_count, turn_rate, resolution, order_time: 1m, wait_time: 1m }
-  var lobby = Lobby { settings, games: Table() }, tx = Tx.for_test(), rng = random.new(seed)
-  var umpire = Umpire(encounter.draw(edit rng, turn_rate), settings, Map<Int, Order>())
-  id = lobby.practise(edit tx, :drawn(seed))
-  check_practice(edit lobby, id, edit umpire, choices, asks_cpa, is_silent)
+  settings = settings_for(turn_count, turn_rate, resolution)
+  var trial = Trial.practice(settings, :drawn(seed), drawn_ships(settings, seed), Map())
+  trial.check_practice(choices, asks_cpa, if is_silent { :time_runs_out } else { :quit(:alpha) })
 }
 
 // Round figures, which often tie exactly.
@@ -257,16 +245,14 @@ test "every word of an exercise in round figures is the model's" (
     ),
   }
 
-  settings = Settings { turn_count: 8, turn_rate: 30, resolution, order_time: 1m, wait_time: 1m }
-  var lobby = Lobby { settings, games: Table() }, tx = Tx.for_test()
-  var umpire = Umpire(start, settings, script)
-  id = lobby.practise(edit tx, :set(exercise.parse(line).values()[0]))
+  practice = Practice.set(exercise.parse(line).values()[0])
+  var trial = Trial.practice(settings_for(8, resolution: resolution), practice, start, script)
   choices: List<Choice> = plans.map(plan => match plan.alpha {
     some(motion) => :order(motion.order().course, u8(min(motion.pace, own.pace) * 5))
     none => :hold
   })
 
-  check_practice(edit lobby, id, edit umpire, choices, asks_cpa, false)
+  trial.check_practice(choices, asks_cpa, :quit(:alpha))
 }
 
 type Seat = Int where 0 <= it < 5
@@ -283,15 +269,8 @@ type Step =
 test "whatever players do, each game ends once, and nothing is left when all have gone" (
   steps: List<Step>,
 ) {
-  settings = Settings {
-    turn_count: 2,
-    turn_rate: 30,
-    resolution: samples.finest,
-    order_time: 1m,
-    wait_time: 1m,
-  }
-
-  var lobby = Lobby { settings, games: Table() }, tx = Tx.for_test(), seated = Map<Seat, PlayerId>()
+  var lobby = Lobby { settings: settings_for(2), games: Table() }
+  var tx = Tx.for_test(), seated = Map<Seat, PlayerId>()
   var halves_waited = Map<PlayerId, Int>(), practising = Set<PlayerId>()
   for step in steps {
     match step {
