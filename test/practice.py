@@ -1,13 +1,11 @@
 #!/usr/bin/env python3
 # The built server lists a huge file of exercises, and a class plays the longest one at once.
-import os
-import socket
-import subprocess
 from concurrent.futures import ThreadPoolExecutor
+
+import harness
 
 STUDENTS = 100
 TRIES = 3
-port = int(os.environ["PORT"])
 
 # The list is larger than a connection's memory limit.
 names = [f"{i:032}" for i in range(100_000)]
@@ -18,24 +16,19 @@ with open("set.txt", "w") as file:
 
 
 def hear(lines):
-    with socket.create_connection(("127.0.0.1", port), timeout=60) as client:
+    with harness.connect() as client:
         client.sendall(f"{lines}quit\n".encode())
         return client.makefile().read()
 
 
-command = [os.environ["PROGRAM"], "--listen", f"127.0.0.1:{port}", "--turns", "100"]
-with subprocess.Popen(command + ["--exercises", "set.txt"], stdout=subprocess.PIPE) as server:
-    try:
-        server.stdout.readline()
-        assert hear("exercises\n").splitlines()[1] == " ".join(["EXERCISES", *names, "longest"])
+with harness.server("--turns", "100", "--exercises", "set.txt"):
+    assert hear("exercises\n").splitlines()[1] == " ".join(["EXERCISES", *names, "longest"])
 
-        holds = "hold\n" * 100
-        welcome, alone = hear("practise longest\n" + holds).removesuffix("BYE\n").split("\n", 1)
-        assert alone.count("RULING") == 200 and "RESULT Passed.\nREADY" in alone, alone
+    holds = "hold\n" * 100
+    welcome, alone = hear("practise longest\n" + holds).removesuffix("BYE\n").split("\n", 1)
+    assert alone.count("RULING") == 200 and "RESULT Passed.\nREADY" in alone, alone
 
-        lines = "practise longest\n" + holds + ("again\n" + holds) * (TRIES - 1)
-        with ThreadPoolExecutor(STUDENTS) as pool:
-            for heard in pool.map(hear, [lines] * STUDENTS):
-                assert heard == f"{welcome}\n{alone * TRIES}BYE\n", heard
-    finally:
-        server.terminate()
+    lines = "practise longest\n" + holds + ("again\n" + holds) * (TRIES - 1)
+    with ThreadPoolExecutor(STUDENTS) as pool:
+        for heard in pool.map(hear, [lines] * STUDENTS):
+            assert heard == f"{welcome}\n{alone * TRIES}BYE\n", heard

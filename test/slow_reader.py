@@ -1,19 +1,18 @@
 #!/usr/bin/env python3
 # A player on a slow link gets the whole replay, whatever they send as the duel ends or afterward.
-import os
 import socket
-import subprocess
 import time
 
+import harness
+
 TURNS = 100
-port = int(os.environ["PORT"])
 
 
 def join(buffer_size):
     client = socket.socket()
     client.setsockopt(socket.SOL_SOCKET, socket.SO_RCVBUF, buffer_size)
     client.settimeout(60)
-    client.connect(("127.0.0.1", port))
+    client.connect(harness.ADDRESS)
     client.sendall(b"play\n")
     return client
 
@@ -58,25 +57,20 @@ def stops_sending_after(unfinished):
 ENDINGS = [types_after_the_end, is_in_a_long_line]
 ENDINGS += [stops_sending_after(unfinished) for unfinished in (b"", b"hold", b"x" * 100_000)]
 
-command = [os.environ["PROGRAM"], "--listen", f"127.0.0.1:{port}", "--turns", str(TURNS)]
-with subprocess.Popen(command, stdout=subprocess.PIPE) as server:
-    try:
-        server.stdout.readline()
-        for end in ENDINGS:
-            # Most of the replay won't fit in the slow player's buffer, and stays with the server.
-            slow = join(2048)
-            read_through(slow, b"player.\n")
-            quick = join(1 << 17)
-            for turn in range(1, TURNS + 1):
-                for client in (quick, slow):
-                    read_through(client, b"relative\n")
-                    if client is quick or turn < TURNS:
-                        client.sendall(b"order 0 0\n")
+with harness.server("--turns", str(TURNS)):
+    for end in ENDINGS:
+        # Most of the replay won't fit in the slow player's buffer, and stays with the server.
+        slow = join(2048)
+        read_through(slow, b"player.\n")
+        quick = join(1 << 17)
+        for turn in range(1, TURNS + 1):
+            for client in (quick, slow):
+                read_through(client, b"relative\n")
+                if client is quick or turn < TURNS:
+                    client.sendall(b"order 0 0\n")
 
-            replay = end(slow, quick).partition(b"OVER")[2]
-            time.sleep(0.3)
-            assert read_through(slow, b"BYE\n").partition(b"OVER")[2] == replay
-            slow.close()
-            quick.close()
-    finally:
-        server.terminate()
+        replay = end(slow, quick).partition(b"OVER")[2]
+        time.sleep(0.3)
+        assert read_through(slow, b"BYE\n").partition(b"OVER")[2] == replay
+        slow.close()
+        quick.close()
