@@ -19,7 +19,6 @@ A game is a duel between two players, or one player's practice.
 ## Other rules
 
 ### Ships and radar
-- A turn is played once both players have ordered.
 - A ship takes up her new course and speed at the start of the turn, and then runs straight.
 - She turns the shorter way round, and to starboard for an exact reversal. If the ordered course is beyond her turn rate, she turns as far as she can, and doesn't go on turning in the next turn.
 - Her speed at the start is her full speed. An order may be for any whole number of knots from 0 to that.
