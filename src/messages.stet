@@ -62,15 +62,15 @@ pub fn refusal(reason: Refusal) -> Text {
   }
 }
 
-// The line may be very long, so it's given to `write` a little at a time.
-pub fn list_exercises<E>(exercises: Exercises, write: fn(Str) fails E) fails E {
-  write(if exercises.is_empty() { "EXERCISES (none)" } else { "EXERCISES" })
+// The line may be very long, so it's given to `send` in pieces of about `piece_size` bytes.
+pub fn list_exercises<E>(exercises: Exercises, piece_size: Size, send: fn(Str) fails E) fails E {
+  var piece: Text = if exercises.is_empty() { "EXERCISES (none)" } else { "EXERCISES" }
   for name, _ in exercises {
-    write(" ")
-    write(name)
+    if piece.size >= piece_size { send(replace(edit piece, "")) }
+    piece.add(" {name}")
   }
 
-  write("\n")
+  send(piece + "\n")
 }
 
 pub fn start(side: Side, view: View, settings: Settings) -> Text {

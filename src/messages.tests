@@ -41,7 +41,7 @@ test "the help covers practices, cpa and being clear of her" {
 
 fn listed(file: Str) -> Text {
   var line = ""
-  list_exercises(exercise.parse(file), words => line.add(words))
+  list_exercises(exercise.parse(file), each(1, 1000), piece => line.add(piece))
   line
 }
 

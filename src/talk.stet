@@ -66,13 +66,7 @@ fn choose_practice(name: Text?, exercises: Exercises) -> Practice? {
 
 // A long list is sent in pieces, since the whole might not fit in a connection's memory.
 fn send_exercises(edit connection: listener.Connection, exercises: Exercises) {
-  var piece = ""
-  messages.list_exercises(exercises, words => {
-    if piece.size >= max_piece_size { connection.send(replace(edit piece, "")) }
-    piece.add(words)
-  })
-
-  connection.send(piece)
+  messages.list_exercises(exercises, max_piece_size, piece => connection.send(piece))
 }
 
 // Returns the next line that isn't too long. Those that are don't break a newcomer's silence.
